@@ -1,0 +1,40 @@
+// The edits that linguists make, and what a run of them means.
+
+// A word of the corpus, by the number of its sentence and its position there.
+pub data Word { sentence: Int, position: Int }
+
+pub type Edit =
+  | set(Word, Text)  // Gives a word a label.
+  | delete(Word)     // Removes a word's label.
+  | reset(Int)       // Removes the labels of a whole sentence.
+  | begin_term       // A new leader's first entry, which changes no label.
+
+// Entries are numbered from 1, and cleaning never renumbers them.
+pub data Entry { number: Int, change: Edit }
+
+pub fn Edit.is_deletion(self) -> Bool {
+  match self {
+    :delete(_) | :reset(_) => true
+    :set(_, _) | :begin_term => false
+  }
+}
+
+pub spec fn touches(change: Edit, word: Word) -> Bool {
+  match change {
+    :set(target, _) | :delete(target) => target == word
+    :reset(sentence) => sentence == word.sentence
+    :begin_term => false
+  }
+}
+
+// The label that an edit leaves on the words that it touches.
+pub spec fn label_left(change: Edit) -> Text? {
+  if change is :set(_, label) { label } else { none }
+}
+
+// What a log means: the last entry that touches a word decides its label.
+pub spec fn label_after(entries: [Entry], word: Word) -> Text? {
+  last = entries.last() else return none
+  if touches(last.change, word) { return label_left(last.change) }
+  label_after(entries[..entries.size - 1], word)
+}

@@ -1,0 +1,57 @@
+// The labels that a node has in memory. They're never saved or sent, only rebuilt from the log.
+import ./edits { Edit, Entry, Word, label_after, label_left, touches }
+
+// A sentence with no labels is left out, so that equal labels compare equal.
+pub type Labels { by_sentence: Map<Int, Map<Int, Text>> = Map() }
+
+pub fn Labels.new() -> Labels {
+  claim every word: Word { result.get(word) is none }
+
+  Labels {}
+}
+
+pub fn Labels.get(self, word: Word) -> Text? {
+  sentence = try @by_sentence.get(word.sentence)
+  try sentence.get(word.position)
+}
+
+pub fn Labels.apply(edit self, change: Edit) {
+  claim every word: Word {
+    @get(word) == if touches(change, word) { label_left(change) } else { (old self).get(word) }
+  }
+
+  match change {
+    :set(word, label) => @by_sentence.get_or_insert(word.sentence, Map()).put(word.position, label)
+    :delete(word) => {
+      edit sentence = @by_sentence.get(word.sentence) else return
+      _ = sentence.swap_remove(word.position)
+      if sentence.is_empty() { _ = @by_sentence.swap_remove(word.sentence) }
+    }
+    :reset(sentence) => _ = @by_sentence.swap_remove(sentence)
+    :begin_term => {}
+  }
+}
+
+pub fn replay(entries: [Entry]) -> Labels {
+  claim every word: Word { result.get(word) == label_after(entries, word) }
+
+  var labels = Labels.new()
+  for at, entry in entries {
+    invariant every word: Word { labels.get(word) == label_after(entries[..at], word) }
+
+    labels.apply(entry.change)
+  }
+
+  labels
+}
+
+// Every label, in the order of the corpus.
+pub fn Labels.list(self) -> List<(Word, Text)> {
+  var labeled = List<(Word, Text)>()
+  for sentence, labels in @by_sentence {
+    for position, label in labels { labeled.push((Word { sentence, position }, label)) }
+  }
+
+  labeled.sort_by(((word, _)) => (word.sentence, word.position))
+  labeled
+}

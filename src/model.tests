@@ -1,0 +1,38 @@
+// A slow, plain reading of the spec, and a corpus so small that edits often collide.
+import ./edits { Edit, Entry, Word }
+
+pub type Few = Int where 1 <= it <= 2
+pub type SmallEdit = set(Few, Few, Few) | delete(Few, Few) | reset(Few) | begin_term
+
+pub fn word(sentence: Int, position: Int) -> Word { Word { sentence, position } }
+
+pub fn SmallEdit.change(self) -> Edit {
+  match self {
+    :set(sentence, position, label) => :set(word(sentence, position), "L{label}")
+    :delete(sentence, position) => :delete(word(sentence, position))
+    :reset(sentence) => :reset(sentence)
+    :begin_term => :begin_term
+  }
+}
+
+pub fn numbered(changes: [Edit]) -> List<Entry> {
+  List.filled_by(changes.size, at => Entry { number: at + 1, change: changes[at] })
+}
+
+// The labels that these entries give, in the order of the corpus.
+pub fn labels_of(entries: [Entry]) -> List<(Word, Text)> {
+  var labels = List<(Word, Text)>()
+  for entry in entries {
+    match entry.change {
+      :set(target, label) => {
+        labels.retain(((other, _)) => other != target)
+        labels.push((target, label))
+      }
+      :delete(target) => labels.retain(((other, _)) => other != target)
+      :reset(sentence) => labels.retain(((other, _)) => other.sentence != sentence)
+      :begin_term => {}
+    }
+  }
+
+  labels.sorted_by(((each_word, _)) => (each_word.sentence, each_word.position))
+}
