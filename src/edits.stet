@@ -38,3 +38,9 @@ pub spec fn label_after(entries: [Entry], word: Word) -> Text? {
   if touches(last.change, word) { return label_left(last.change) }
   label_after(entries[..entries.size - 1], word)
 }
+
+pub spec fn is_in_order(entries: [Entry]) -> Bool {
+  every j in 0..entries.size {
+    every i in 0..j { entries[i].number < entries[j].number }
+  }
+}
