@@ -1,10 +1,13 @@
 // A node's log, as it is on disk. Each method that changes it stands for one atomic write.
-import ./edits { Edit, Entry }
+import ./edits { Edit, Entry, is_in_order }
 
 pub type Positive = Int where it >= 1
 
 // A segment holds what's left of a fixed range of entry numbers, which ends with `end`.
 pub data Segment { end: Int, entries: List<Entry> }
+
+// A rewritten copy of the segment at index `at`, which isn't part of the log yet.
+pub data Draft { at: Int, entries: List<Entry> }
 
 // Entries from `first` on were written in `term`, until the next term starts.
 data TermStart { first: Int, term: Int }
@@ -23,6 +26,27 @@ pub type Log {
   // Each gap is explained by an entry at or before this one. A replay that stops sooner may give
   // labels that the corpus never had.
   pub readonly horizon: Int = 0,
+  pub readonly draft: Draft? = none,
+}
+  claim are_in_order(@segments, @last)
+  claim if @draft is some(draft) {
+    0 <= draft.at < @segments.size
+      and is_in_order(draft.entries)
+      and every entry in draft.entries { @segments[draft.at].entries.has(entry) }
+  }
+
+// Entry numbers rise from one end of the log to the other, and each is in its segment's range.
+spec fn are_in_order(segments: [Segment], last: Int) -> Bool {
+  every at in 0..segments.size {
+    segment = segments[at]
+    is_in_order(segment.entries)
+      and (every entry in segment.entries { entry.number <= segment.end and entry.number <= last })
+      and every before in 0..at {
+        segments[before].end < segment.end
+          and segments[before].end <= last
+          and every entry in segment.entries { segments[before].end < entry.number }
+      }
+  }
 }
 
 pub fn Log.new(segment_size: Positive) -> Log { Log { segment_size } }
@@ -48,6 +72,8 @@ pub fn Log.entry_count(self) -> Int { @segments.sum(segment => segment.entries.s
 
 // The stored entries above `after` and up to `through`, or the first `limit` of them.
 pub fn Log.entries(self, after: Int, through: Int, limit: Int = Int.max_value()) -> List<Entry> {
+  claim is_in_order(result)
+
   var found = List<Entry>()
   for segment in @segments[@segments.partition_point(earlier => earlier.end <= after)..] {
     for entry in segment.entries[
@@ -62,11 +88,14 @@ pub fn Log.entries(self, after: Int, through: Int, limit: Int = Int.max_value())
 }
 
 pub fn Log.append(edit self, term: Int, take change: Edit) {
+  @continue_in(term)
   @store(Entry { number: @last + 1, change })
-  @extend_to(@last + 1, term)
 }
 
 fn Log.store(edit self, take entry: Entry) {
+  require entry.number > @last
+
+  @last = entry.number
   if edit @segments.last() is some(segment) and entry.number <= segment.end {
     segment.entries.push(entry)
   } else {
@@ -74,8 +103,14 @@ fn Log.store(edit self, take entry: Entry) {
   }
 }
 
-fn Log.extend_to(edit self, last: Int, term: Int) {
+fn Log.continue_in(edit self, term: Int) {
   if @term_at(@last) != term { @terms.push(TermStart { first: @last + 1, term }) }
+}
+
+// Leaves a gap at the end of the log.
+fn Log.skip_to(edit self, last: Int) {
+  require last >= @last
+
   @last = last
 }
 
@@ -83,6 +118,8 @@ fn Log.extend_to(edit self, last: Int, term: Int) {
 fn Log.truncate(edit self, last: Int) {
   require @applied <= last <= @last
 
+  if last == @last { return }
+  @draft = none
   while edit @segments.last() is some(segment) and segment.end > last {
     segment.entries.truncate(segment.entries.partition_point(entry => entry.number <= last))
     if not segment.entries.is_empty() { break }
@@ -132,8 +169,9 @@ pub fn Log.accept(edit self, stretch: Stretch) -> Bool {
   fresh = stretch.entries.filter(entry => entry.number > shared_end)
   if fresh.size < stretch.through - shared_end { @horizon = max(@horizon, stretch.horizon) }
   @truncate(shared_end)
+  @continue_in(stretch.term)
   for entry in take fresh { @store(entry) }
-  @extend_to(stretch.through, stretch.term)
+  @skip_to(stretch.through)
   true
 }
 
@@ -141,4 +179,40 @@ pub fn Log.accept(edit self, stretch: Stretch) -> Bool {
 fn Log.shared_end(self, stretch: Stretch) -> Int {
   first = stretch.after.number + 1
   if @term_at(first) == stretch.term { @end_of_term(first) } else { stretch.after.number }
+}
+
+// The first half of a rewrite. It leaves the log as it was, so a power cut here does no harm.
+pub fn Log.write_draft(edit self, at: Int, discard: Set<Int>) {
+  require 0 <= at < @segments.size, @segments[at].end <= @applied
+  claim @segments == old @segments
+  claim @draft is some(draft)
+    and draft.at == at
+    and draft.entries == @segments[at].entries.filter(entry => not discard.has(entry.number))
+
+  @draft = Draft {
+    at,
+    entries: @segments[at].entries.filter(entry => not discard.has(entry.number)),
+  }
+}
+
+// The second half, which stands for renaming the draft over its segment.
+pub fn Log.install_draft(edit self) {
+  claim old @draft is some(draft)
+    and @segments.size == (old @segments).size
+    and every at in 0..@segments.size {
+      @segments[at].entries
+        == if at == draft.at { draft.entries } else { (old @segments)[at].entries }
+    }
+
+  claim @horizon >= @applied and @horizon >= old @horizon
+
+  draft = @draft.take() else panic("a draft has been written")
+  @segments[draft.at].entries = draft.entries
+  @horizon = max(@horizon, @applied)
+}
+
+// Clears up after a pass of cleaning, whether it finished or was interrupted.
+pub fn Log.remove_leftovers(edit self) {
+  @draft = none
+  @segments.retain(segment => not segment.entries.is_empty())
 }
