@@ -8,7 +8,8 @@ pub type Pass {
   next: Int = 0,  // The index of the oldest segment that the pass hasn't dealt with.
 }
 
-pub fn Pass.new(log: Log, all_applied: Int, sparse_percent: Percent) -> Pass {
+pub fn Pass.new(edit log: Log, all_applied: Int, sparse_percent: Percent) -> Pass {
+  log.remove_leftovers()  // An earlier pass's draft mustn't be taken for one of this pass's.
   policy = Policy { segment_size: log.segment_size, sparse_percent }
   Pass { discard: plan(log.entries(0, log.applied), log.applied, all_applied, policy) }
 }

@@ -17,7 +17,7 @@ const b = word(1, 2)
 
 test "each rewrite is a draft and then a swap, oldest first" {
   var log = applied_log([:set(a, "X"), :set(b, "X"), :set(a, "Y"), :delete(a), :set(b, "Y")])
-  var pass = Pass(log, all_applied: 5, sparse_percent: 50), states = List<List<List<Int>>>()
+  var pass = Pass(edit log, all_applied: 5, sparse_percent: 50), states = List<List<List<Int>>>()
   while pass.step(edit log) { states.push(numbers(log)) }
   expect states == [[[1, 2], [3, 4], [5]], [[], [3, 4], [5]], [[], [3, 4], [5]], [[], [], [5]]]
   expect numbers(log) == [[5]] and log.horizon == 5
@@ -26,7 +26,7 @@ test "each rewrite is a draft and then a swap, oldest first" {
 test "an entry that isn't committed overrides nothing" {
   var log = applied_log([:set(a, "X"), :set(b, "X")])
   log.append(1, :reset(1))
-  expect not Pass(log, all_applied: 2, sparse_percent: 1).step(edit log)
+  expect not Pass(edit log, all_applied: 2, sparse_percent: 1).step(edit log)
   expect numbers(log) == [[1, 2], [3]] and log.horizon == 0
 }
 
@@ -36,7 +36,7 @@ test "a draft is written again if a new leader truncates the log meanwhile" {
   log.append(1, :reset(1))
   leader.append(2, :begin_term)
 
-  var pass = Pass(log, all_applied: 2, sparse_percent: 50)
+  var pass = Pass(edit log, all_applied: 2, sparse_percent: 50)
   expect pass.step(edit log) and log.accept(leader.stretch(2, 9))
   while pass.step(edit log) {}
   expect numbers(log) == [[2], [3]]
@@ -56,7 +56,7 @@ test "the labels survive any mix of edits, cleaning and power cuts" (steps: List
       }
       :all_catch_up => all_applied = log.applied
       :clean | :clean_twice => for _ in 0..if step == :clean { 1 } else { 2 } {
-        var running = pass else Pass(log, all_applied, sparse_percent: 50)
+        var running = pass else Pass(edit log, all_applied, sparse_percent: 50)
         pass = if running.step(edit log) { running } else { none }
       }
       :power_cut => {

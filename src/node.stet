@@ -1,16 +1,24 @@
 // The rules that each node follows. Elections and replication are Raft's, over logs with gaps. A
 // node uses no ports: it's given ticks and messages, and returns the messages to send.
 import random
-import ./edits { Edit }
+import ./cleaning { Pass }
+import ./edits { Edit, Word }
 import ./labels { Labels, replay }
 import ./log { Log, Position, Positive, Stretch }
+import ./obsolete { Percent }
 
 const heartbeat_ticks = 5
 const min_election_ticks = 30
 const max_election_ticks = 60
 
 // The members are numbered from 1.
-pub data Config { members: Positive, segment_size: Positive, batch_size: Positive }
+pub data Config {
+  members: Positive,
+  segment_size: Positive,
+  batch_size: Positive,
+  sparse_percent: Percent = 50,
+  cleans_itself: Bool = false,  // Otherwise a node only cleans when it's told to.
+}
 
 pub data Message { from: Int, to: Int, term: Int, body: Body }
 
@@ -21,7 +29,10 @@ pub type Body =
   | accepted(through: Int, applied: Int)
   | refused(applied: Int)
 
-pub data Append { stretch: Stretch, applied: Int }
+pub data Append { stretch: Stretch, applied: Int, all_applied: Int }
+
+// A label is exact as of an entry. A refusal says which entry the node has to reach.
+pub type Reading = served(label: Text?, as_of: Int) | partway(until: Int)
 
 // What a leader knows of a follower.
 data Progress {
@@ -47,6 +58,10 @@ pub type Node {
   labels: Labels = Labels.new(),
   role: Role = :follower,
   ticks_to_election: Int = 0,
+  all_applied: Int = 0,  // Every member is known to have applied this much, and to have it on disk.
+  pass: Pass? = none,
+  progress_at_last_pass: Int = 0,
+  entries_at_last_pass: Int = 0,
 }
 
 // Node 1 stands at its first tick, so that a new cluster's leader is predictable.
@@ -59,6 +74,7 @@ pub fn Node.new(id: Int, config: Config, rng: random.Rng) -> Node {
 // Starts again from what's on disk.
 pub fn Node.restart(edit self) {
   self = Node { id: @id, config: @config, rng: @rng, term: @term, voted_for: @voted_for, log: @log }
+  @log.remove_leftovers()
   @labels = replay(@log.entries(0, @log.applied))
   @postpone_election()
 }
@@ -75,7 +91,23 @@ pub fn Node.propose(edit self, take change: Edit) -> Position? {
   @log.position(@log.last)
 }
 
+pub fn Node.read(self, word: Word) -> Reading {
+  claim (result is :partway(_)) == (@log.applied < @log.horizon)
+
+  if @log.is_partway() { :partway(@log.horizon) } else { :served(@labels.get(word), @log.applied) }
+}
+
+// Every label, in the order of the corpus. This is a read too, so it's none while partway.
+pub fn Node.read_all(self) -> List<(Word, Text)>? {
+  claim (result is none) == (@log.applied < @log.horizon)
+
+  if @log.is_partway() { none } else { @labels.list() }
+}
+
 pub fn Node.tick(edit self) -> List<Message> {
+  if @is_cleaning_due() { @start_cleaning() }
+  @continue_cleaning()
+
   if @is_leader() { return @replicate() }
   @ticks_to_election -= 1
   if @ticks_to_election > 0 { [] } else { @stand_for_election() }
@@ -108,6 +140,33 @@ fn Node.others(self) -> List<Int> {
 }
 
 fn Node.majority(self) -> Int { @config.members / 2 + 1 }
+
+// Cleaning
+
+pub fn Node.is_cleaning(self) -> Bool { @pass is not none }
+
+pub fn Node.start_cleaning(edit self) {
+  @pass = Pass(edit @log, @all_applied, @config.sparse_percent)
+  @progress_at_last_pass = @progress()
+}
+
+// Makes the pass's next write, if there is a pass.
+pub fn Node.continue_cleaning(edit self) {
+  if edit @pass is some(pass) and not pass.step(edit @log) {
+    @pass = none
+    @entries_at_last_pass = @log.entry_count()
+  }
+}
+
+// Entries become obsolete as this node applies more, and as the slowest member does.
+fn Node.progress(self) -> Int { @log.applied + @all_applied }
+
+// A pass reads the whole log, so it waits for progress in proportion to the log's size.
+fn Node.is_cleaning_due(self) -> Bool {
+  @config.cleans_itself
+    and not @is_cleaning()
+    and @progress() - @progress_at_last_pass >= max(@config.segment_size, @entries_at_last_pass / 2)
+}
 
 // Elections
 
@@ -158,6 +217,7 @@ fn Node.follow(edit self, append: Append) -> Body {
   @postpone_election()
   if not @log.accept(append.stretch) { return :refused(@log.applied) }
 
+  @all_applied = max(@all_applied, append.all_applied)
   @apply_through(min(append.applied, append.stretch.through))
   :accepted(append.stretch.through, @log.applied)
 }
@@ -173,6 +233,7 @@ fn Node.apply_through(edit self, committed: Int) {
 fn Node.replicate(edit self) -> List<Message> {
   var messages = List<Message>()
   :leader(followers) = edit @role else return messages
+  @all_applied = max(@all_applied, applied_by_all(@log.applied, followers))
   for member, edit progress in followers {
     progress.ticks_to_send -= 1
     if progress.ticks_to_send > 0 { continue }
@@ -181,6 +242,7 @@ fn Node.replicate(edit self) -> List<Message> {
     append = Append {
       stretch: @log.stretch(progress.sent_after, @config.batch_size),
       applied: @log.applied,
+      all_applied: @all_applied,
     }
 
     messages.push(Message { from: @id, to: member, term: @term, body: :append(append) })
@@ -226,4 +288,14 @@ fn Node.commit(edit self) {
     @apply_through(committed)
     @send_soon()
   }
+}
+
+// A member that hasn't answered this leader counts as having applied nothing.
+fn applied_by_all(own: Int, followers: Map<Int, Progress>) -> Int {
+  claim result <= own and every _, progress in followers { result <= progress.applied }
+  claim result == own or any _, progress in followers { result == progress.applied }
+
+  var least = own
+  for _, progress in followers { least = min(least, progress.applied) }
+  least
 }

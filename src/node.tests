@@ -88,3 +88,85 @@ test "an older term's entry isn't committed just because a majority has it" {
   for _ in 0..2 { trio.heartbeat(1, [2]) }
   expect trio.node(2).log.last == 2 and trio.node(1).log.applied == 1
 }
+
+const b = word(1, 2)
+
+fn Trio.clean(edit self, id: Int) {
+  @node(id).start_cleaning()
+  while @node(id).is_cleaning() { @node(id).continue_cleaning() }
+}
+
+fn Trio.numbers(self, id: Int) -> List<Int> {
+  @node(id).log.entries(0, @node(id).log.last).map(entry => entry.number)
+}
+
+test "a deletion is kept until the last member has applied it" {
+  var trio = Trio()
+  trio.write(1, :set(a, "X"), [2, 3])
+  trio.write(1, each(:delete(a), :reset(1)), [2])
+  trio.write(1, :set(b, "Y"), [2])
+  for id in [1, 2] {
+    trio.clean(id)
+    expect trio.numbers(id) == [3, 4]
+  }
+
+  trio.replicate(1, [2, 3])
+  for id in [1, 2, 3] {
+    trio.clean(id)
+    trio.node(id).restart()
+    expect trio.numbers(id) == [4] and trio.node(id).read_all() == [(b, "Y")]
+  }
+}
+
+// Node 3 has missed entries 2 to 5, and has just been sent 3. Entry 2 was overridden by 5.
+fn with_third_partway() -> Trio {
+  var trio = Trio()
+  changes: List<Edit> = [:set(a, "X"), :set(b, "X"), :set(word(2, 1), "X"), :set(a, "Y")]
+  for change in changes { trio.write(1, change, [2]) }
+  trio.clean(1)
+  trio.heartbeat(1, [3])
+  expect trio.numbers(3) == [1, 3]
+  trio
+}
+
+test "a follower refuses reads until it has the entry that explains a gap, even after a restart" {
+  var trio = with_third_partway()
+  if each(true, false) { trio.node(3).restart() }
+  expect trio.node(3).read(a) == :partway(5) and trio.node(3).read_all() is none
+
+  // Entry 4 comes with no gap, but the stretch isn't over.
+  trio.heartbeat(1, [3])
+  expect trio.node(3).read(a) == :partway(5)
+  trio.heartbeat(1, [3])
+  expect trio.node(3).read(a) == :served("Y", 5)
+}
+
+test "a follower stays partway under a new leader whose own log has no gaps" {
+  var trio = with_third_partway()
+  trio.elect(2, [1])
+  while trio.node(3).log.applied < 5 {
+    expect trio.node(3).read(a) == :partway(5)
+    trio.heartbeat(2, [1, 3])
+  }
+
+  expect trio.node(3).read(a) == :served("Y", 5)
+}
+
+test "a leader that was sent gaps passes their horizon on" {
+  var trio = Trio()
+  changes: List<Edit> = [:set(a, "X"), :set(b, "X"), :set(a, "Y")]
+  for change in changes { trio.write(1, change, [2]) }
+  trio.clean(1)
+  trio.replicate(1, [3])
+  expect trio.node(3).log.stretch(1, 1) is Stretch { through: 3, horizon: 4, .. }
+}
+
+test "a pass that starts over doesn't install the last one's draft" {
+  var trio = Trio()
+  trio.write(1, :set(a, "X"), [2, 3])
+  trio.node(1).start_cleaning()
+  trio.node(1).continue_cleaning()
+  expect trio.node(1).log.draft is not none
+  trio.node(1).start_cleaning()
+  expect trio.node(1).log.draft is none
+}
