@@ -58,7 +58,8 @@ pub type Node {
   labels: Labels = Labels.new(),
   role: Role = :follower,
   ticks_to_election: Int = 0,
-  all_applied: Int = 0,  // Every member is known to have applied this much, and to have it on disk.
+  // Every member is known to have applied this much, and to have it on disk.
+  pub readonly all_applied: Int = 0,
   pass: Pass? = none,
   progress_at_last_pass: Int = 0,
   entries_at_last_pass: Int = 0,

@@ -1,0 +1,166 @@
+// The simulator: nodes on a network, with a client that can reach any node that's running.
+import random
+import ./edits { Edit, Word }
+import ./history { History }
+import ./labels { replay }
+import ./log { Position }
+import ./network { Network, Weather }
+import ./node { Config, Node, Reading }
+
+// How long the simulator waits with nothing being applied before it concludes that nothing will be.
+const patience_ticks = 2000
+
+// An isolated node keeps running, but no messages reach it or leave it. An offline one has no
+// power.
+pub type Presence = online | isolated | offline
+
+// A node has disagreed with the full log, which only a bug in the rules could cause.
+pub type Mismatch = read(node: Int, as_of: Int) | labels(node: Int, as_of: Int)
+
+pub type Submission = confirmed(number: Int) | undecided | no_leader
+
+pub type Cluster {
+  pub readonly nodes: List<Node>,
+  presences: List<Presence>,
+  network: Network,
+  pub readonly history: History = History.new(),
+}
+
+pub fn Cluster.new(config: Config, weather: Weather, seed: Int) -> Cluster {
+  Cluster {
+    nodes: List.filled_by(config.members, at => Node(at + 1, config, random.stream(seed, at + 1))),
+    presences: List.filled(config.members, Presence.online),
+    network: Network(weather, random.stream(seed, 0)),
+  }
+}
+
+pub fn Cluster.node(self, id: Int) -> read Node { @nodes[id - 1] }
+
+pub fn Cluster.presence(self, id: Int) -> Presence { @presences[id - 1] }
+
+pub fn Cluster.set_presence(edit self, id: Int, presence: Presence) {
+  if presence == :offline { @nodes[id - 1].restart() }  // It keeps only what's on its disk.
+  @presences[id - 1] = presence
+}
+
+// Of the nodes that think they lead, the one with the latest term.
+pub fn Cluster.leader(self) -> Int? {
+  latest = try @nodes.max_by(node => (node.is_leader(), node.term))
+  if latest.is_leader() { latest.id } else { none }
+}
+
+pub fn Cluster.tick(edit self) {
+  for message in @network.tick() {
+    if @presence(message.to) != :online { continue }
+    edit node = @nodes[message.to - 1]
+    if node.receive(message) is some(reply) { @network.send(reply) }
+    @history.record(node.log)
+  }
+
+  for at, edit node in @nodes {
+    if @presences[at] == :offline { continue }
+    messages = node.tick()
+    @history.record(node.log)
+    if @presences[at] == :online {
+      for message in take messages { @network.send(message) }
+    }
+  }
+}
+
+// Hands an edit to the leader, if there is one, without waiting.
+pub fn Cluster.offer(edit self, change: Edit) -> Position? {
+  edit leader = @nodes[(try @leader()) - 1]
+  position = leader.propose(change)
+  @history.record(leader.log)
+  position
+}
+
+// Waits for an edit to be committed. It's only offered again once it's certain to have been lost.
+pub fn Cluster.submit(edit self, change: Edit) -> Submission {
+  var offered: Position? = none
+  for _ in 0..patience_ticks {
+    if offered is none { offered = @offer(change) }
+    if offered is some(position) {
+      match @history.outcome(position) {
+        :confirmed => return :confirmed(position.number)
+        :lost => offered = none
+        :undecided => {}
+      }
+    }
+
+    @tick()
+  }
+
+  if offered is none { :no_leader } else { :undecided }
+}
+
+// Runs until the online nodes have caught up. Returns false if they stop making progress first.
+pub fn Cluster.settle(edit self) -> Bool {
+  var idle_ticks = 0
+  while not @is_settled() {
+    if idle_ticks == patience_ticks { return false }
+    before = @progress()
+    @tick()
+    idle_ticks = if @progress() == before { idle_ticks + 1 } else { 0 }
+  }
+
+  true
+}
+
+fn Cluster.progress(self) -> Int { @nodes.sum(node => node.log.applied + node.log.last) }
+
+// If every member is online, each also has to have heard that all the others have caught up.
+fn Cluster.is_settled(self) -> Bool {
+  leader = @leader() else return false
+  last = @node(leader).log.last
+  is_everyone_online = @presences.all(presence => presence == :online)
+  @presence(leader) == :online and @nodes.all(node => {
+    @presence(node.id) != :online
+      or (node.log.applied == last and (node.all_applied == last or not is_everyone_online))
+  })
+}
+
+// Runs a whole pass of cleaning, while no time passes.
+pub fn Cluster.clean(edit self, id: Int) {
+  edit node = @nodes[id - 1]
+  node.start_cleaning()
+  while node.is_cleaning() { node.continue_cleaning() }
+}
+
+// Starts a pass, and cuts the power briefly after this many writes. Returns false if the pass had
+// ended by then.
+pub fn Cluster.interrupt_cleaning(edit self, id: Int, writes: Int) -> Bool {
+  edit node = @nodes[id - 1]
+  node.start_cleaning()
+  for _ in 0..writes {
+    if not node.is_cleaning() { break }
+    node.continue_cleaning()
+  }
+
+  was_cleaning = node.is_cleaning()
+  node.restart()
+  was_cleaning
+}
+
+// Returns none if the node is offline.
+pub fn Cluster.read(self, id: Int, word: Word) -> Reading? {
+  if @presence(id) == :offline { return none }
+  reading = @node(id).read(word)
+  if reading is :served(label, as_of) and label != @history.label(word, as_of) {
+    fail Mismatch.read(id, as_of)
+  }
+
+  reading
+}
+
+// Checks each node's labels, and a replay of its log, against the full log.
+pub fn Cluster.check_labels(self) {
+  for node in @nodes {
+    in_memory = node.read_all() else continue
+    applied = node.log.applied
+    expected = @history.labels(applied)
+    if in_memory != expected or replay(node.log.entries(0, applied)).list() != expected {
+      fail Mismatch.labels(node.id, applied)
+    }
+  }
+}

@@ -1,0 +1,128 @@
+import ./edits { Entry }
+import ./model { labels_of, word }
+
+const a = word(1, 1)
+
+fn three_nodes() -> Cluster {
+  Cluster(Config { members: 3, segment_size: 2, batch_size: 2 }, Weather {}, 1)
+}
+
+test "an edit that an isolated leader took is offered again to the next one, and committed once" {
+  var cluster = three_nodes()
+  expect cluster.settle() and cluster.leader() == 1
+  cluster.set_presence(1, :isolated)
+  expect cluster.submit(:set(a, "X")) == :confirmed(3)
+  cluster.set_presence(1, :online)
+  expect cluster.settle()
+  expect cluster.history.entries.count(entry => entry.change == :set(a, "X")) == 1
+  expect cluster.read(1, a) == :served("X", 3)
+}
+
+test "nothing is confirmed without a majority" {
+  var cluster = three_nodes()
+  expect cluster.settle()
+  for id in [2, 3] { cluster.set_presence(id, :offline) }
+  expect cluster.submit(:reset(1)) == :undecided and not cluster.settle()
+  cluster.set_presence(1, :offline)
+  expect cluster.submit(:reset(1)) == :no_leader and cluster.read(1, a) is none
+}
+
+// Checks the rules in NOTES.md against the model. `confirmed` has the edits that the client was
+// told of.
+fn expect_rules(cluster: Cluster, confirmed: [Entry]) {
+  full = cluster.history.entries
+  expect confirmed.all(entry => full[entry.number - 1] == entry)
+
+  slowest = cluster.nodes.map(node => node.log.applied).min() else panic("there are nodes")
+  for node in cluster.nodes {
+    applied = node.log.applied
+    stored = node.log.entries(0, applied)
+    expect stored.all(entry => entry == full[entry.number - 1])
+    expect full[slowest..applied].all(entry => {
+      entry.change is :set(_, _) | :begin_term or stored.has(entry)
+    })
+
+    if node.read_all() is some(served) {
+      expect served == labels_of(full[..applied])
+      expect labels_of(stored) == served
+    }
+
+    // Even a node that's partway will be right once it has the rest.
+    expect labels_of(stored + full[applied..]) == labels_of(full)
+  }
+}
+
+fn random_edit(edit rng: random.Rng, label: Int) -> Edit {
+  target = word(rng.between(1, 3), rng.between(1, 3))
+  match rng.below(10) {
+    0 => :reset(target.sentence)
+    1..=3 => :delete(target)
+    else => :set(target, "L{label}")
+  }
+}
+
+// Any node may fail at any time, so there's often no majority. Returns how often a node was
+// partway.
+fn run_storm(seed: Int) -> Int {
+  var rng = random.new(seed)
+  config = Config {
+    members: rng.between(1, 5),
+    segment_size: rng.between(1, 6),
+    batch_size: rng.between(1, 4),
+    sparse_percent: rng.between(0, 100),
+    cleans_itself: rng.chance(0.8),
+  }
+
+  weather = Weather { loss_percent: rng.below(30), repeat_percent: rng.below(30) }
+  var cluster = Cluster(config, weather, seed)
+  var waiting = List<(Position, Edit)>(), confirmed = List<Entry>(), partway_count = 0
+  for now in 0..1000 {
+    id = rng.between(1, config.members)
+    match rng.below(200) {
+      0 => cluster.set_presence(id, :offline)
+      1 => cluster.set_presence(cluster.leader() else id, :isolated)
+      2..=7 => cluster.set_presence(id, :online)
+      8 | 9 => _ = cluster.interrupt_cleaning(id, rng.below(6))
+      10..=13 => cluster.clean(id)
+      14..=50 => {
+        // Each node that thinks it leads takes edits, so deposed leaders compete with the real one.
+        change = random_edit(edit rng, now)
+        if cluster.nodes[id - 1].propose(change) is some(position) {
+          waiting.push((position, change))
+        }
+
+        cluster.history.record(cluster.node(id).log)
+        if cluster.offer(change) is some(position) { waiting.push((position, change)) }
+      }
+      else => {}
+    }
+
+    cluster.tick()
+    for (position, change) in waiting {
+      if cluster.history.outcome(position) == :confirmed {
+        confirmed.push(Entry { number: position.number, change })
+      }
+    }
+
+    waiting.retain(((position, _)) => cluster.history.outcome(position) == :undecided)
+    expect_rules(cluster, confirmed)
+    partway_count += cluster.nodes.count(node => node.log.is_partway())
+  }
+
+  for id in 1..=config.members { cluster.set_presence(id, :online) }
+  expect cluster.settle()
+  for id in 1..=config.members {
+    cluster.clean(id)
+    expect cluster.node(id).read_all() == labels_of(cluster.history.entries)
+  }
+
+  expect_rules(cluster, confirmed)
+  partway_count
+}
+
+test "the rules hold after every tick of a storm, and all nodes agree once it's over" {
+  set_time_limit(120s)
+  var partway_count = 0
+  for seed in 0..200 { partway_count += run_storm(seed) }
+  expect partway_count > 1000  // The storms do reach the case that matters.
+}
