@@ -15,7 +15,7 @@ const patience_ticks = 2000
 pub type Presence = online | isolated | offline
 
 // A node has disagreed with the full log, which only a bug in the rules could cause.
-pub type Mismatch = read(node: Int, as_of: Int) | labels(node: Int, as_of: Int)
+pub data Mismatch { node: Int, as_of: Int }
 
 pub type Submission = confirmed(number: Int) | undecided | no_leader
 
@@ -147,7 +147,7 @@ pub fn Cluster.read(self, id: Int, word: Word) -> Reading? {
   if @presence(id) == :offline { return none }
   reading = @node(id).read(word)
   if reading is :served(label, as_of) and label != @history.label(word, as_of) {
-    fail Mismatch.read(id, as_of)
+    fail Mismatch { node: id, as_of }
   }
 
   reading
@@ -160,7 +160,7 @@ pub fn Cluster.check_labels(self) {
     applied = node.log.applied
     expected = @history.labels(applied)
     if in_memory != expected or replay(node.log.entries(0, applied)).list() != expected {
-      fail Mismatch.labels(node.id, applied)
+      fail Mismatch { node: node.id, as_of: applied }
     }
   }
 }

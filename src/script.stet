@@ -1,0 +1,71 @@
+// Reads a script, which has one command on each line.
+import ./edits { Edit, Word }
+
+pub type Command =
+  | submit(Edit)
+  | read(node: Int, Word)
+  | offline(node: Int)
+  | isolate(node: Int)
+  | online(node: Int)
+  | clean(node: Int?)  // With no node, each in turn.
+  | interrupt(node: Int, writes: Int)
+  | wait(ticks: Int)
+  | settle
+  | show(node: Int)
+
+pub table Problem | message: LogLine {
+  unknown_command | "unknown command, or the wrong number of arguments"
+  bad_number      | "expected a whole number from 0 to 2^63 - 1"
+  unknown_node    | "no node has that number"
+}
+
+pub data BadLine { number: Int, problem: Problem }
+
+// Only a whole line can be a comment, since # is a label in some tag sets.
+pub fn parse(script: Str, members: Int) -> List<Command> {
+  var commands = List<Command>()
+  for at, line in script.lines() {
+    if line.is_blank() or line.trim_start().starts_with("#") { continue }
+    command = parse_command(line, members) catch problem {
+      fail BadLine { number: at + 1, problem }
+    }
+
+    commands.push(command)
+  }
+
+  commands
+}
+
+fn parse_command(line: Str, members: Int) -> Command {
+  match line.words().list() {
+    ["set", sentence, position, label] => :submit(:set(parse_word(sentence, position), label))
+    ["delete", sentence, position] => :submit(:delete(parse_word(sentence, position)))
+    ["reset", sentence] => :submit(:reset(parse_number(sentence)))
+    ["read", node, sentence, position] =>
+      :read(parse_node(node, members), parse_word(sentence, position))
+    ["offline", node] => :offline(parse_node(node, members))
+    ["isolate", node] => :isolate(parse_node(node, members))
+    ["online", node] => :online(parse_node(node, members))
+    ["clean"] => :clean(none)
+    ["clean", node] => :clean(parse_node(node, members))
+    ["interrupt", node, writes] => :interrupt(parse_node(node, members), parse_number(writes))
+    ["wait", ticks] => :wait(parse_number(ticks))
+    ["settle"] => :settle
+    ["show", node] => :show(parse_node(node, members))
+    else => fail Problem.unknown_command
+  }
+}
+
+fn parse_number(text: Str) -> Int { text.parse_digits(10) else fail Problem.bad_number }
+
+fn parse_word(sentence: Str, position: Str) -> Word {
+  Word { sentence: parse_number(sentence), position: parse_number(position) }
+}
+
+fn parse_node(text: Str, members: Int) -> Int {
+  claim if succeeds { 1 <= result <= members }
+
+  id = parse_number(text)
+  if id < 1 or id > members { fail Problem.unknown_node }
+  id
+}

@@ -1,0 +1,18 @@
+import ./model { word }
+
+expect parse("# a comment\n\n  set 1 2 #\r\nclean", 3)
+  == [:submit(:set(word(1, 2), "#")), :clean(none)]
+
+test "a mistake is reported with its line" {
+  expect parse("settle\n{each("jump", "set 1 2", "set 1 2 A B")}", 3) fails BadLine {
+    number: 2,
+    problem: :unknown_command,
+  }
+
+  expect parse(each("reset -1", "wait x", "delete 1 9223372036854775808"), 3) fails BadLine {
+    number: 1,
+    problem: :bad_number,
+  }
+
+  expect parse(each("show 0", "read 4 1 1"), 3) fails BadLine { number: 1, problem: :unknown_node }
+}

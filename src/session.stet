@@ -1,0 +1,70 @@
+// Carries out a script's commands on a cluster.
+import ./cluster { Cluster }
+import ./edits { Edit, Word }
+import ./report
+import ./script { Command }
+
+// Returns what the command prints.
+pub fn perform(edit cluster: Cluster, command: Command) -> Text {
+  match command {
+    :submit(change) => return submit(edit cluster, change)
+    :read(id, word) => return read_label(cluster, id, word)
+    :offline(id) => cluster.set_presence(id, :offline)
+    :isolate(id) => cluster.set_presence(id, :isolated)
+    :online(id) => cluster.set_presence(id, :online)
+    :clean(some(id)) => return clean(edit cluster, id)
+    :clean(none) => return clean_all(edit cluster)
+    :interrupt(id, writes) => return interrupt(edit cluster, id, writes)
+    :wait(ticks) => for _ in 0..ticks { cluster.tick() }
+    :settle => if not cluster.settle() { return "the cluster didn't settle\n" }
+    :show(id) => return report.segments(cluster.node(id))
+  }
+
+  ""
+}
+
+fn submit(edit cluster: Cluster, change: Edit) -> Text {
+  described = report.describe(change)
+  match cluster.submit(change) {
+    :confirmed(number) => "entry {number}: {described}\n"
+    :undecided => "not confirmed, but may still take effect: {described}\n"
+    :no_leader => "refused, as there's no leader: {described}\n"
+  }
+}
+
+fn read_label(cluster: Cluster, id: Int, word: Word) -> Text {
+  reading = cluster.read(id, word) else return is_offline(id)
+  asked = "{word.sentence} {word.position}"
+  match reading {
+    :served(some(label), as_of) => "node {id} reads {asked} as of entry {as_of}: {label}\n"
+    :served(none, as_of) => "node {id} reads {asked} as of entry {as_of}: no label\n"
+    :partway(until) => "node {id} won't read {asked}: {report.partway(until)}\n"
+  }
+}
+
+fn clean(edit cluster: Cluster, id: Int) -> Text {
+  if cluster.presence(id) == :offline { return is_offline(id) }
+  before = cluster.node(id).log.entry_count()
+  cluster.clean(id)
+  "node {id} cleaned: {discarded(cluster, id, before)}\n"
+}
+
+fn clean_all(edit cluster: Cluster) -> Text {
+  var text = ""
+  for id in 1..=cluster.nodes.size { text.add(clean(edit cluster, id)) }
+  text
+}
+
+fn interrupt(edit cluster: Cluster, id: Int, writes: Int) -> Text {
+  if cluster.presence(id) == :offline { return is_offline(id) }
+  before = cluster.node(id).log.entry_count()
+  moment = if cluster.interrupt_cleaning(id, writes) { "while" } else { "after" }
+  "node {id} lost power {moment} cleaning: {discarded(cluster, id, before)}\n"
+}
+
+fn discarded(cluster: Cluster, id: Int, before: Int) -> Text {
+  count = before - cluster.node(id).log.entry_count()
+  "discarded {count.with_commas()} of {before.with_noun("entry", "entries")}"
+}
+
+fn is_offline(id: Int) -> Text { "node {id} is offline\n" }
