@@ -38,8 +38,11 @@ pub fn Cluster.node(self, id: Int) -> read Node { @nodes[id - 1] }
 
 pub fn Cluster.presence(self, id: Int) -> Presence { @presences[id - 1] }
 
+// Cuts a node's power briefly, so that it keeps only what's on its disk.
+pub fn Cluster.restart(edit self, id: Int) { @nodes[id - 1].restart() }
+
 pub fn Cluster.set_presence(edit self, id: Int, presence: Presence) {
-  if presence == :offline { @nodes[id - 1].restart() }  // It keeps only what's on its disk.
+  if presence == :offline { @restart(id) }
   @presences[id - 1] = presence
 }
 

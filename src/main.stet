@@ -9,6 +9,7 @@ import ./obsolete { Percent }
 import ./report
 import ./script { BadLine }
 import ./session
+import ./workload { Workload }
 
 // Simulates replicas of an annotation log that discard superseded entries, without snapshots.
 data Options {
@@ -23,7 +24,8 @@ data Options {
 }
 
 type Mode =
-  | run(Run)  // follow a script, from a file or standard input
+  | run(Run)          // follow a script, from a file or standard input
+  | random(Workload)  // make random edits and reads, while faults come and go
 
 data Run {
   script: cli.File?,
@@ -57,6 +59,15 @@ fn run_script(options: Options, run: Run) {
   print_summary(cluster)
 }
 
+fn run_random(options: Options, load: Workload) {
+  var cluster = options.cluster(cleans_itself: true)
+  tally = workload.run(edit cluster, load, options.seed)
+  print(session.perform(edit cluster, :settle))
+  for id in 1..=options.nodes { cluster.clean(id) }
+  print(report.random_run(cluster, load.edits, tally))
+  print_summary(cluster)
+}
+
 fn print_summary(cluster: Cluster) {
   print(report.summary(cluster))
   cluster.check_labels()
@@ -71,6 +82,7 @@ fn main() -> u8 {
   {
     match options.mode {
       :run(run) => run_script(options, run)
+      :random(load) => run_random(options, load)
     }
   } catch e {
     return match e {

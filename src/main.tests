@@ -72,3 +72,19 @@ test "bad input is refused before anything runs" with scenarios {
     expect run_command("run --nodes 0").exit_code == 2
   })
 }
+
+test "a random run ends with every node agreeing, and its seed repeats it" with scenarios {
+  with_tool(() => {
+    arguments = "random --nodes 5 --edits 2000 --loss 10 --repeats 10"
+    first = run_command(arguments)
+    expect first.exit_code == 0 and first.stdout.contains("Labels of nodes 1, 2, 3, 4, 5 as of")
+    expect run_command(arguments) == first and run_command("{arguments} --seed 2") != first
+  })
+}
+
+test "a random run on a dead network commits nothing, and says so" with scenarios {
+  with_tool(() => {
+    expect run_command("random --edits 10 --loss 100").stdout
+      .starts_with("the cluster didn't settle\nEdits: 10 offered, 0 committed.\n")
+  })
+}

@@ -3,6 +3,7 @@ import unicode
 import ./cluster { Cluster }
 import ./edits { Edit, Entry, Word }
 import ./node { Node }
+import ./workload { Tally }
 
 // The simulated disk takes 8 bytes for a number or a length, and 1 for the kind of edit.
 fn bytes_of(entry: Entry) -> Int {
@@ -34,6 +35,19 @@ pub fn segments(node: Node) -> Text {
   }
 
   text
+}
+
+pub fn random_run(cluster: Cluster, offered: Int, tally: Tally) -> Text {
+  committed = cluster.history.entries.count(entry => entry.change != :begin_term)
+  outages = tally.outages.with_noun("follower", "followers")
+  isolations = tally.isolations.with_noun("leader", "leaders")
+  interruptions = tally.interruptions.with_noun("cleaning", "cleanings")
+  """
+    Edits: {offered.with_commas()} offered, {committed.with_commas()} committed.
+    Faults: {outages} taken offline, {isolations} isolated, {interruptions} interrupted.
+    Reads: {tally.reads_served.with_commas()} served, {tally.reads_refused.with_commas()} refused.
+
+    """
 }
 
 pub fn summary(cluster: Cluster) -> Text {

@@ -1,0 +1,116 @@
+// A random run: one edit and one read in each tick, while faults come and go.
+import cli
+import random
+import ./cluster { Cluster }
+import ./edits { Edit, Word }
+import ./log { Positive }
+
+const tags: List<Text> = ["ADJ", "ADP", "ADV", "AUX", "DET", "NOUN", "PRON", "PROPN", "VERB"]
+
+pub data Workload {
+  edits: Size = 10_000,      // how many edits to offer, one in each tick
+  sentences: Positive = 20,  // how many sentences the corpus has
+  words: Positive = 8,       // how many words each sentence has
+  faults: Size = 30,         // how many rounds to divide the run into, each with one fault
+}
+
+pub Workload is cli.Cli
+
+pub data Tally {
+  outages: Int = 0,
+  interruptions: Int = 0,
+  isolations: Int = 0,
+  reads_served: Int = 0,
+  reads_refused: Int = 0,
+}
+
+// The rounds take these in turn.
+type Fault = follower_offline | cleaning_interrupted | leader_isolated
+
+type Driver {
+  workload: Workload,
+  rng: random.Rng,
+  tally: Tally = Tally {},
+  to_interrupt: Int? = none,  // This node loses power the next time that it's caught cleaning.
+}
+
+// Leaves every node online, though some may still have to catch up.
+pub fn run(edit cluster: Cluster, workload: Workload, seed: Int) -> Tally {
+  _ = cluster.settle()  // If no leader emerges, the edits are refused, and the report shows that.
+
+  var driver = Driver { workload, rng: random.new(seed) }
+  for now in 0..workload.edits {
+    driver.schedule_faults(edit cluster, now)
+    _ = cluster.offer(driver.random_edit())
+    cluster.tick()
+    driver.try_interrupting(edit cluster)
+    driver.try_reading(cluster)
+  }
+
+  restore_all(edit cluster)
+  driver.tally
+}
+
+// A node is away for the first half of a round, and has the second half to catch up.
+fn Driver.schedule_faults(edit self, edit cluster: Cluster, now: Int) {
+  if @workload.faults == 0 { return }
+  round_ticks = @workload.edits.ceil_div(@workload.faults)
+  if now % round_ticks == 0 {
+    restore_all(edit cluster)
+    @begin_fault(edit cluster, Fault.all[now / round_ticks % Fault.all.size])
+  } else if now % round_ticks == round_ticks / 2 {
+    restore_all(edit cluster)
+  }
+}
+
+fn Driver.begin_fault(edit self, edit cluster: Cluster, fault: Fault) {
+  match fault {
+    :follower_offline => {
+      followers = cluster.nodes.filter_map(node => if node.is_leader() { none } else { node.id })
+      cluster.set_presence(@rng.choice(followers) else return, :offline)
+      @tally.outages += 1
+    }
+    :cleaning_interrupted => @to_interrupt = @rng.between(1, cluster.nodes.size)
+    :leader_isolated => {
+      cluster.set_presence(cluster.leader() else return, :isolated)
+      @tally.isolations += 1
+    }
+  }
+}
+
+fn restore_all(edit cluster: Cluster) {
+  for id in 1..=cluster.nodes.size { cluster.set_presence(id, :online) }
+}
+
+fn Driver.try_interrupting(edit self, edit cluster: Cluster) {
+  id = @to_interrupt else return
+  if not cluster.node(id).is_cleaning() or not @rng.chance(0.25) { return }
+  cluster.restart(id)
+  @tally.interruptions += 1
+  @to_interrupt = none
+}
+
+fn Driver.try_reading(edit self, cluster: Cluster) {
+  id = @rng.between(1, cluster.nodes.size)
+  match cluster.read(id, @random_word()) {
+    some(:served(_, _)) => @tally.reads_served += 1
+    some(:partway(_)) => @tally.reads_refused += 1
+    none => {}
+  }
+}
+
+fn Driver.random_word(edit self) -> Word {
+  Word {
+    sentence: @rng.between(1, @workload.sentences),
+    position: @rng.between(1, @workload.words),
+  }
+}
+
+fn Driver.random_edit(edit self) -> Edit {
+  word = @random_word()
+  match @rng.below(100) {
+    0..=1 => :reset(word.sentence)
+    2..=14 => :delete(word)
+    else => :set(word, tags[@rng.below(tags.size)])
+  }
+}
