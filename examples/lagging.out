@@ -17,9 +17,10 @@ node 1 cleaned: discarded 6 of 12 entries
 node 1 has applied 12 of 12
   5-8: 6 delete 1 1 | 8 reset 2
   9-12: 9 set 1 3 VERB | 10 set 2 1 PROPN | 11 set 1 4 ADV | 12 set 1 2 NOUN
-node 3 has applied 8 of 8
+node 3 has applied 9 of 9
   1-4: 1 new leader | 2 set 1 1 DET | 3 set 1 2 VERB | 4 set 2 1 PRON
   5-8: 6 delete 1 1 | 8 reset 2
+  9-12: 9 set 1 3 VERB
 node 3 won't read 1 2: partway through a stretch with gaps, until entry 12
 node 3 reads 1 2 as of entry 12: NOUN
 node 1 cleaned: discarded 2 of 6 entries

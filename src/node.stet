@@ -111,7 +111,8 @@ pub fn Node.tick(edit self) -> List<Message> {
 
   if @is_leader() { return @replicate() }
   @ticks_to_election -= 1
-  if @ticks_to_election > 0 { [] } else { @stand_for_election() }
+  if @ticks_to_election <= 0 { return @stand_for_election() }
+  if @ticks_to_election % heartbeat_ticks == 0 { @ask_for_votes() } else { [] }
 }
 
 // Returns the reply, if there is one.
@@ -187,7 +188,14 @@ fn Node.stand_for_election(edit self) -> List<Message> {
   @role = :candidate(Set())
   @postpone_election()
   @count_vote(@id)
-  @others().map(member => @message(member, :ask_for_vote(@log.position(@log.last))))
+  @ask_for_votes()
+}
+
+// A candidate keeps asking those who haven't voted for it, in case a message was lost.
+fn Node.ask_for_votes(self) -> List<Message> {
+  :candidate(voters) = @role else return []
+  undecided = @others().filter(member => not voters.has(member))
+  undecided.map(member => @message(member, :ask_for_vote(@log.position(@log.last))))
 }
 
 // A gap counts as if its entries were there. The winner has every committed number, so it also has

@@ -62,6 +62,17 @@ test "a node that lacks a committed entry can't be elected" {
   expect not trio.node(3).is_leader()
 }
 
+test "a candidate whose requests were lost asks again in the same term" {
+  var trio = Trio()
+  trio.elect(2, [])
+  for _ in 0..heartbeat_ticks {
+    requests = trio.node(2).tick()
+    trio.exchange(requests, [3])
+  }
+
+  expect trio.node(2).is_leader() and trio.node(2).term == 2
+}
+
 test "a restart forgets neither a vote nor a label" {
   var trio = Trio()
   trio.write(1, :set(a, "X"), [2, 3])
