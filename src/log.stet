@@ -107,10 +107,11 @@ fn Log.continue_in(edit self, term: Int) {
   if @term_at(@last) != term { @terms.push(TermStart { first: @last + 1, term }) }
 }
 
-// Leaves a gap at the end of the log.
-fn Log.skip_to(edit self, last: Int) {
+// Leaves a gap, if the log ends before `last`. The sender's horizon comes with it.
+fn Log.skip_to(edit self, last: Int, horizon: Int) {
   require last >= @last
 
+  if last > @last { @horizon = max(@horizon, horizon) }
   @last = last
 }
 
@@ -160,18 +161,32 @@ pub fn Log.stretch(self, after: Int, limit: Positive) -> Stretch {
 // Copies a leader's stretch into this log, gaps and all. Returns false if the logs differ where it
 // begins.
 pub fn Log.accept(edit self, stretch: Stretch) -> Bool {
+  claim @horizon >= old @horizon
+
+  // The log never grows past a missing entry without taking on the sender's horizon.
+  claim @horizon >= stretch.horizon
+    or every number in old @last + 1..=@last { stretch.entries.any(sent => sent.number == number) }
+
   if @term_at(stretch.after.number) != stretch.after.term { return false }
 
   // What's already here is left alone, so a late message can't bring back a discarded entry.
   shared_end = @shared_end(stretch)
   if shared_end >= stretch.through { return true }
 
-  fresh = stretch.entries.filter(entry => entry.number > shared_end)
-  if fresh.size < stretch.through - shared_end { @horizon = max(@horizon, stretch.horizon) }
   @truncate(shared_end)
   @continue_in(stretch.term)
-  for entry in take fresh { @store(entry) }
-  @skip_to(stretch.through)
+  for entry in stretch.entries {
+    invariant @horizon >= old @horizon
+    invariant @horizon >= stretch.horizon or every number in shared_end + 1..=@last {
+      stretch.entries.any(sent => sent.number == number)
+    }
+
+    if entry.number <= shared_end { continue }
+    @skip_to(entry.number - 1, stretch.horizon)
+    @store(entry)
+  }
+
+  @skip_to(stretch.through, stretch.horizon)
   true
 }
 

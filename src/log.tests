@@ -90,3 +90,11 @@ test "a late message doesn't fill a gap or shorten the log" {
   expect follower.accept(log_of([1, 1]).stretch(0, 9))
   expect follower.numbers() == [[2], [3]] and follower.last == 3
 }
+
+test "a gap from a leader that cleaned earlier doesn't lower the horizon" {
+  leader = log_of([1, 1, 1, 1])
+  var follower = log_of([])
+  expect follower.accept(gapped(log_of([1, 1]), [1], horizon: 9))
+  expect follower.accept(gapped(leader, [3], horizon: 4))
+  expect follower.numbers() == [[2], [4]] and follower.horizon == 9
+}
