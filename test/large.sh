@@ -1,0 +1,12 @@
+#!/bin/sh
+# Long runs of the built program, which exits with 1 if a read or a replay differs from the full log.
+set -eu
+
+# A million revisions of a small corpus leave almost nothing to store.
+"$PROGRAM" random --edits 1000000 --loss 5 --repeats 5 > out
+test "$(grep -c '(99%)' out)" = 3
+grep -q '^Labels of nodes 1, 2, 3 as of' out
+
+# A corpus of 100,000 words.
+"$PROGRAM" random --edits 200000 --sentences 5000 --words 20 > out
+grep -q '^Labels of nodes 1, 2, 3 as of' out
