@@ -13,3 +13,15 @@
 4. An entry keeps its number and its contents through every rewrite.
 5. An edit that was confirmed is never lost, and all replicas agree on which edit has each number.
 6. Once every member is back and connected, they all reach the same labels, and cleaning frees the space of sparse segments.
+
+## Other rules
+- The members are fixed. On a network that loses nothing, node 1 is normally the first leader.
+- Each new leader writes an entry that changes no label, so the first edit is entry 2. Cleaning discards it like any obsolete entry.
+- A segment covers a fixed range of numbers, and is only rewritten once the node has applied that whole range. An empty one is removed, and small ones aren't merged.
+- Any node refuses reads while it's partway, even a new leader or one that has restarted. The report shows no labels for it.
+- A node that restarts forgets what the others have applied, and keeps its deletions until a leader tells it again.
+- In a script, nodes only clean when they're told to, unless `--auto-clean` is given. In a random run they clean by themselves, and once more at the end.
+- A script's edit that a deposed leader lost is submitted again. A random run doesn't retry, so it may commit fewer edits than it offers.
+- The simulator stops waiting for an edit after 2,000 ticks, and for the cluster to settle after 2,000 ticks without progress. It says so and goes on, and the exit code is still 0.
+- A script ends with a `settle`, which leaves offline and isolated nodes as they are.
+- Space is counted for the entries that a node has applied, against the full log up to the same entry. An entry takes 1 byte for its kind, 8 for each number or length, and its label's bytes. Drafts and the list of terms aren't counted.
