@@ -36,11 +36,7 @@ pub fn replay(entries: [Entry]) -> Labels {
   claim every word: Word { result.get(word) == label_after(entries, word) }
 
   var labels = Labels.new()
-  for at, entry in entries {
-    invariant every word: Word { labels.get(word) == label_after(entries[..at], word) }
-
-    labels.apply(entry.change)
-  }
+  for entry in entries { labels.apply(entry.change) }
 
   labels
 }

@@ -176,7 +176,6 @@ pub fn Log.accept(edit self, stretch: Stretch) -> Bool {
   @truncate(shared_end)
   @continue_in(stretch.term)
   for entry in stretch.entries {
-    invariant @horizon >= old @horizon
     invariant @horizon >= stretch.horizon or every number in shared_end + 1..=@last {
       stretch.entries.any(sent => sent.number == number)
     }

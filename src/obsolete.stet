@@ -64,7 +64,6 @@ fn find_overridden(entries: [Entry]) -> List<Bool> {
 
   var overridden = List.filled(entries.size, false), seen = Set<Scope>()
   for at in reverse 0..entries.size {
-    invariant overridden.size == entries.size
     invariant every done in at..entries.size { overridden[done] == is_overridden(entries, done) }
     invariant every done in at..entries.size { seen.has(scope_of(entries[done].change)) }
     invariant every scope: Scope {

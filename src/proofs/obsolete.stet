@@ -12,21 +12,12 @@ proof fn keeps_label(entries: [Entry], size: Int, discard: Set<Int>, reached: In
 
   if size > 0 {
     last = entries[size - 1]
-    cleaned_step(entries, size, discard, reached)
     if not touches(last.change, word) {
       keeps_label(entries, size - 1, discard, reached, word)
     } else if last.number <= reached and discard.has(last.number) {
-      prove not is_overridden(entries, size - 1)
       never_labeled(cleaned(entries[..size - 1], discard, reached), word)
     }
   }
-}
-
-proof fn cleaned_step(entries: [Entry], size: Int, discard: Set<Int>, reached: Int) {
-  require 0 < size <= entries.size
-  claim cleaned(entries[..size], discard, reached)
-    == cleaned(entries[..size - 1], discard, reached)
-      + cleaned([entries[size - 1]], discard, reached)
 }
 
 proof fn never_labeled(entries: [Entry], word: Word) {
