@@ -66,11 +66,11 @@ and 1 if a node ever disagrees with the full log, which would be a bug.
 
 ## What's only tested
 
-That a pass follows its plan in order, that it frees any space, and all that involves several
-nodes: elections, keeping confirmed edits, learning what every member has applied, and that a
-follower's labels are right once it reaches the horizon. Besides cases written by hand, 200 random
-storms of crashes, isolation, lost and repeated messages and interrupted cleaning are compared with
-a plain model after every tick.
+That a pass is given all of the applied entries, follows its plan in order and frees any space. So
+is all that involves several nodes: elections, keeping confirmed edits, learning what every member
+has applied, and that a follower's labels are right once it reaches the horizon. Besides cases
+written by hand, 200 random storms of crashes, isolation, lost and repeated messages and interrupted
+cleaning are compared with a plain model after every tick.
 
 The simulator also keeps the full log, and checks each read that's served, and each replica's
 final labels, against it on every run. A million edits take about 4 seconds on a small corpus, and
