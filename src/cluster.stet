@@ -147,6 +147,11 @@ pub fn Cluster.interrupt_cleaning(edit self, id: Int, writes: Int) -> Bool {
 
 // Returns none if the node is offline.
 pub fn Cluster.read(self, id: Int, word: Word) -> Reading? {
+  // A label that differs from the full log's is never passed on.
+  claim if succeeds and result is some(:served(label, as_of)) {
+    label == @history.label(word, as_of)
+  }
+
   if @presence(id) == :offline { return none }
   reading = @node(id).read(word)
   if reading is :served(label, as_of) and label != @history.label(word, as_of) {
@@ -158,6 +163,13 @@ pub fn Cluster.read(self, id: Int, word: Word) -> Reading? {
 
 // Checks each node's labels, and a replay of its log, against the full log.
 pub fn Cluster.check_labels(self) {
+  claim succeeds == every node in @nodes {
+    if node.read_all() is some(served) {
+      served == @history.labels(node.log.applied)
+        and served == replay(node.log.entries(0, node.log.applied)).list()
+    }
+  }
+
   for node in @nodes {
     in_memory = node.read_all() else continue
     applied = node.log.applied

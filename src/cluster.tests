@@ -27,6 +27,38 @@ test "nothing is confirmed without a majority" {
   expect cluster.submit(:reset(1)) == :no_leader and cluster.read(1, a) is none
 }
 
+fn labeled(label: Str) -> Cluster {
+  var cluster = three_nodes()
+  expect cluster.submit(:set(a, label)) == :confirmed(2) and cluster.settle()
+  cluster
+}
+
+// One node comes from a run in which entry 2 was another edit, as if a bug had changed it.
+fn with_stray_node(id: Int, change: Edit) -> Cluster {
+  var cluster = labeled("X"), other = three_nodes()
+  expect other.submit(change) == :confirmed(2) and other.settle()
+  cluster.nodes[id - 1] = other.node(id)
+  cluster
+}
+
+test "a read that differs from the full log is caught" {
+  cluster = with_stray_node(2, each(:set(a, "wrong"), :delete(a)))
+  expect cluster.read(2, a) fails Mismatch { node: 2, as_of: 2 }
+  expect cluster.read(each(1, 3), a) == :served("X", 2)
+}
+
+test "a read of a label that the full log never had is caught" {
+  cluster = with_stray_node(2, :set(word(2, 2), "X"))
+  expect cluster.read(2, word(2, 2)) fails Mismatch { node: 2, as_of: 2 }
+}
+
+test "final labels that differ from the full log are caught on any node, even one that's away" {
+  id = each(1, 2, 3)
+  var cluster = with_stray_node(id, each(:set(a, "wrong"), :delete(a)))
+  cluster.set_presence(id, each(Presence.all))
+  expect cluster.check_labels() fails mismatch and mismatch == Mismatch { node: id, as_of: 2 }
+}
+
 // Checks the rules in NOTES.md against the model. `confirmed` has the edits that the client was
 // told of.
 fn expect_rules(cluster: Cluster, confirmed: [Entry]) {

@@ -50,6 +50,8 @@ fn Options.cluster(self, cleans_itself: Bool) -> Cluster {
 type NotUtf8 {}
 
 fn run_script(options: Options, run: Run) {
+  claim if succeeds { Cluster.check_labels returned _ }
+
   input = io.reader_or_stdin(run.script?.path()).read_all()
   commands = script.parse(input.utf8() else fail NotUtf8 {}, options.nodes)
 
@@ -60,6 +62,8 @@ fn run_script(options: Options, run: Run) {
 }
 
 fn run_random(options: Options, load: Workload) {
+  claim if succeeds { Cluster.check_labels returned _ }
+
   var cluster = options.cluster(cleans_itself: true)
   tally = workload.run(edit cluster, load, options.seed)
   print(session.perform(edit cluster, :settle))
@@ -78,6 +82,9 @@ fn print(lines: Str) {
 }
 
 fn main() -> u8 {
+  // A disagreement with the full log is never swallowed.
+  claim if Cluster.read failed _ or Cluster.check_labels failed _ { result == 1 }
+
   options = cli.read<Options>("logclean") catch e { return cli.report(e) }
   {
     match options.mode {
