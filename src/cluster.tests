@@ -59,6 +59,30 @@ test "final labels that differ from the full log are caught on any node, even on
   expect cluster.check_labels() fails mismatch and mismatch == Mismatch { node: id, as_of: 2 }
 }
 
+// Only a restart makes a settled node forget what the others have applied.
+fn has_restarted(node: Node) -> Bool {
+  node.all_applied == 0 and not node.is_leader() and not node.is_cleaning()
+}
+
+test "an interruption restarts the node after that many writes, even if the pass has ended" {
+  var cluster = labeled("X")
+  expect cluster.node(1).is_leader() and cluster.node(1).all_applied == 2
+
+  // The pass drafts one segment, swaps it in, and clears up.
+  writes = each(0, 1, 2, 3, 99)
+  expect cluster.interrupt_cleaning(1, writes) == (writes < 3)
+  expect cluster.nodes.map(has_restarted) == [true, false, false]
+  expect cluster.node(1).log.entry_count() == if writes < 2 { 2 } else { 1 }
+  expect cluster.node(1).log.draft is none and cluster.read(1, a) == :served("X", 2)
+}
+
+test "going offline restarts a node, and being isolated doesn't" {
+  var cluster = labeled("X")
+  presence = each(Presence.all)
+  cluster.set_presence(2, presence)
+  expect cluster.nodes.map(has_restarted) == [false, presence == :offline, false]
+}
+
 // Checks the rules in NOTES.md against the model. `confirmed` has the edits that the client was
 // told of.
 fn expect_rules(cluster: Cluster, confirmed: [Entry]) {

@@ -22,3 +22,39 @@ test "a run may have no edits, no faults, or more faults than edits" {
   expect cluster.settle()
   cluster.check_labels()
 }
+
+test "an interruption is counted exactly when a node that's cleaning is restarted" {
+  var cluster = Cluster(Config { ..config, members: 1 }, Weather {}, 1)
+  expect cluster.settle()
+  var driver = Driver { workload: Workload {}, rng: random.new(each(0..10)), to_interrupt: 1 }
+  for _ in 0..100 { driver.try_interrupting(edit cluster) }
+  expect driver.tally.interruptions == 0 and cluster.node(1).is_leader()
+
+  while not cluster.node(1).is_cleaning() {
+    _ = cluster.offer(:reset(1))
+    cluster.tick()
+  }
+
+  for _ in 0..100 {
+    driver.try_interrupting(edit cluster)
+    is_untouched = driver.tally.interruptions == 0
+    expect cluster.node(1).is_cleaning() == is_untouched
+    expect cluster.node(1).is_leader() == is_untouched
+  }
+
+  expect driver.tally.interruptions == 1 and driver.to_interrupt is none
+}
+
+test "an outage or an isolation is counted exactly when a node is taken away" {
+  var cluster = Cluster(Config { ..config, members: 2 }, Weather {}, 1)
+  var driver = Driver { workload: Workload {}, rng: random.new(each(0..10)) }
+  driver.begin_fault(edit cluster, :leader_isolated)  // There's no leader yet.
+  expect driver.tally == Tally {} and cluster.settle()
+
+  driver.begin_fault(edit cluster, :follower_offline)
+  expect cluster.presence(1) == :online and cluster.presence(2) == :offline
+  expect driver.tally == Tally { outages: 1 }
+
+  driver.begin_fault(edit cluster, :leader_isolated)
+  expect cluster.presence(1) == :isolated and driver.tally == Tally { outages: 1, isolations: 1 }
+}
