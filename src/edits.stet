@@ -44,3 +44,18 @@ pub spec fn is_in_order(entries: [Entry]) -> Bool {
     every i in 0..j { entries[i].number < entries[j].number }
   }
 }
+
+// The entries above `after` and up to `through`.
+pub spec fn between(entries: [Entry], after: Int, through: Int) -> [Entry] {
+  entries.filter(entry => after < entry.number <= through)
+}
+
+// Entries that are in order are told apart by their members alone.
+pub proof fn same_entries(a: [Entry], b: [Entry]) {
+  require is_in_order(a), is_in_order(b)
+  require every entry in a { b.has(entry) }
+  require every entry in b { a.has(entry) }
+  claim a == b
+
+  same_members_sorted(a, b, (x, y) => x.number < y.number)
+}

@@ -1,5 +1,7 @@
 // A node's log, as it is on disk. Each method that changes it stands for one atomic write.
-import ./edits { Edit, Entry, is_in_order }
+import ./edits { Edit, Entry, between, is_in_order, same_entries }
+
+part proofs/log
 
 pub type Positive = Int where it >= 1
 
@@ -49,6 +51,16 @@ spec fn are_in_order(segments: [Segment], last: Int) -> Bool {
   }
 }
 
+// Every entry that's on disk, whichever segment it's in. A draft doesn't count.
+pub spec fn Log.stored(self) -> [Entry] {
+  claim is_in_order(result) by { joined_is_in_order(@segments, @last) }
+  claim every entry in result { entry.number <= @last } by { joined_has(@segments) }
+
+  joined(@segments)
+}
+
+spec fn joined(segments: [Segment]) -> [Entry] { segments.flat_map(segment => segment.entries) }
+
 pub fn Log.new(segment_size: Positive) -> Log { Log { segment_size } }
 
 // The empty log's position, at number 0, has term 0.
@@ -72,16 +84,38 @@ pub fn Log.entry_count(self) -> Int { @segments.sum(segment => segment.entries.s
 
 // The stored entries above `after` and up to `through`, or the first `limit` of them.
 pub fn Log.entries(self, after: Int, through: Int, limit: Int = Int.max_value()) -> List<Entry> {
+  spec wanted = between(@stored(), after, through)
+  claim result.is_prefix_of(wanted) and (result == wanted or result.size == limit)
+  claim if limit >= 0 { result.size <= limit }
   claim is_in_order(result)
 
   var found = List<Entry>()
-  for segment in @segments[@segments.partition_point(earlier => earlier.end <= after)..] {
-    for entry in segment.entries[
-      segment.entries.partition_point(earlier => earlier.number <= after)..
-    ] {
-      if entry.number > through or found.size == limit { return found }
-      found.push(entry)
+  first = @segments.partition_point(earlier => earlier.end <= after)
+  proof none_between(@segments[..first], after, through)
+  for at in first..@segments.size {
+    invariant found == between(joined(@segments[..at]), after, through)
+    invariant limit < 0 or found.size <= limit
+
+    entries = @segments[at].entries
+    start = entries.partition_point(earlier => earlier.number <= after)
+    prove every entry in entries[..start] { entry.number <= after }
+    prove between(entries[..start], after, through) == []
+    for next in start..entries.size {
+      invariant found
+        == between(joined(@segments[..at]), after, through)
+          + between(entries[..next], after, through)
+      invariant limit < 0 or found.size <= limit
+
+      if entries[next].number > through or found.size == limit {
+        proof found_so_far(@segments, at, next, after, through)
+        return found
+      }
+
+      prove entries[next].number > after
+      found.push(entries[next])
     }
+
+    prove joined(@segments[..at + 1]) == joined(@segments[..at]) + entries
   }
 
   found

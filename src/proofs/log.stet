@@ -1,0 +1,61 @@
+// How a log's segments add up to one list of entries.
+part of log
+
+proof fn joined_has(segments: [Segment]) {
+  claim every entry in joined(segments) {
+    any segment in segments { segment.entries.has(entry) }
+  }
+
+  claim every segment in segments {
+    every entry in segment.entries { joined(segments).has(entry) }
+  }
+}
+
+proof fn joined_is_in_order(segments: [Segment], last: Int) {
+  require are_in_order(segments, last)
+  claim is_in_order(joined(segments))
+  decreases segments.size
+
+  if segments.size > 0 {
+    joined_is_in_order(segments[..segments.size - 1], last)
+    joined_has(segments[..segments.size - 1])
+  }
+}
+
+proof fn joined_around(segments: [Segment], at: Int) {
+  require 0 <= at < segments.size
+  claim joined(segments)
+    == joined(segments[..at]) + segments[at].entries + joined(segments[at + 1..])
+
+  flat_map_join(segments[..at + 1], segments[at + 1..], segment => segment.entries)
+}
+
+proof fn none_between(segments: [Segment], after: Int, through: Int) {
+  require every segment in segments {
+    every entry in segment.entries { entry.number <= after }
+  }
+
+  claim between(joined(segments), after, through) == []
+
+  joined_has(segments)
+}
+
+// A search that stops at this entry has found the start of its range, or all of it if it's past it.
+proof fn found_so_far(segments: [Segment], at: Int, next: Int, after: Int, through: Int) {
+  require 0 <= at < segments.size, 0 <= next < segments[at].entries.size
+  require is_in_order(joined(segments))
+
+  spec found = between(joined(segments[..at]), after, through)
+    + between(segments[at].entries[..next], after, through)
+  claim found.is_prefix_of(between(joined(segments), after, through))
+  claim if segments[at].entries[next].number > through {
+    found == between(joined(segments), after, through)
+  }
+
+  done = joined(segments[..at]) + segments[at].entries[..next]
+  rest = segments[at].entries[next..] + joined(segments[at + 1..])
+  joined_around(segments, at)
+  prove joined(segments) == done + rest
+  prove between(joined(segments), after, through) == found + between(rest, after, through)
+  prove every entry in rest { entry.number >= rest[0].number }
+}
