@@ -31,6 +31,10 @@ pub type Log {
   pub readonly draft: Draft? = none,
 }
   claim are_in_order(@segments, @last)
+  claim 0 <= @applied <= @last
+  claim every at, start in @terms {
+    1 <= start.first <= @last + 1 and every before in 0..at { @terms[before].first <= start.first }
+  }
   claim if @draft is some(draft) {
     0 <= draft.at < @segments.size
       and is_in_order(draft.entries)
@@ -63,10 +67,19 @@ spec fn joined(segments: [Segment]) -> [Entry] { segments.flat_map(segment => se
 
 pub fn Log.new(segment_size: Positive) -> Log { Log { segment_size } }
 
+// A number belongs to the latest term that started at or before it.
+spec fn term_of(terms: [TermStart], number: Int) -> Int {
+  latest = terms.last() else return 0
+  if latest.first <= number { latest.term } else { term_of(terms[..terms.size - 1], number) }
+}
+
 // The empty log's position, at number 0, has term 0.
 pub fn Log.term_at(self, number: Int) -> Int? {
+  claim result == if number > @last { none } else { term_of(@terms, number) }
+
   if number > @last { return none }
   started = @terms.partition_point(start => start.first <= number)
+  proof term_after_starts(@terms, started, number)
   if started == 0 { 0 } else { @terms[started - 1].term }
 }
 
@@ -76,7 +89,20 @@ pub fn Log.position(self, number: Int) -> Position {
 
 // The last number that has the same term as `number`.
 fn Log.end_of_term(self, number: Int) -> Int {
-  next = @terms.get(@terms.partition_point(start => start.first <= number)) else return @last
+  claim min(number, @last) <= result <= @last
+  claim every later in number..=result { term_of(@terms, later) == term_of(@terms, number) }
+
+  started = @terms.partition_point(start => start.first <= number)
+  prove every later in number..=@last {
+    if started == @terms.size or later < @terms[started].first {
+      term_of(@terms, later) == term_of(@terms, number)
+    }
+  } by {
+    term_after_starts(@terms, started, number)
+    term_after_starts(@terms, started, later)
+  }
+
+  next = @terms.get(started) else return @last
   next.first - 1
 }
 
@@ -179,10 +205,22 @@ pub data Stretch { after: Position, through: Int, term: Int, entries: List<Entry
 
 // The stretch that follows `after`, with at most `limit` entries. It's empty at the end of the log.
 pub fn Log.stretch(self, after: Int, limit: Positive) -> Stretch {
+  // A number is only missing from a stretch if it's missing from this log, whose horizon goes
+  // along.
+  claim result.entries == between(@stored(), after, result.through) and result.horizon == @horizon
+  claim result.entries.size <= limit
+
+  claim result.after.number == after and @term_at(after) == result.after.term
+  claim every number in after + 1..=result.through { @term_at(number) == result.term }
+
+  // A follower that's behind is always sent something new.
+  claim min(after + 1, @last) <= result.through <= @last
+
   first = min(after + 1, @last)
   end = @end_of_term(first)
   entries = @entries(after, end, limit)
   through = if entries.size == limit { entries[limit - 1].number } else { end }
+  proof if entries.size == limit { prefix_is_between(@stored(), after, end, entries) }
   Stretch {
     after: @position(after),
     through,

@@ -59,3 +59,18 @@ proof fn found_so_far(segments: [Segment], at: Int, next: Int, after: Int, throu
   prove between(joined(segments), after, through) == found + between(rest, after, through)
   prove every entry in rest { entry.number >= rest[0].number }
 }
+
+proof fn prefix_is_between(entries: [Entry], after: Int, end: Int, prefix: [Entry]) {
+  require is_in_order(entries), prefix.size > 0, prefix.is_prefix_of(between(entries, after, end))
+
+  spec through = prefix[prefix.size - 1].number
+  claim after < through <= end and prefix == between(entries, after, through)
+
+  same_entries(prefix, between(entries, after, through))
+}
+
+proof fn term_after_starts(terms: [TermStart], started: Int, number: Int) {
+  require 0 <= started <= terms.size, started == 0 or terms[started - 1].first <= number
+  require every at in started..terms.size { terms[at].first > number }
+  claim term_of(terms, number) == if started == 0 { 0 } else { terms[started - 1].term }
+}
