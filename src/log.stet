@@ -33,7 +33,9 @@ pub type Log {
   claim are_in_order(@segments, @last)
   claim 0 <= @applied <= @last
   claim every at, start in @terms {
-    1 <= start.first <= @last + 1 and every before in 0..at { @terms[before].first <= start.first }
+    1 <= start.first <= @last
+      and start.term != (if at == 0 { 0 } else { @terms[at - 1].term })
+      and every before in 0..at { @terms[before].first < start.first }
   }
   claim if @draft is some(draft) {
     0 <= draft.at < @segments.size
@@ -46,7 +48,7 @@ spec fn are_in_order(segments: [Segment], last: Int) -> Bool {
   every at in 0..segments.size {
     segment = segments[at]
     is_in_order(segment.entries)
-      and (every entry in segment.entries { entry.number <= segment.end and entry.number <= last })
+      and (every entry in segment.entries { 1 <= entry.number <= min(segment.end, last) })
       and every before in 0..at {
         segments[before].end < segment.end
           and segments[before].end <= last
@@ -58,10 +60,13 @@ spec fn are_in_order(segments: [Segment], last: Int) -> Bool {
 // Every entry that's on disk, whichever segment it's in. A draft doesn't count.
 pub spec fn Log.stored(self) -> [Entry] {
   claim is_in_order(result) by { joined_is_in_order(@segments, @last) }
-  claim every entry in result { entry.number <= @last } by { joined_has(@segments) }
+  claim every entry in result { 1 <= entry.number <= @last } by { joined_has(@segments) }
 
   joined(@segments)
 }
+
+// What's left on disk of the entries that have been applied.
+pub spec fn Log.applied_entries(self) -> [Entry] { between(@stored(), 0, @applied) }
 
 spec fn joined(segments: [Segment]) -> [Entry] { segments.flat_map(segment => segment.entries) }
 
@@ -91,6 +96,7 @@ pub fn Log.position(self, number: Int) -> Position {
 fn Log.end_of_term(self, number: Int) -> Int {
   claim min(number, @last) <= result <= @last
   claim every later in number..=result { term_of(@terms, later) == term_of(@terms, number) }
+  claim if result < @last { term_of(@terms, result + 1) != term_of(@terms, number) }
 
   started = @terms.partition_point(start => start.first <= number)
   prove every later in number..=@last {
@@ -103,6 +109,8 @@ fn Log.end_of_term(self, number: Int) -> Int {
   }
 
   next = @terms.get(started) else return @last
+  proof term_after_starts(@terms, started, number)
+  proof term_after_starts(@terms, started + 1, next.first)
   next.first - 1
 }
 
@@ -147,13 +155,26 @@ pub fn Log.entries(self, after: Int, through: Int, limit: Int = Int.max_value())
   found
 }
 
+// Whether two logs have the same entries, gaps and terms as far as `through`.
+spec fn agree_up_to(a: Log, b: Log, through: Int) -> Bool {
+  between(a.stored(), 0, through) == between(b.stored(), 0, through)
+    and every number in 0..=through { term_of(a.terms, number) == term_of(b.terms, number) }
+}
+
 pub fn Log.append(edit self, term: Int, take change: Edit) {
-  @continue_in(term)
+  claim @last == old @last + 1 and @term_at(@last) == term
+  claim @stored() == (old self).stored() + [Entry { number: @last, change }]
+  claim @applied == old @applied and @horizon == old @horizon
+  claim agree_up_to(old self, self, old @last)
+
   @store(Entry { number: @last + 1, change })
+  @continue_in(term, after: @last - 1)
 }
 
 fn Log.store(edit self, take entry: Entry) {
   require entry.number > @last
+  claim @stored() == (old self).stored() + [entry]
+  claim @last == entry.number
 
   @last = entry.number
   if edit @segments.last() is some(segment) and entry.number <= segment.end {
@@ -163,8 +184,14 @@ fn Log.store(edit self, take entry: Entry) {
   }
 }
 
-fn Log.continue_in(edit self, term: Int) {
-  if @term_at(@last) != term { @terms.push(TermStart { first: @last + 1, term }) }
+// Gives a term to the numbers that have just been added.
+fn Log.continue_in(edit self, term: Int, after: Int) {
+  proved require 0 <= after < @last and every start in @terms { start.first <= after }
+  claim every number in 0..=@last {
+    term_of(@terms, number) == if number > after { term } else { term_of(old @terms, number) }
+  }
+
+  if @term_at(after) != term { @terms.push(TermStart { first: after + 1, term }) }
 }
 
 // Leaves a gap, if the log ends before `last`. The sender's horizon comes with it.
@@ -178,17 +205,30 @@ fn Log.skip_to(edit self, last: Int, horizon: Int) {
 // Removes the entries above `last`, which a deposed leader wrote.
 fn Log.truncate(edit self, last: Int) {
   require @applied <= last <= @last
+  claim @last == last and @stored() == between((old self).stored(), 0, last)
+  claim every number in 0..=last { term_of(@terms, number) == term_of(old @terms, number) }
 
   if last == @last { return }
   @draft = none
   while edit @segments.last() is some(segment) and segment.end > last {
+    invariant between(joined(@segments), 0, last) == between(joined(old @segments), 0, last)
+
+    spec whole = segment.entries
     segment.entries.truncate(segment.entries.partition_point(entry => entry.number <= last))
+    prove between(segment.entries, 0, last) == between(whole, 0, last)
     if not segment.entries.is_empty() { break }
     _ = @segments.pop()
   }
 
+  prove between(joined(@segments), 0, last) == between(joined(old @segments), 0, last)
+
   @terms.truncate(@terms.partition_point(start => start.first <= last))
   @last = last
+  proof joined_has(@segments)
+  prove between(joined(@segments), 0, last) == joined(@segments)
+  prove every number in 0..=last { term_of(@terms, number) == term_of(old @terms, number) } by {
+    later_terms_are_ignored(old @terms, @terms.size, number)
+  }
 }
 
 pub fn Log.mark_applied(edit self, through: Int) {
@@ -230,14 +270,57 @@ pub fn Log.stretch(self, after: Int, limit: Positive) -> Stretch {
   }
 }
 
+// Whether the stretch has news of this number: the log ends sooner, or has it from another term.
+spec fn Log.lacks(self, stretch: Stretch, number: Int) -> Bool {
+  stretch.after.number < number <= stretch.through
+    and (number > @last or term_of(@terms, number) != stretch.term)
+}
+
 // Copies a leader's stretch into this log, gaps and all. Returns false if the logs differ where it
 // begins.
 pub fn Log.accept(edit self, stretch: Stretch) -> Bool {
+  spec was = old self
+  claim result == (was.term_at(stretch.after.number) == stretch.after.term)
+  claim result or identical(self, was)
+
+  // Nothing that has been applied is changed, and nor is anything before the stretch.
+  claim @applied == was.applied and agree_up_to(was, self, @applied)
+  claim agree_up_to(was, self, stretch.after.number)
+
+  // At each number that it lacked, the log now has just what was sent, in the sender's term.
+  claim if result {
+    every sent in stretch.entries {
+      if was.lacks(stretch, sent.number) { @stored().has(sent) }
+    }
+  }
+
+  claim if result {
+    every entry in @stored() {
+      stretch.entries.has(entry)
+        or (was.stored().has(entry) and not was.lacks(stretch, entry.number))
+    }
+  }
+
+  claim if result {
+    every number in stretch.after.number + 1..=stretch.through { @term_at(number) == stretch.term }
+  }
+
+  // A late or repeated stretch, with no news, changes nothing.
+  claim identical(self, was)
+    or any number in stretch.after.number + 1..=stretch.through { was.lacks(stretch, number) }
+
   claim @horizon >= old @horizon
 
   // The log never grows past a missing entry without taking on the sender's horizon.
   claim @horizon >= stretch.horizon
     or every number in old @last + 1..=@last { stretch.entries.any(sent => sent.number == number) }
+
+  // The same goes for a gap that replaces a deposed leader's entry.
+  claim if result and @horizon < stretch.horizon {
+    every number in stretch.after.number + 1..=stretch.through {
+      if was.lacks(stretch, number) { stretch.entries.any(sent => sent.number == number) }
+    }
+  }
 
   if @term_at(stretch.after.number) != stretch.after.term { return false }
 
@@ -245,9 +328,11 @@ pub fn Log.accept(edit self, stretch: Stretch) -> Bool {
   shared_end = @shared_end(stretch)
   if shared_end >= stretch.through { return true }
 
+  prove was.lacks(stretch, shared_end + 1)
   @truncate(shared_end)
-  @continue_in(stretch.term)
-  for entry in stretch.entries {
+  spec kept = @stored()
+  for at, entry in stretch.entries {
+    invariant @stored() == kept + stretch.entries[..at].filter(sent => sent.number > shared_end)
     invariant @horizon >= stretch.horizon or every number in shared_end + 1..=@last {
       stretch.entries.any(sent => sent.number == number)
     }
@@ -258,11 +343,19 @@ pub fn Log.accept(edit self, stretch: Stretch) -> Bool {
   }
 
   @skip_to(stretch.through, stretch.horizon)
+  @continue_in(stretch.term, after: shared_end)
+  prove @stored() == kept + stretch.entries.filter(sent => sent.number > shared_end)
+  proof start_is_kept(was.stored(), stretch.entries, shared_end, @applied)
+  proof start_is_kept(was.stored(), stretch.entries, shared_end, stretch.after.number)
   true
 }
 
 // How far this log agrees with a stretch whose start it has.
 fn Log.shared_end(self, stretch: Stretch) -> Int {
+  claim stretch.after.number <= result
+  claim every number in stretch.after.number + 1..=result { not @lacks(stretch, number) }
+  claim result >= stretch.through or @lacks(stretch, result + 1)
+
   first = stretch.after.number + 1
   if @term_at(first) == stretch.term { @end_of_term(first) } else { stretch.after.number }
 }

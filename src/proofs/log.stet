@@ -74,3 +74,14 @@ proof fn term_after_starts(terms: [TermStart], started: Int, number: Int) {
   require every at in started..terms.size { terms[at].first > number }
   claim term_of(terms, number) == if started == 0 { 0 } else { terms[started - 1].term }
 }
+
+proof fn later_terms_are_ignored(terms: [TermStart], kept: Int, number: Int) {
+  require 0 <= kept <= terms.size, every at in kept..terms.size { terms[at].first > number }
+  claim term_of(terms[..kept], number) == term_of(terms, number)
+}
+
+proof fn start_is_kept(own: [Entry], sent: [Entry], cut: Int, through: Int) {
+  require through <= cut
+  claim between(between(own, 0, cut) + sent.filter(entry => entry.number > cut), 0, through)
+    == between(own, 0, through)
+}
