@@ -59,3 +59,9 @@ pub proof fn same_entries(a: [Entry], b: [Entry]) {
 
   same_members_sorted(a, b, (x, y) => x.number < y.number)
 }
+
+pub proof fn between_join(entries: [Entry], after: Int, middle: Int, through: Int) {
+  require is_in_order(entries), after <= middle <= through
+  claim between(entries, after, through)
+    == between(entries, after, middle) + between(entries, middle, through)
+}

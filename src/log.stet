@@ -39,6 +39,7 @@ pub type Log {
   }
   claim if @draft is some(draft) {
     0 <= draft.at < @segments.size
+      and @segments[draft.at].end <= @applied
       and is_in_order(draft.entries)
       and every entry in draft.entries { @segments[draft.at].entries.has(entry) }
   }
@@ -161,11 +162,20 @@ spec fn agree_up_to(a: Log, b: Log, through: Int) -> Bool {
     and every number in 0..=through { term_of(a.terms, number) == term_of(b.terms, number) }
 }
 
+// Whether a pass of cleaning can carry on after this change. The segments that it may rewrite are
+// where they were, though its draft may have been dropped.
+pub spec fn leaves_cleaning_alone(was: Log, now: Log) -> Bool {
+  (now.draft is none or now.draft == was.draft) and every at, segment in was.segments {
+    if segment.end <= was.applied { at < now.segments.size and now.segments[at] == segment }
+  }
+}
+
 pub fn Log.append(edit self, term: Int, take change: Edit) {
   claim @last == old @last + 1 and @term_at(@last) == term
   claim @stored() == (old self).stored() + [Entry { number: @last, change }]
   claim @applied == old @applied and @horizon == old @horizon
   claim agree_up_to(old self, self, old @last)
+  claim @applied_entries() == (old self).applied_entries() and leaves_cleaning_alone(old self, self)
 
   @store(Entry { number: @last + 1, change })
   @continue_in(term, after: @last - 1)
@@ -175,6 +185,7 @@ fn Log.store(edit self, take entry: Entry) {
   require entry.number > @last
   claim @stored() == (old self).stored() + [entry]
   claim @last == entry.number
+  claim leaves_cleaning_alone(old self, self)
 
   @last = entry.number
   if edit @segments.last() is some(segment) and entry.number <= segment.end {
@@ -206,12 +217,14 @@ fn Log.skip_to(edit self, last: Int, horizon: Int) {
 fn Log.truncate(edit self, last: Int) {
   require @applied <= last <= @last
   claim @last == last and @stored() == between((old self).stored(), 0, last)
+  claim leaves_cleaning_alone(old self, self)
   claim every number in 0..=last { term_of(@terms, number) == term_of(old @terms, number) }
 
   if last == @last { return }
   @draft = none
   while edit @segments.last() is some(segment) and segment.end > last {
     invariant between(joined(@segments), 0, last) == between(joined(old @segments), 0, last)
+    invariant leaves_cleaning_alone(old self, self)
 
     spec whole = segment.entries
     segment.entries.truncate(segment.entries.partition_point(entry => entry.number <= last))
@@ -286,6 +299,7 @@ pub fn Log.accept(edit self, stretch: Stretch) -> Bool {
   // Nothing that has been applied is changed, and nor is anything before the stretch.
   claim @applied == was.applied and agree_up_to(was, self, @applied)
   claim agree_up_to(was, self, stretch.after.number)
+  claim leaves_cleaning_alone(was, self)
 
   // At each number that it lacked, the log now has just what was sent, in the sender's term.
   claim if result {
@@ -332,6 +346,7 @@ pub fn Log.accept(edit self, stretch: Stretch) -> Bool {
   @truncate(shared_end)
   spec kept = @stored()
   for at, entry in stretch.entries {
+    invariant leaves_cleaning_alone(was, self)
     invariant @stored() == kept + stretch.entries[..at].filter(sent => sent.number > shared_end)
     invariant @horizon >= stretch.horizon or every number in shared_end + 1..=@last {
       stretch.entries.any(sent => sent.number == number)
@@ -392,6 +407,14 @@ pub fn Log.install_draft(edit self) {
 
 // Clears up after a pass of cleaning, whether it finished or was interrupted.
 pub fn Log.remove_leftovers(edit self) {
+  claim @stored() == (old self).stored() and @applied == old @applied and @horizon == old @horizon
+  claim @draft is none and every segment in @segments { segment.entries.size > 0 }
+
+  proof filter_flat_map(
+    @segments,
+    segment => not segment.entries.is_empty(),
+    segment => segment.entries,
+  )
   @draft = none
   @segments.retain(segment => not segment.entries.is_empty())
 }

@@ -1,7 +1,7 @@
 // The rules that each node follows. Elections and replication are Raft's, over logs with gaps. A
 // node uses no ports: it's given ticks and messages, and returns the messages to send.
 import random
-import ./cleaning { Pass }
+import ./cleaning { Pass, suits_after_applying }
 import ./edits { Edit, Word }
 import ./labels { Labels, replay }
 import ./log { Log, Position, Positive, Stretch }
@@ -64,6 +64,8 @@ pub type Node {
   progress_at_last_pass: Int = 0,
   entries_at_last_pass: Int = 0,
 }
+  // A pass stays safe to carry on with, whatever the node does between its writes.
+  claim if @pass is some(pass) { pass.suits(@log) and pass.all_applied <= @all_applied }
 
 // Node 1 stands at its first tick, so that a new cluster's leader is predictable.
 pub fn Node.new(id: Int, config: Config, rng: random.Rng) -> Node {
@@ -235,6 +237,7 @@ fn Node.apply_through(edit self, committed: Int) {
   if committed <= @log.applied { return }
   for entry in @log.entries(@log.applied, committed) { @labels.apply(entry.change) }
   @log.mark_applied(committed)
+  proof if @pass is some(pass) { suits_after_applying(pass, old @log, @log) }
 }
 
 // Leading

@@ -131,6 +131,10 @@ pub fn plan(entries: [Entry], applied: Int, all_applied: Int, policy: Policy) ->
     }
   }
 
+  claim every number: Int {
+    if result.has(number) { entries.any(entry => entry.number == number) }
+  }
+
   var survey = Survey { overridden: find_overridden(entries), all_applied }
   spec overridden = survey.overridden
   var discard = Set<Int>(), segment_end = 0, is_rewritten = false
@@ -138,6 +142,10 @@ pub fn plan(entries: [Entry], applied: Int, all_applied: Int, policy: Policy) ->
     invariant survey.overridden == overridden and survey.all_applied == all_applied
     invariant every ahead in at..entries.size { not discard.has(entries[ahead].number) }
     invariant is_harmless(entries, discard)
+    invariant every number: Int {
+      if discard.has(number) { entries.any(each => each.number == number) }
+    }
+
     invariant every done in 0..at {
       if entries[done].change is :delete(_) | :reset(_) and entries[done].number > all_applied {
         not discard.has(entries[done].number)

@@ -85,3 +85,15 @@ proof fn start_is_kept(own: [Entry], sent: [Entry], cut: Int, through: Int) {
   claim between(between(own, 0, cut) + sent.filter(entry => entry.number > cut), 0, through)
     == between(own, 0, through)
 }
+
+pub proof fn stored_by_segment(log: Log) {
+  claim every entry in log.stored() {
+    any segment in log.segments { segment.entries.has(entry) }
+  }
+
+  claim every segment in log.segments {
+    every entry in segment.entries { log.stored().has(entry) }
+  }
+
+  joined_has(log.segments)
+}

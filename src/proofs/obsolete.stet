@@ -28,7 +28,7 @@ proof fn never_labeled(entries: [Entry], word: Word) {
   claim label_after(entries, word) is none
 }
 
-proof fn same_after_appending(a: [Entry], b: [Entry], later: [Entry], word: Word) {
+pub proof fn same_after_appending(a: [Entry], b: [Entry], later: [Entry], word: Word) {
   require label_after(a, word) == label_after(b, word)
   claim label_after(a + later, word) == label_after(b + later, word)
 }
