@@ -43,9 +43,25 @@ pub fn replay(entries: [Entry]) -> Labels {
 
 // Every label, in the order of the corpus.
 pub fn Labels.list(self) -> List<(Word, Text)> {
+  claim every word: Word, label: Text { result.has((word, label)) == (@get(word) == label) }
+
   var labeled = List<(Word, Text)>()
   for sentence, labels in @by_sentence {
-    for position, label in labels { labeled.push((Word { sentence, position }, label)) }
+    invariant every pair in labeled { @get(pair.0) == pair.1 }
+    invariant every word: Word {
+      if not _rest.has(word.sentence) and @get(word) is some(label) { labeled.has((word, label)) }
+    }
+
+    spec earlier = labeled
+    for position, label in labels {
+      invariant every pair in labeled { @get(pair.0) == pair.1 }
+      invariant every pair in earlier { labeled.has(pair) }
+      invariant every done, given in labels {
+        _rest.has(done) or labeled.has((Word { sentence, position: done }, given))
+      }
+
+      labeled.push((Word { sentence, position }, label))
+    }
   }
 
   labeled.sort_by(((word, _)) => (word.sentence, word.position))

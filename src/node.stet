@@ -2,10 +2,10 @@
 // node uses no ports: it's given ticks and messages, and returns the messages to send.
 import random
 import ./cleaning { Pass, suits_after_applying }
-import ./edits { Edit, Word }
+import ./edits { Edit, Entry, Word, between, between_join, label_after }
 import ./labels { Labels, replay }
 import ./log { Log, Position, Positive, Stretch }
-import ./obsolete { Percent }
+import ./obsolete { Percent, same_after_appending }
 
 const heartbeat_ticks = 5
 const min_election_ticks = 30
@@ -63,9 +63,33 @@ pub type Node {
   pass: Pass? = none,
   progress_at_last_pass: Int = 0,
   entries_at_last_pass: Int = 0,
+
+  // Every entry that the node has applied, including those that it has since discarded.
+  uncleaned: ProofOnly<List<Entry>> = proof_only([]),
 }
+  // The labels in memory, and a replay of the cleaned log, are what all of those entries give.
+  claim every word: Word { @labels.get(word) == label_after(@uncleaned, word) }
+  claim every word: Word {
+    label_after(@log.applied_entries(), word) == label_after(@uncleaned, word)
+  }
+  claim every method { (old @uncleaned).is_prefix_of(@uncleaned) }
+  claim every method { keeps_applied(old @log, @log, @all_applied) }
   // A pass stays safe to carry on with, whatever the node does between its writes.
   claim if @pass is some(pass) { pass.suits(@log) and pass.all_applied <= @all_applied }
+
+// An applied entry is never taken back or changed, and a gap is never filled. An entry only goes if
+// the horizon covers all that had been applied, and a deletion only if it's at most `all_applied`.
+spec fn keeps_applied(was: Log, now: Log, all_applied: Int) -> Bool {
+  was.applied <= now.applied
+    and was.horizon <= now.horizon
+    and (every entry in now.stored() { entry.number > was.applied or was.stored().has(entry) })
+    and every entry in was.stored() {
+      if entry.number <= was.applied and not now.stored().has(entry) {
+        was.applied <= now.horizon
+          and (entry.change is :set(_, _) | :begin_term or entry.number <= all_applied)
+      }
+    }
+}
 
 // Node 1 stands at its first tick, so that a new cluster's leader is predictable.
 pub fn Node.new(id: Int, config: Config, rng: random.Rng) -> Node {
@@ -76,7 +100,16 @@ pub fn Node.new(id: Int, config: Config, rng: random.Rng) -> Node {
 
 // Starts again from what's on disk.
 pub fn Node.restart(edit self) {
-  self = Node { id: @id, config: @config, rng: @rng, term: @term, voted_for: @voted_for, log: @log }
+  self = Node {
+    id: @id,
+    config: @config,
+    rng: @rng,
+    term: @term,
+    voted_for: @voted_for,
+    log: @log,
+    uncleaned: @uncleaned,
+  }
+
   @log.remove_leftovers()
   @labels = replay(@log.entries(0, @log.applied))
   @postpone_election()
@@ -96,6 +129,9 @@ pub fn Node.propose(edit self, take change: Edit) -> Position? {
 
 pub fn Node.read(self, word: Word) -> Reading {
   claim (result is :partway(_)) == (@log.applied < @log.horizon)
+  claim if result is :served(label, as_of) {
+    as_of == @log.applied and label == label_after(@uncleaned, word)
+  }
 
   if @log.is_partway() { :partway(@log.horizon) } else { :served(@labels.get(word), @log.applied) }
 }
@@ -103,6 +139,11 @@ pub fn Node.read(self, word: Word) -> Reading {
 // Every label, in the order of the corpus. This is a read too, so it's none while partway.
 pub fn Node.read_all(self) -> List<(Word, Text)>? {
   claim (result is none) == (@log.applied < @log.horizon)
+  claim if result is some(served) {
+    every word: Word, label: Text {
+      served.has((word, label)) == (label_after(@uncleaned, word) == label)
+    }
+  }
 
   if @log.is_partway() { none } else { @labels.list() }
 }
@@ -234,9 +275,27 @@ fn Node.follow(edit self, append: Append) -> Body {
 }
 
 fn Node.apply_through(edit self, committed: Int) {
+  spec added = between((old @log).stored(), old @log.applied, committed)
+  claim @log.applied == max(old @log.applied, committed) and @uncleaned == old @uncleaned + added
+
   if committed <= @log.applied { return }
-  for entry in @log.entries(@log.applied, committed) { @labels.apply(entry.change) }
+  for at, entry in @log.entries(@log.applied, committed) {
+    invariant every word: Word {
+      @labels.get(word) == label_after(@uncleaned + added[..at], word)
+    }
+
+    @labels.apply(entry.change)
+  }
+
+  proof between_join(@log.stored(), 0, @log.applied, committed)
+  prove every word: Word {
+    label_after(@log.applied_entries() + added, word) == label_after(@uncleaned + added, word)
+  } by {
+    same_after_appending(@log.applied_entries(), @uncleaned, added, word)
+  }
+
   @log.mark_applied(committed)
+  @uncleaned = proof_only(@uncleaned + added)
   proof if @pass is some(pass) { suits_after_applying(pass, old @log, @log) }
 }
 
