@@ -31,6 +31,15 @@ pub type Body =
 
 pub data Append { stretch: Stretch, applied: Int, all_applied: Int }
 
+// How much a message says that a member has applied.
+pub spec fn Message.credit(self, member: Int) -> Int {
+  match @body {
+    :append(append) => append.all_applied
+    :accepted(_, applied) | :refused(applied) => if member == @from { applied } else { 0 }
+    :ask_for_vote(_) | :vote => 0
+  }
+}
+
 // A label is exact as of an entry. A refusal says which entry the node has to reach.
 pub type Reading = served(label: Text?, as_of: Int) | partway(until: Int)
 
@@ -46,7 +55,7 @@ type Role = follower | candidate(voters: Set<Int>) | leader(followers: Map<Int, 
 
 pub type Node {
   pub readonly id: Int,
-  config: Config,
+  pub readonly config: Config,
   rng: random.Rng,
 
   // These are on disk, and are written before any message that depends on them is sent.
@@ -74,6 +83,12 @@ pub type Node {
   }
   claim every method { (old @uncleaned).is_prefix_of(@uncleaned) }
   claim every method { keeps_applied(old @log, @log, @all_applied) }
+  // A leader overlooks no member.
+  claim if @role is :leader(followers) {
+    every member in 1..=@config.members { member == @id or followers.has(member) }
+  }
+  claim @all_applied >= 0
+  claim every method { @id == old @id and @config == old @config }
   // A pass stays safe to carry on with, whatever the node does between its writes.
   claim if @pass is some(pass) { pass.suits(@log) and pass.all_applied <= @all_applied }
 
@@ -91,8 +106,36 @@ spec fn keeps_applied(was: Log, now: Log, all_applied: Int) -> Bool {
     }
 }
 
+// The most that a node believes a member to have applied. That's never less than `all_applied`.
+pub spec fn Node.credit(self, member: Int) -> Int {
+  own = if member == @id { @log.applied } else { 0 }
+  reported = if @role is :leader(followers) and followers.get(member) is some(progress) {
+    progress.applied
+  } else {
+    0
+  }
+
+  max(@all_applied, max(own, reported))
+}
+
+// Whether all that a node has learned is how much it has applied itself.
+pub spec fn assumes_nothing(was: Node, now: Node) -> Bool {
+  every member in 1..=now.config.members {
+    now.credit(member) <= was.credit(member)
+      or (member == now.id and now.credit(member) == now.log.applied)
+  }
+}
+
+// Whether a message says no more of any member than this node believes.
+pub spec fn Node.vouches_for(self, message: Message) -> Bool {
+  every member in 1..=@config.members { message.credit(member) <= @credit(member) }
+}
+
 // Node 1 stands at its first tick, so that a new cluster's leader is predictable.
 pub fn Node.new(id: Int, config: Config, rng: random.Rng) -> Node {
+  claim result.id == id and result.config == config
+  claim every member: Int { result.credit(member) == 0 }
+
   var node = Node { id, config, rng, log: Log.new(config.segment_size) }
   if id != 1 { node.postpone_election() }
   node
@@ -100,6 +143,8 @@ pub fn Node.new(id: Int, config: Config, rng: random.Rng) -> Node {
 
 // Starts again from what's on disk.
 pub fn Node.restart(edit self) {
+  claim assumes_nothing(old self, self)
+
   self = Node {
     id: @id,
     config: @config,
@@ -120,6 +165,8 @@ pub fn Node.is_leader(self) -> Bool { @role is :leader(_) }
 // Returns where the edit went in the log, or none if this node isn't the leader. The edit is
 // confirmed once a node has applied that position.
 pub fn Node.propose(edit self, take change: Edit) -> Position? {
+  claim assumes_nothing(old self, self)
+
   if not @is_leader() { return none }
   @log.append(@term, change)
   @send_soon()
@@ -149,6 +196,9 @@ pub fn Node.read_all(self) -> List<(Word, Text)>? {
 }
 
 pub fn Node.tick(edit self) -> List<Message> {
+  claim assumes_nothing(old self, self)
+  claim every message in result { @vouches_for(message) }
+
   if @is_cleaning_due() { @start_cleaning() }
   @continue_cleaning()
 
@@ -160,6 +210,14 @@ pub fn Node.tick(edit self) -> List<Message> {
 
 // Returns the reply, if there is one.
 pub fn Node.receive(edit self, message: Message) -> Message? {
+  // Another member is only credited with what the message says of it.
+  claim every member in 1..=@config.members {
+    @credit(member) <= max((old self).credit(member), message.credit(member))
+      or (member == @id and @credit(member) == @log.applied)
+  }
+
+  claim if result is some(reply) { @vouches_for(reply) }
+
   if message.term < @term { return none }
   if message.term > @term { @enter_term(message.term) }
 
@@ -181,7 +239,11 @@ fn Node.message(self, to: Int, take body: Body) -> Message {
 }
 
 fn Node.others(self) -> List<Int> {
-  List.filled_by(@config.members, at => at + 1).filter(member => member != @id)
+  claim every member in 1..=@config.members { member == @id or result.has(member) }
+
+  members = List.filled_by(@config.members, at => at + 1)
+  prove every member in 1..=@config.members { members[member - 1] == member }
+  members.filter(member => member != @id)
 }
 
 fn Node.majority(self) -> Int { @config.members / 2 + 1 }
@@ -226,6 +288,9 @@ fn Node.enter_term(edit self, term: Int) {
 }
 
 fn Node.stand_for_election(edit self) -> List<Message> {
+  claim assumes_nothing(old self, self)
+  claim every message in result { @vouches_for(message) }
+
   @enter_term(@term + 1)
   @voted_for = @id
   @role = :candidate(Set())
@@ -253,6 +318,8 @@ fn Node.grant_vote(edit self, candidate: Int, last: Position) -> Bool {
 }
 
 fn Node.count_vote(edit self, voter: Int) {
+  claim assumes_nothing(old self, self)
+
   majority = @majority()
   :candidate(voters) = edit @role else return
   voters.add(voter)
@@ -302,6 +369,9 @@ fn Node.apply_through(edit self, committed: Int) {
 // Leading
 
 fn Node.replicate(edit self) -> List<Message> {
+  claim assumes_nothing(old self, self)
+  claim every message in result { @vouches_for(message) }
+
   var messages = List<Message>()
   :leader(followers) = edit @role else return messages
   @all_applied = max(@all_applied, applied_by_all(@log.applied, followers))
@@ -323,6 +393,8 @@ fn Node.replicate(edit self) -> List<Message> {
 }
 
 fn Node.send_soon(edit self) {
+  claim assumes_nothing(old self, self)
+
   :leader(followers) = edit @role else return
   for _, edit progress in followers { progress.ticks_to_send = 0 }
 }
@@ -350,6 +422,8 @@ fn Node.note_refused(edit self, member: Int, applied: Int) {
 
 // As in Raft, a majority only commits an entry of the leader's own term, with all that's before it.
 fn Node.commit(edit self) {
+  claim assumes_nothing(old self, self)
+
   :leader(followers) = @role else return
   var held = followers.map((_, progress) => progress.matched)
   held.push(@log.last)
