@@ -5,7 +5,7 @@ import ./history { History }
 import ./labels { replay }
 import ./log { Position }
 import ./network { Network, Weather }
-import ./node { Config, Node, Reading }
+import ./node { Config, Message, Node, Reading }
 
 // How long the simulator waits with nothing being applied before it concludes that nothing will be.
 const patience_ticks = 2000
@@ -24,6 +24,27 @@ pub type Cluster {
   presences: List<Presence>,
   network: Network,
   pub readonly history: History = History.new(),
+}
+  // What a node takes every member to have applied, each of them really has.
+  claim every node in @nodes {
+    every other in @nodes { node.all_applied <= other.log.applied }
+  }
+
+  // That's because neither a node nor a message, however late, overrates any member.
+  claim every at, node in @nodes { node.id == at + 1 and node.config.members == @nodes.size }
+  claim overrate_nobody(@nodes)
+  claim every message: Message {
+    if @network.carries(message) { is_truthful(message, @nodes) }
+  }
+
+spec fn overrate_nobody(nodes: [Node]) -> Bool {
+  every node in nodes {
+    every at, other in nodes { node.credit(at + 1) <= other.log.applied }
+  }
+}
+
+spec fn is_truthful(message: Message, nodes: [Node]) -> Bool {
+  every at, node in nodes { message.credit(at + 1) <= node.log.applied }
 }
 
 pub fn Cluster.new(config: Config, weather: Weather, seed: Int) -> Cluster {
@@ -53,7 +74,19 @@ pub fn Cluster.leader(self) -> Int? {
 }
 
 pub fn Cluster.tick(edit self) {
-  for message in @network.tick() {
+  arrived = @network.tick()
+  for message in arrived {
+    invariant every index, each in @nodes {
+      each.id == index + 1 and each.config.members == @nodes.size
+    }
+
+    invariant overrate_nobody(@nodes)
+    invariant every sent: Message {
+      if @network.carries(sent) { is_truthful(sent, @nodes) }
+    }
+
+    invariant every sent in arrived { is_truthful(sent, @nodes) }
+
     if @presence(message.to) != :online { continue }
     edit node = @nodes[message.to - 1]
     if node.receive(message) is some(reply) { @network.send(reply) }
@@ -61,6 +94,15 @@ pub fn Cluster.tick(edit self) {
   }
 
   for at, edit node in @nodes {
+    invariant every index, each in @nodes {
+      each.id == index + 1 and each.config.members == @nodes.size
+    }
+
+    invariant overrate_nobody(@nodes)
+    invariant every sent: Message {
+      if @network.carries(sent) { is_truthful(sent, @nodes) }
+    }
+
     if @presences[at] == :offline { continue }
     messages = node.tick()
     @history.record(node.log)
