@@ -83,6 +83,11 @@ pub type Node {
   }
   claim every method { (old @uncleaned).is_prefix_of(@uncleaned) }
   claim every method { keeps_applied(old @log, @log, @all_applied) }
+  // A node votes once in a term, even across a restart.
+  claim every method {
+    @term > old @term
+      or (@term == old @term and (old @voted_for is none or @voted_for == old @voted_for))
+  }
   // A leader overlooks no member.
   claim if @role is :leader(followers) {
     every member in 1..=@config.members { member == @id or followers.has(member) }
@@ -129,6 +134,15 @@ pub spec fn assumes_nothing(was: Node, now: Node) -> Bool {
 // Whether a message says no more of any member than this node believes.
 pub spec fn Node.vouches_for(self, message: Message) -> Bool {
   every member in 1..=@config.members { message.credit(member) <= @credit(member) }
+}
+
+// Whether a message that replicates the log leaves out nothing that this node has in its range.
+spec fn Node.sends_faithfully(self, message: Message) -> Bool {
+  if message.body is :append(Append { stretch, applied, .. }) {
+    stretch.entries == between(@log.stored(), stretch.after.number, stretch.through)
+      and stretch.horizon == @log.horizon
+      and applied == @log.applied
+  }
 }
 
 // Node 1 stands at its first tick, so that a new cluster's leader is predictable.
@@ -196,6 +210,7 @@ pub fn Node.read_all(self) -> List<(Word, Text)>? {
 }
 
 pub fn Node.tick(edit self) -> List<Message> {
+  claim every message in result { @sends_faithfully(message) }
   claim assumes_nothing(old self, self)
   claim every message in result { @vouches_for(message) }
 
@@ -217,6 +232,10 @@ pub fn Node.receive(edit self, message: Message) -> Message? {
   }
 
   claim if result is some(reply) { @vouches_for(reply) }
+
+  claim if result is some(reply) and reply.body == :vote {
+    reply.term == @term and @voted_for == reply.to
+  }
 
   if message.term < @term { return none }
   if message.term > @term { @enter_term(message.term) }
@@ -282,6 +301,8 @@ fn Node.postpone_election(edit self) {
 }
 
 fn Node.enter_term(edit self, term: Int) {
+  proved require term > @term
+
   @term = term
   @voted_for = none
   @role = :follower
@@ -332,6 +353,15 @@ fn Node.count_vote(edit self, voter: Int) {
 // Following
 
 fn Node.follow(edit self, append: Append) -> Body {
+  // It applies what the leader has, but only as far as their logs are now known to agree.
+  spec agrees = (old @log).term_at(append.stretch.after.number) == append.stretch.after.term
+  claim if agrees {
+    @log.applied == max(old @log.applied, min(append.applied, append.stretch.through))
+      and result == :accepted(append.stretch.through, @log.applied)
+  } else {
+    identical(@log, old @log) and result == :refused(@log.applied)
+  }
+
   @role = :follower
   @postpone_election()
   if not @log.accept(append.stretch) { return :refused(@log.applied) }
@@ -369,6 +399,7 @@ fn Node.apply_through(edit self, committed: Int) {
 // Leading
 
 fn Node.replicate(edit self) -> List<Message> {
+  claim every message in result { @sends_faithfully(message) }
   claim assumes_nothing(old self, self)
   claim every message in result { @vouches_for(message) }
 
