@@ -88,6 +88,7 @@ pub type Node {
     @term > old @term
       or (@term == old @term and (old @voted_for is none or @voted_for == old @voted_for))
   }
+  claim @role is :follower or @voted_for == @id
   // A leader overlooks no member.
   claim if @role is :leader(followers) {
     every member in 1..=@config.members { member == @id or followers.has(member) }
@@ -236,6 +237,9 @@ pub fn Node.receive(edit self, message: Message) -> Message? {
   claim if result is some(reply) and reply.body == :vote {
     reply.term == @term and @voted_for == reply.to
   }
+
+  // A late vote or acceptance can't count toward a later term's majority.
+  claim if message.term < old @term { result is none and identical(self, old self) }
 
   if message.term < @term { return none }
   if message.term > @term { @enter_term(message.term) }
@@ -453,6 +457,13 @@ fn Node.note_refused(edit self, member: Int, applied: Int) {
 
 // As in Raft, a majority only commits an entry of the leader's own term, with all that's before it.
 fn Node.commit(edit self) {
+  claim if @log.applied != old @log.applied {
+    @log.term_at(@log.applied) == @term
+      and old @role is :leader(followers)
+      and 2 * (1 + followers.values().count(progress => progress.matched >= @log.applied))
+        > @config.members
+  }
+
   claim assumes_nothing(old self, self)
 
   :leader(followers) = @role else return
@@ -460,6 +471,9 @@ fn Node.commit(edit self) {
   held.push(@log.last)
   held.sort()
   committed = held[held.size - @majority()]
+  prove held[held.size - @majority()..].count(number => number >= committed) == @majority()
+  prove held.count(number => number >= committed) >= @majority()
+  prove followers.values().count(progress => progress.matched >= committed) + 1 >= @majority()
   if committed > @log.applied and @log.term_at(committed) == @term {
     @apply_through(committed)
     @send_soon()

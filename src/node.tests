@@ -100,6 +100,38 @@ test "an older term's entry isn't committed just because a majority has it" {
   expect trio.node(2).log.last == 2 and trio.node(1).log.applied == 1
 }
 
+test "a candidate doesn't vote for a rival, and gives up once it hears from the winner" {
+  var trio = Trio()
+  trio.elect(2, [])
+  requests = trio.node(3).stand_for_election()
+  trio.exchange(requests, [2])
+  expect not trio.node(3).is_leader()
+
+  trio.exchange(requests, [1])
+  trio.heartbeat(3, [2])
+  expect trio.node(3).is_leader() and trio.node(2).role == :follower
+}
+
+test "a vote or an acceptance from an earlier term doesn't count" {
+  var trio = Trio()
+  trio.elect(1, [])
+  trio.exchange([Message { from: 2, to: 1, term: 1, body: :vote }], [1])
+  expect not trio.node(1).is_leader()
+
+  trio.elect(1, [2])
+  trio.exchange([Message { from: 2, to: 1, term: 1, body: :accepted(2, 1) }], [1])
+  expect trio.node(1).log.last == 2 and trio.node(1).log.applied == 1
+}
+
+test "a follower that refuses a stretch isn't counted as having any of it" {
+  var trio = Trio()
+  trio.write(1, :set(a, "X"), [2])
+  trio.elect(2, [1])
+  trio.heartbeat(2, [3])
+  expect trio.node(2).role is :leader(followers)
+    and followers[3] is Progress { sent_after: 1, matched: 0, .. }
+}
+
 const b = word(1, 2)
 
 fn Trio.clean(edit self, id: Int) {
