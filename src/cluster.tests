@@ -83,6 +83,13 @@ test "going offline restarts a node, and being isolated doesn't" {
   expect cluster.nodes.map(has_restarted) == [false, presence == :offline, false]
 }
 
+test "no message reaches an isolated node" {
+  var cluster = labeled("X")
+  cluster.set_presence(3, :isolated)
+  expect cluster.submit(:set(a, "Y")) == :confirmed(3) and cluster.settle()
+  expect cluster.node(3).log.last == 2
+}
+
 // Checks the rules in NOTES.md against the model. `confirmed` has the edits that the client was
 // told of.
 fn expect_rules(cluster: Cluster, confirmed: [Entry]) {
@@ -93,6 +100,7 @@ fn expect_rules(cluster: Cluster, confirmed: [Entry]) {
   for node in cluster.nodes {
     applied = node.log.applied
     stored = node.log.entries(0, applied)
+    expect node.all_applied <= slowest
     expect stored.all(entry => entry == full[entry.number - 1])
     expect full[slowest..applied].all(entry => {
       entry.change is :set(_, _) | :begin_term or stored.has(entry)

@@ -4,12 +4,15 @@ import io
 import ./cluster { Cluster, Mismatch }
 import ./log { Positive }
 import ./network { Weather }
-import ./node { Config }
+import ./node { Config, Node }
 import ./obsolete { Percent }
 import ./report
 import ./script { BadLine }
 import ./session
 import ./workload { Workload }
+
+// No read goes around the comparison with the full log.
+claim never uses Node.read except [Cluster.read]
 
 // Simulates replicas of an annotation log that discard superseded entries, without snapshots.
 data Options {

@@ -63,6 +63,16 @@ test "a node cleans by itself only if it's asked to" with scenarios {
   })
 }
 
+test "--sparse decides whether a half-obsolete segment is rewritten" with scenarios {
+  with_tool(() => {
+    arguments = "run --segment-size 2 --sparse"
+    expect transcript("{arguments} 50", "set 1 1 X\nclean 1")
+      .ends_with("discarded 1 of 2 entries\n")
+    expect transcript("{arguments} 51", "set 1 1 X\nclean 1")
+      .ends_with("discarded 0 of 2 entries\n")
+  })
+}
+
 test "bad input is refused before anything runs" with scenarios {
   with_tool(() => {
     expect run_command("run", input: "set 1 1 X\noffline 4")
@@ -79,6 +89,19 @@ test "a random run ends with every node agreeing, and its seed repeats it" with 
     first = run_command(arguments)
     expect first.exit_code == 0 and first.stdout.contains("Labels of nodes 1, 2, 3, 4, 5 as of")
     expect run_command(arguments) == first and run_command("{arguments} --seed 2") != first
+    expect run_command(arguments.replace("--repeats 10", "--repeats 0")) != first
+  })
+}
+
+test "a random run ends with every node cleaned down to one entry for each label" with scenarios {
+  with_tool(() => {
+    output = run_command("random --edits 500 --segment-size 1").stdout
+    labels = output.count("=")
+    rows = output.lines().filter(line => line.contains("%)"))
+    expect labels > 0 and rows.size == 3
+    for row in rows {
+      expect row.words().list() is [_, _, _, entries, "0", ..] and entries.to_int() == labels
+    }
   })
 }
 

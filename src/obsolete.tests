@@ -41,6 +41,15 @@ test "the segment that's still being written is left alone" {
   expect discarded([:set(a, "1"), :set(a, "2"), :set(a, "3")], 3, segment_size: 4).is_empty()
 }
 
+test "a segment is rewritten once the threshold of it is obsolete, and not before" {
+  percent: Percent = each(0, 25, 26, 75, 76, 100)
+  policy = Policy { segment_size: 4, sparse_percent: percent }
+  a_quarter = numbered([:set(a, "X"), :set(b, "X"), :set(c, "X"), :set(a, "Y")])
+  expect plan(a_quarter, 4, 4, policy).size == if percent <= 25 { 1 } else { 0 }
+  three_quarters = numbered([:set(a, "W"), :set(a, "X"), :set(a, "Y"), :set(a, "Z")])
+  expect plan(three_quarters, 4, 4, policy).size == if percent <= 75 { 3 } else { 0 }
+}
+
 type Small = Int where 1 <= it <= 5
 
 test "a plan keeps the labels wherever it's interrupted" (
