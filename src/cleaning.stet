@@ -91,7 +91,8 @@ pub fn Pass.step(edit self, edit log: Log) -> Bool {
   claim log.horizon >= was.horizon
 
   // By the end, all that was planned has gone.
-  claim result or every entry in log.stored() { not (old @discard).has(entry.number) }
+  claim identical(@discard, old @discard)
+  claim result or every entry in log.stored() { not @discard.has(entry.number) }
 
   if log.draft is not none {
     log.install_draft()
