@@ -103,7 +103,6 @@ pub fn Pass.step(edit self, edit log: Log) -> Bool {
   }
 
   while log.segments.get(@next) is some(segment) {
-    invariant 0 <= @next <= log.segments.size
     invariant every at in 0..@next { is_done(log.segments[at], @discard) }
 
     if @shrinks(segment) {

@@ -56,8 +56,6 @@ pub proof fn same_entries(a: [Entry], b: [Entry]) {
   require every entry in a { b.has(entry) }
   require every entry in b { a.has(entry) }
   claim a == b
-
-  same_members_sorted(a, b, (x, y) => x.number < y.number)
 }
 
 pub proof fn between_join(entries: [Entry], after: Int, middle: Int, through: Int) {

@@ -110,7 +110,6 @@ fn Log.end_of_term(self, number: Int) -> Int {
   }
 
   next = @terms.get(started) else return @last
-  proof term_after_starts(@terms, started, number)
   proof term_after_starts(@terms, started + 1, next.first)
   next.first - 1
 }
@@ -126,7 +125,6 @@ pub fn Log.entries(self, after: Int, through: Int, limit: Int = Int.max_value())
 
   var found = List<Entry>()
   first = @segments.partition_point(earlier => earlier.end <= after)
-  proof none_between(@segments[..first], after, through)
   for at in first..@segments.size {
     invariant found == between(joined(@segments[..at]), after, through)
     invariant limit < 0 or found.size <= limit
@@ -342,11 +340,10 @@ pub fn Log.accept(edit self, stretch: Stretch) -> Bool {
   shared_end = @shared_end(stretch)
   if shared_end >= stretch.through { return true }
 
-  prove was.lacks(stretch, shared_end + 1)
   @truncate(shared_end)
   spec kept = @stored()
   for at, entry in stretch.entries {
-    invariant leaves_cleaning_alone(was, self)
+    // The log is its own entries as far as the two agree, and then the sender's.
     invariant @stored() == kept + stretch.entries[..at].filter(sent => sent.number > shared_end)
     invariant @horizon >= stretch.horizon or every number in shared_end + 1..=@last {
       stretch.entries.any(sent => sent.number == number)

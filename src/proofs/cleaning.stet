@@ -12,9 +12,6 @@ proof fn nothing_appended(entries: [Entry], discard: Set<Int>, nothing: List<Ent
 
   prove every reached: Int, word: Word {
     label_after(cleaned(entries, discard, reached), word) == label_after(entries, word)
-  } by {
-    prove label_after(cleaned(entries, discard, reached) + nothing, word)
-      == label_after(entries + nothing, word)
   }
 }
 
@@ -37,7 +34,6 @@ proof fn swap_is_cleaned(was: Log, now: Log, discard: Set<Int>, next: Int) {
   stored_by_segment(now)
   reached = was.segments[next].end
   prove every entry in now.stored() { was.stored().has(entry) }
-  prove every entry in now.stored() { entry.number > reached or not discard.has(entry.number) }
   prove every entry in was.stored() {
     if entry.number > reached or not discard.has(entry.number) { now.stored().has(entry) }
   }

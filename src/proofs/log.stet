@@ -16,28 +16,13 @@ proof fn joined_is_in_order(segments: [Segment], last: Int) {
   claim is_in_order(joined(segments))
   decreases segments.size
 
-  if segments.size > 0 {
-    joined_is_in_order(segments[..segments.size - 1], last)
-    joined_has(segments[..segments.size - 1])
-  }
+  if segments.size > 0 { joined_is_in_order(segments[..segments.size - 1], last) }
 }
 
 proof fn joined_around(segments: [Segment], at: Int) {
   require 0 <= at < segments.size
   claim joined(segments)
     == joined(segments[..at]) + segments[at].entries + joined(segments[at + 1..])
-
-  flat_map_join(segments[..at + 1], segments[at + 1..], segment => segment.entries)
-}
-
-proof fn none_between(segments: [Segment], after: Int, through: Int) {
-  require every segment in segments {
-    every entry in segment.entries { entry.number <= after }
-  }
-
-  claim between(joined(segments), after, through) == []
-
-  joined_has(segments)
 }
 
 // A search that stops at this entry has found the start of its range, or all of it if it's past it.
@@ -52,12 +37,7 @@ proof fn found_so_far(segments: [Segment], at: Int, next: Int, after: Int, throu
     found == between(joined(segments), after, through)
   }
 
-  done = joined(segments[..at]) + segments[at].entries[..next]
-  rest = segments[at].entries[next..] + joined(segments[at + 1..])
   joined_around(segments, at)
-  prove joined(segments) == done + rest
-  prove between(joined(segments), after, through) == found + between(rest, after, through)
-  prove every entry in rest { entry.number >= rest[0].number }
 }
 
 proof fn prefix_is_between(entries: [Entry], after: Int, end: Int, prefix: [Entry]) {
@@ -94,6 +74,4 @@ pub proof fn stored_by_segment(log: Log) {
   claim every segment in log.segments {
     every entry in segment.entries { log.stored().has(entry) }
   }
-
-  joined_has(log.segments)
 }
