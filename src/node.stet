@@ -82,21 +82,21 @@ pub type Node {
     label_after(@log.applied_entries(), word) == label_after(@uncleaned, word)
   }
   claim every method { (old @uncleaned).is_prefix_of(@uncleaned) }
+  // Only a pass removes applied entries, and it stays safe whatever happens between its writes.
   claim every method { keeps_applied(old @log, @log, @all_applied) }
-  // A node votes once in a term, even across a restart.
+  claim if @pass is some(pass) { pass.suits(@log) and pass.all_applied <= @all_applied }
+  claim @all_applied >= 0
+  // A node votes once in a term, even across a restart. Standing for election uses that vote.
   claim every method {
     @term > old @term
       or (@term == old @term and (old @voted_for is none or @voted_for == old @voted_for))
   }
   claim @role is :follower or @voted_for == @id
-  // A leader overlooks no member.
+  // The members are fixed, and a leader overlooks none of them.
+  claim every method { @id == old @id and @config == old @config }
   claim if @role is :leader(followers) {
     every member in 1..=@config.members { member == @id or followers.has(member) }
   }
-  claim @all_applied >= 0
-  claim every method { @id == old @id and @config == old @config }
-  // A pass stays safe to carry on with, whatever the node does between its writes.
-  claim if @pass is some(pass) { pass.suits(@log) and pass.all_applied <= @all_applied }
 
 // An applied entry is never taken back or changed, and a gap is never filled. An entry only goes if
 // the horizon covers all that had been applied, and a deletion only if it's at most `all_applied`.

@@ -1,6 +1,7 @@
 // Why a plan stays good while its pass rewrites the log, and while the log grows.
 part of cleaning
 
+// What `plan` claims for any later entries, it claims for none.
 proof fn nothing_appended(entries: [Entry], discard: Set<Int>, nothing: List<Entry>) {
   require nothing.size == 0
   require every reached: Int, later: List<Entry>, word: Word {
@@ -73,6 +74,7 @@ proof fn cleaned_twice(entries: [Entry], discard: Set<Int>, first: Int, second: 
     == cleaned(entries, discard, max(first, second))
 }
 
+// Newly applied entries come after all that the pass discards.
 pub proof fn suits_after_applying(pass: Pass, was: Log, now: Log) {
   require pass.suits(was),
     now.segments == was.segments,
