@@ -55,23 +55,46 @@ and 1 if a node ever disagrees with the full log, which would be a bug.
 
 ## What's proved
 
-- Replaying entries gives each word the label left by the last entry that touches it.
-- Discarding what a pass plans to discard changes no word's label, wherever the pass stops and
-  whatever is appended later. The plan never has a deletion or a reset above the number that it's
-  told every member has applied.
-- A draft has exactly its segment's entries less the planned ones, with their numbers unchanged. A
-  swap changes no other segment's entries, and moves the horizon up to what's applied.
-- A log never grows past a missing entry without taking on the sender's horizon, and a node refuses
-  reads exactly while it has applied less than its horizon.
+The proofs are about calls that return, so they don't rule out a panic. They take each write to a
+disk to be atomic, as it is in the simulator.
+
+- **Cleaning changes no label.** A node's labels, and a replay of the applied entries on its disk,
+  are always those given by every entry that it has ever applied, discarded or not. That holds after
+  each write of a pass, whatever arrives between writes, and after a restart.
+- **Deletions are kept.** A node only discards a deletion or a reset that it has applied if it's at
+  or below the node's all-applied mark. That mark is never above what any member has really applied,
+  through any crashes, elections, and lost, late or repeated messages.
+- **Reads.** A node refuses reads exactly while it has applied less than its horizon, and otherwise
+  serves exactly those labels. Its horizon never falls. Cleaning raises it to all that's applied, and
+  a log that's sent a gap where it lacked an entry takes on the sender's.
+- **Entries stay as they are.** A node never changes an applied entry, fills a gap among them or
+  lowers how far it has applied. A pass that finishes has removed all that it planned to.
+- **Catching up.** A leader's stretch has every entry that it stores in that range, and its horizon.
+  A log accepts a stretch exactly if their terms agree where it begins. It then has just what was
+  sent at each number that it lacked, and a stretch with no news changes nothing.
+- **Parts of Raft.** A node votes for one candidate in a term, even across a restart, and ignores
+  messages from earlier terms. A leader only commits up to an entry of its own term that, by its
+  records, a majority has.
+
+## What's checked on every run
+
+- The simulator keeps the full log, copying each entry from the first node to commit it. Each read
+  that's served is compared with it, and so are the final labels and log of each node that isn't
+  partway. It's proved that a run can't skip those comparisons, and exits with 1 if one fails.
+  Recording the full log, and looking up a word in it, are only tested.
+- A stretch that would overwrite an applied entry stops the program with a panic. That no leader
+  sends one is only tested.
 
 ## What's only tested
 
-That a pass is given all of the applied entries, follows its plan in order and frees any space. So
-is all that involves several nodes: elections, keeping confirmed edits, learning what every member
-has applied, and that a follower's labels are right once it reaches the horizon. Besides cases
-written by hand, 200 random storms of crashes, isolation, lost and repeated messages and interrupted
-cleaning are compared with a plain model after every tick.
+- That Raft's parts add up: there's one leader in a term, no confirmed edit is lost, and replicas
+  agree on which edit has each number.
+- That a follower which was sent gaps has the full log's labels once it reaches the horizon. The
+  proofs stop at the entries that it has applied itself.
+- That nodes catch up, that the all-applied mark rises, and that a plan frees the space of the
+  sparse segments.
+- Scripts, options and the report, and that each fault that a run reports has really happened.
 
-The simulator also keeps the full log, and checks each read that's served, and each replica's
-final labels, against it on every run. A million edits take about 4 seconds on a small corpus, and
-about 30 on one of a million words.
+Besides cases written by hand, 200 random storms of crashes, isolation, lost and repeated messages
+and interrupted cleaning are compared with a plain model after every tick. A million edits take
+about 4 seconds on a small corpus, and about 30 on one of a million words.
