@@ -111,3 +111,9 @@ test "a random run on a dead network commits nothing, and says so" with scenario
       .starts_with("the cluster didn't settle\nEdits: 10 offered, 0 committed.\n")
   })
 }
+
+test "a run ends on a network where leaders keep being elected and deposed" with scenarios {
+  with_tool(() => {
+    expect transcript("run --nodes 15 --loss 70", "") == "the cluster didn't settle\n"
+  })
+}
