@@ -54,6 +54,12 @@ spec fn is_done(segment: Segment, discard: Set<Int>) -> Bool {
   every entry in segment.entries { not discard.has(entry.number) }
 }
 
+// The most writes that the pass can still make: a draft and a swap for each segment, and one to
+// clear up.
+pub spec fn Pass.writes_left(self, log: Log) -> Int {
+  2 * (log.segments.size - @next) + if log.draft is none { 1 } else { 0 }
+}
+
 pub fn Pass.new(edit log: Log, all_applied: Int, sparse_percent: Percent) -> Pass {
   claim result.suits(log) and result.all_applied == all_applied
   claim log.stored() == (old log).stored()
@@ -90,7 +96,8 @@ pub fn Pass.step(edit self, edit log: Log) -> Bool {
 
   claim log.horizon >= was.horizon
 
-  // By the end, all that was planned has gone.
+  // The pass comes to an end, and by then all that was planned has gone.
+  claim if result { 0 < @writes_left(log) < (old self).writes_left(was) }
   claim identical(@discard, old @discard)
   claim result or every entry in log.stored() { not @discard.has(entry.number) }
 

@@ -169,7 +169,11 @@ fn Cluster.is_settled(self) -> Bool {
 pub fn Cluster.clean(edit self, id: Int) {
   edit node = @nodes[id - 1]
   node.start_cleaning()
-  while node.is_cleaning() { node.continue_cleaning() }
+  while node.is_cleaning() {
+    decreases node.writes_left()
+
+    node.continue_cleaning()
+  }
 }
 
 // Starts a pass, and cuts the power briefly after this many writes. Returns false if the pass had

@@ -280,8 +280,14 @@ pub fn Node.start_cleaning(edit self) {
   @progress_at_last_pass = @progress()
 }
 
+pub spec fn Node.writes_left(self) -> Int {
+  if @pass is some(pass) { pass.writes_left(@log) } else { 0 }
+}
+
 // Makes the pass's next write, if there is a pass.
 pub fn Node.continue_cleaning(edit self) {
+  claim if (old self).is_cleaning() { 0 <= @writes_left() < (old self).writes_left() }
+
   if edit @pass is some(pass) and not pass.step(edit @log) {
     @pass = none
     @entries_at_last_pass = @log.entry_count()

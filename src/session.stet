@@ -6,6 +6,8 @@ import ./script { Command }
 
 // Returns what the command prints.
 pub fn perform(edit cluster: Cluster, command: Command) -> Text {
+  claim terminates
+
   match command {
     :submit(change) => return submit(edit cluster, change)
     :read(id, word) => return read_label(cluster, id, word)

@@ -36,6 +36,8 @@ type Driver {
 
 // Leaves every node online, though some may still have to catch up.
 pub fn run(edit cluster: Cluster, workload: Workload, seed: Int) -> Tally {
+  claim terminates
+
   _ = cluster.settle()  // If no leader emerges, the edits are refused, and the report shows that.
 
   var driver = Driver { workload, rng: random.new(seed) }
