@@ -22,6 +22,6 @@
 - A node that restarts forgets what the others have applied, and keeps its deletions until a leader tells it again.
 - In a script, nodes only clean when they're told to, unless `--auto-clean` is given. In a random run they clean by themselves, and once more at the end.
 - A script's edit that a deposed leader lost is submitted again. A random run doesn't retry, so it may commit fewer edits than it offers.
-- The simulator stops waiting for an edit after 2,000 ticks, and for the cluster to settle after 2,000 ticks without progress. It says so and goes on, and the exit code is still 0.
+- The simulator stops waiting for an edit after 2,000 ticks, and for the cluster to settle after 2,000 ticks in which the online nodes get no closer to catching up. Elections alone don't count. It says so and goes on, and the exit code is still 0.
 - A script ends with a `settle`, which leaves offline and isolated nodes as they are.
 - Space is counted for the entries that a node has applied, against the full log up to the same entry. An entry takes 1 byte for its kind, 8 for each number or length, and its label's bytes. Drafts and the list of terms aren't counted.

@@ -7,7 +7,7 @@ import ./log { Position }
 import ./network { Network, Weather }
 import ./node { Config, Message, Node, Reading }
 
-// How long the simulator waits with nothing being applied before it concludes that nothing will be.
+// How long the simulator waits without progress before it concludes that there won't be any.
 const patience_ticks = 2000
 
 // An isolated node keeps running, but no messages reach it or leave it. An offline one has no
@@ -141,18 +141,35 @@ pub fn Cluster.submit(edit self, change: Edit) -> Submission {
 
 // Runs until the online nodes have caught up. Returns false if they stop making progress first.
 pub fn Cluster.settle(edit self) -> Bool {
-  var idle_ticks = 0
+  var least_backlog = @backlog(), idle_ticks = 0
   while not @is_settled() {
+    decreases (least_backlog, patience_ticks - idle_ticks)
+
     if idle_ticks == patience_ticks { return false }
-    before = @progress()
     @tick()
-    idle_ticks = if @progress() == before { idle_ticks + 1 } else { 0 }
+    backlog = @backlog()
+    idle_ticks = if backlog < least_backlog { 0 } else { idle_ticks + 1 }
+    least_backlog = min(least_backlog, backlog)
   }
 
   true
 }
 
-fn Cluster.progress(self) -> Int { @nodes.sum(node => node.log.applied + node.log.last) }
+// How much the online nodes have still to store, and still to apply, to reach the longest of their
+// logs. Mere growth of the logs isn't progress, since every election adds an entry.
+fn Cluster.backlog(self) -> Size {
+  online = @nodes.filter_map(node => if @presence(node.id) == :online { node.id } else { none })
+  longest = online.map(id => @node(id).log.last).max() else return 0
+  leader = @leader()
+  online.sum(id => {
+    log = @node(id).log
+
+    // If the log ends with entries that the leader lacks, those are going to be replaced.
+    agrees = leader is some(chosen) and @node(chosen).log.term_at(log.last) == log.term_at(log.last)
+    stored = if agrees { log.last } else { log.applied }
+    (longest - stored) + (longest - log.applied)
+  })
+}
 
 // If every member is online, each also has to have heard that all the others have caught up.
 fn Cluster.is_settled(self) -> Bool {

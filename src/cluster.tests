@@ -27,6 +27,24 @@ test "nothing is confirmed without a majority" {
   expect cluster.submit(:reset(1)) == :no_leader and cluster.read(1, a) is none
 }
 
+test "settling outlasts its patience while entries are still being copied" {
+  var cluster = Cluster(Config { members: 3, segment_size: 16, batch_size: 1 }, Weather {}, 1)
+  expect cluster.settle()
+  cluster.set_presence(1, :isolated)
+  for _ in 0..each(0, 700, 1500) { _ = cluster.offer(:reset(1)) }
+  expect cluster.settle()
+
+  // The second leader's entries replace the first one's. It restarts, so that it can't commit any
+  // of them until it has copied them all.
+  second = cluster.leader() else panic("a settled cluster has a leader")
+  cluster.set_presence(if second == 2 { 3 } else { 2 }, :offline)
+  for _ in 0..1000 { _ = cluster.offer(:reset(2)) }
+  cluster.restart(second)
+  cluster.set_presence(1, :online)
+  expect cluster.settle()
+  expect cluster.node(1).log.applied > 1000
+}
+
 fn labeled(label: Str) -> Cluster {
   var cluster = three_nodes()
   expect cluster.submit(:set(a, label)) == :confirmed(2) and cluster.settle()
