@@ -117,3 +117,19 @@ test "a run ends on a network where leaders keep being elected and deposed" with
     expect transcript("run --nodes 15 --loss 70", "") == "the cluster didn't settle\n"
   })
 }
+
+// Node 1 still thinks that it leads, though the others have committed an edit without it.
+const deposed = "set 1 1 X\nsettle\nisolate 1\nwait 200\nset 1 1 Y\noffline 2\noffline 3\nwait 5\n"
+
+test "a deposed leader that lacks a confirmed edit hasn't caught up" with scenarios {
+  with_tool(() => {
+    expect transcript("run", "{deposed}online 1").ends_with("the cluster didn't settle\n")
+  })
+}
+
+test "an edit that's refused for want of a leader isn't written to a deposed one" with scenarios {
+  with_tool(() => {
+    expect transcript("run", "{deposed}set 1 1 Z\nshow 1").lines()[2..4]
+      == ["refused, as there's no leader: set 1 1 Z", "node 1 has applied 2 of 2"]
+  })
+}
