@@ -27,6 +27,20 @@ test "nothing is confirmed without a majority" {
   expect cluster.submit(:reset(1)) == :no_leader and cluster.read(1, a) is none
 }
 
+test "whoever has been away, settling leaves each online node with every committed entry" {
+  var cluster = three_nodes()
+  expect cluster.settle()
+  for _ in 0..2 {
+    for id in 1..=3 { cluster.set_presence(id, each(Presence.all)) }
+    online = [1, 2, 3].filter(id => cluster.presence(id) == :online)
+    if cluster.settle() {
+      expect online.all(id => cluster.node(id).log.applied == cluster.history.entries.size)
+    } else {
+      expect online.size < 2
+    }
+  }
+}
+
 test "settling outlasts its patience while entries are still being copied" {
   var cluster = Cluster(Config { members: 3, segment_size: 16, batch_size: 1 }, Weather {}, 1)
   expect cluster.settle()
