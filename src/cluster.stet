@@ -67,10 +67,11 @@ pub fn Cluster.set_presence(edit self, id: Int, presence: Presence) {
   @presences[id - 1] = presence
 }
 
-// Of the nodes that think they lead, the one with the latest term.
+// Of the nodes that think they lead, the one with the latest term. If a later term has committed
+// an entry, even that one has been deposed, and just hasn't heard.
 pub fn Cluster.leader(self) -> Int? {
   latest = try @nodes.max_by(node => (node.is_leader(), node.term))
-  if latest.is_leader() { latest.id } else { none }
+  if latest.is_leader() and not @history.has_moved_past(latest.term) { latest.id } else { none }
 }
 
 pub fn Cluster.tick(edit self) {

@@ -31,13 +31,18 @@ pub fn History.record(edit self, log: Log) {
   if @entries.size != log.applied { panic("the first log to commit an entry still has it") }
 }
 
+// Whether an entry of a later term has been committed, so that no more of this one's can be.
+pub fn History.has_moved_past(self, term: Int) -> Bool {
+  @terms.last() is some(newest) and newest > term
+}
+
 // What became of the edit that a leader put at this position.
 pub fn History.outcome(self, position: Position) -> Outcome {
   if @terms.get(position.number - 1) is some(term) {
     return if term == position.term { :confirmed } else { :lost }
   }
 
-  if @terms.last() is some(term) and term > position.term { :lost } else { :undecided }
+  if @has_moved_past(position.term) { :lost } else { :undecided }
 }
 
 pub fn History.label(self, word: Word, as_of: Int) -> Text? {
