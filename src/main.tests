@@ -133,3 +133,10 @@ test "an edit that's refused for want of a leader isn't written to a deposed one
       == ["refused, as there's no leader: set 1 1 Z", "node 1 has applied 2 of 2"]
   })
 }
+
+test "a long backlog of unconfirmed edits is committed, though the leader changes" with scenarios {
+  with_tool(() => {
+    arguments = each("--edits 8000 --faults 6", "--edits 3000 --faults 3 --loss 20")
+    expect run_command("random --nodes 2 --batch-size 1 {arguments}").stdout.starts_with("Edits:")
+  })
+}
