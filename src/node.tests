@@ -132,6 +132,28 @@ test "a follower that refuses a stretch isn't counted as having any of it" {
     and followers[3] is Progress { sent_after: 1, matched: 0, .. }
 }
 
+test "while its replies get through, a follower is never sent an entry that it has" {
+  var trio = Trio(), rng = random.new(each(0..100))
+  for _ in 0..300 {
+    id = rng.between(1, 3)
+    other = rng.between(1, 3)
+    match rng.below(10) {
+      0 => trio.elect(id, [other])
+      1..=4 => _ = trio.node(id).propose(:reset(1))
+      else => {
+        trio.node(id).send_soon()
+        appends = trio.node(id).replicate()
+        message = appends.first_where(sent => sent.to == other) else continue
+        :append(Append { stretch, .. }) = message.body else panic("replicate sends appends")
+        is_news = trio.node(other).log.term_at(stretch.after.number + 1) != stretch.term
+        reply = trio.node(other).receive(message) else continue
+        expect is_news
+        _ = trio.node(id).receive(reply)
+      }
+    }
+  }
+}
+
 const b = word(1, 2)
 
 fn Trio.clean(edit self, id: Int) {
