@@ -93,6 +93,13 @@ pub fn Log.position(self, number: Int) -> Position {
   Position { number, term: @term_at(number) else panic("the number is within the log") }
 }
 
+// The last position that this log could share with one that ends at `end`. Terms never fall along
+// a log, so that one has no later number, and no later term.
+pub fn Log.last_within(self, end: Position) -> Position {
+  later = @terms.first_where(start => start.term > end.term)
+  @position(min(end.number, if later is some(start) { start.first - 1 } else { @last }))
+}
+
 // The last number that has the same term as `number`.
 fn Log.end_of_term(self, number: Int) -> Int {
   claim min(number, @last) <= result <= @last

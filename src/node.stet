@@ -27,7 +27,7 @@ pub type Body =
   | vote
   | append(Append)
   | accepted(through: Int, applied: Int)
-  | refused(applied: Int)
+  | refused(last: Position)  // The last position that the two logs could share.
 
 pub data Append { stretch: Stretch, applied: Int, all_applied: Int }
 
@@ -35,8 +35,8 @@ pub data Append { stretch: Stretch, applied: Int, all_applied: Int }
 pub spec fn Message.credit(self, member: Int) -> Int {
   match @body {
     :append(append) => append.all_applied
-    :accepted(_, applied) | :refused(applied) => if member == @from { applied } else { 0 }
-    :ask_for_vote(_) | :vote => 0
+    :accepted(_, applied) => if member == @from { applied } else { 0 }
+    :ask_for_vote(_) | :vote | :refused(_) => 0
   }
 }
 
@@ -251,7 +251,7 @@ pub fn Node.receive(edit self, message: Message) -> Message? {
     :vote => @count_vote(message.from)
     :append(append) => return @message(message.from, @follow(append))
     :accepted(through, applied) => @note_accepted(message.from, through, applied)
-    :refused(applied) => @note_refused(message.from, applied)
+    :refused(last) => @note_refused(message.from, last)
   }
 
   none
@@ -369,12 +369,12 @@ fn Node.follow(edit self, append: Append) -> Body {
     @log.applied == max(old @log.applied, min(append.applied, append.stretch.through))
       and result == :accepted(append.stretch.through, @log.applied)
   } else {
-    identical(@log, old @log) and result == :refused(@log.applied)
+    identical(@log, old @log) and result == :refused(@log.last_within(append.stretch.after))
   }
 
   @role = :follower
   @postpone_election()
-  if not @log.accept(append.stretch) { return :refused(@log.applied) }
+  if not @log.accept(append.stretch) { return :refused(@log.last_within(append.stretch.after)) }
 
   @all_applied = max(@all_applied, append.all_applied)
   @apply_through(min(append.applied, append.stretch.through))
@@ -453,11 +453,11 @@ fn Node.note_accepted(edit self, member: Int, through: Int, applied: Int) {
   @commit()
 }
 
-// What the follower has applied is committed, so the two logs are sure to agree there.
-fn Node.note_refused(edit self, member: Int, applied: Int) {
+// Goes back only past what the two logs can't share. If they still differ, it's refused again.
+fn Node.note_refused(edit self, member: Int, last: Position) {
   :leader(followers) = edit @role else return
   edit progress = followers.get(member) else panic("only members send messages")
-  progress.sent_after = max(progress.matched, applied)
+  progress.sent_after = max(progress.matched, @log.last_within(last).number)
   progress.ticks_to_send = 0
 }
 
