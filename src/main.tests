@@ -140,3 +140,11 @@ test "a long backlog of unconfirmed edits is committed, though the leader change
     expect run_command("random --nodes 2 --batch-size 1 {arguments}").stdout.starts_with("Edits:")
   })
 }
+
+test "a node that cleans by itself frees a long sentence that was reset" with scenarios {
+  with_tool(() => {
+    script = List.filled_by(200, at => "set 1 {at} X\n").join("") + "reset 1\nwait 1000\nshow 1"
+    expect transcript("run --auto-clean --segment-size 2", script)
+      .ends_with("node 1 has applied 202 of 202\n")
+  })
+}
