@@ -16,6 +16,27 @@ test "a run meets each kind of fault, and the nodes keep their logs small by the
   expect cluster.nodes.all(node => node.read_all() == expected and node.log.entry_count() < 200)
 }
 
+test "once the edits stop, nodes that clean by themselves leave nothing for another pass" {
+  seed = each(0..100)
+  var rng = random.new(seed)
+  drawn = Config {
+    ..config,
+    members: rng.between(1, 3),
+    segment_size: rng.between(1, 8),
+    sparse_percent: rng.between(0, 100),
+  }
+
+  var cluster = Cluster(drawn, Weather {}, seed)
+  _ = run(edit cluster, Workload { edits: rng.below(300), faults: rng.below(4) }, seed)
+  expect cluster.settle()
+  for _ in 0..2000 { cluster.tick() }
+  for id in 1..=drawn.members {
+    left = cluster.node(id).log.entry_count()
+    cluster.clean(id)
+    expect cluster.node(id).log.entry_count() == left
+  }
+}
+
 test "a run may have no edits, no faults, or more faults than edits" {
   var cluster = Cluster(Config { ..config, members: each(1, 2, 3) }, Weather {}, 1)
   _ = run(edit cluster, Workload { edits: each(0, 1, 50), faults: each(0, 1, 99) }, 1)
