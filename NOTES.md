@@ -21,6 +21,7 @@
 - Any node refuses reads while it's partway, even a new leader or one that has restarted. The report shows no labels for it.
 - A node that restarts forgets what the others have applied, and keeps its deletions until a leader tells it again.
 - In a script, nodes only clean when they're told to, unless `--auto-clean` is given. In a random run they clean by themselves, and once more at the end.
+- A node that cleans by itself waits longer between passes as its log grows, but gets to every sparse segment even if the edits stop.
 - Once a later leader has committed an entry, the simulator no longer treats the earlier one as a leader, even if that one hasn't heard. The report calls every other online node a follower.
 - A script's edit that a deposed leader lost is submitted again. A random run doesn't retry, so it may commit fewer edits than it offers.
 - The simulator stops waiting for an edit after 2,000 ticks, and for the cluster to settle after 2,000 ticks in which the online nodes get no closer to catching up. Elections alone don't count. It says so and goes on, and the exit code is still 0.

@@ -72,6 +72,7 @@ pub type Node {
   pass: Pass? = none,
   progress_at_last_pass: Int = 0,
   entries_at_last_pass: Int = 0,
+  ticks_since_last_pass: Int = 0,
 
   // Every entry that the node has applied, including those that it has since discarded.
   uncleaned: ProofOnly<List<Entry>> = proof_only([]),
@@ -215,6 +216,7 @@ pub fn Node.tick(edit self) -> List<Message> {
   claim assumes_nothing(old self, self)
   claim every message in result { @vouches_for(message) }
 
+  @ticks_since_last_pass += 1
   if @is_cleaning_due() { @start_cleaning() }
   @continue_cleaning()
 
@@ -291,17 +293,22 @@ pub fn Node.continue_cleaning(edit self) {
   if edit @pass is some(pass) and not pass.step(edit @log) {
     @pass = none
     @entries_at_last_pass = @log.entry_count()
+    @ticks_since_last_pass = 0
   }
 }
 
 // Entries become obsolete as this node applies more, and as the slowest member does.
 fn Node.progress(self) -> Int { @log.applied + @all_applied }
 
-// A pass reads the whole log, so it waits for progress in proportion to the log's size.
+// A pass reads the whole log, so it waits for progress in proportion to the log's size. A tick
+// counts for as much as an entry, since a single reset can make any number of entries obsolete.
 fn Node.is_cleaning_due(self) -> Bool {
+  progress = @progress() - @progress_at_last_pass
   @config.cleans_itself
     and not @is_cleaning()
-    and @progress() - @progress_at_last_pass >= max(@config.segment_size, @entries_at_last_pass / 2)
+    and progress > 0
+    and max(progress, @ticks_since_last_pass)
+      >= max(@config.segment_size, @entries_at_last_pass / 2)
 }
 
 // Elections
