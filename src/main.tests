@@ -148,3 +148,10 @@ test "a node that cleans by itself frees a long sentence that was reset" with sc
       .ends_with("node 1 has applied 202 of 202\n")
   })
 }
+
+test "isolating a node that's offline doesn't give it power" with scenarios {
+  with_tool(() => {
+    expect transcript("run", "offline 3\nisolate 3\nread 3 1 1")
+      == "node 3 is offline\nnode 3 is offline\n"
+  })
+}
