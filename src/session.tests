@@ -31,26 +31,37 @@ fn random_script(edit rng: random.Rng, members: Int) -> List<Command> {
   commands
 }
 
-// Calls `check` with each command, what it printed, and the cluster before and after it.
-fn follow_random_scripts(check: fn(Command, Str, Cluster, Cluster)) {
+// Calls `check` with each command, and the cluster before and after it.
+fn follow_random_scripts(check: fn(Command, Cluster, Cluster)) {
   for seed in 0..300 {
     var rng = random.new(seed)
     config = Config { members: rng.between(1, 5), segment_size: 2, batch_size: 2 }
     var cluster = Cluster(config, Weather {}, seed)
     for command in random_script(edit rng, config.members) {
       before = cluster
-      printed = perform(edit cluster, command)
-      check(command, printed, before, cluster)
+      _ = perform(edit cluster, command)
+      check(command, before, cluster)
     }
   }
 }
 
 test "no log holds an edit twice" {
   set_time_limit(120s)
-  follow_random_scripts((_, _, _, cluster) => {
+  follow_random_scripts((_, _, cluster) => {
     for node in cluster.nodes {
       edits = node.log.entries(0, node.log.last).filter(entry => entry.change != :begin_term)
       expect Set.of(edits.map(entry => entry.change)).size == edits.size
+    }
+  })
+}
+
+test "an offline node stays offline, and its disk stays as it was, until it's brought online" {
+  set_time_limit(120s)
+  follow_random_scripts((command, before, cluster) => {
+    for was in before.nodes {
+      if before.presence(was.id) != :offline or command == :online(was.id) { continue }
+      now = cluster.node(was.id)
+      expect cluster.presence(was.id) == :offline and now.log == was.log and now.term == was.term
     }
   })
 }
