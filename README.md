@@ -32,7 +32,7 @@ and 1 if a node ever disagrees with the full log, which would be a bug.
 | `set SENTENCE WORD LABEL`, `delete SENTENCE WORD`, `reset SENTENCE` | Submits an edit, and waits until it's committed. Sentences and words are numbers, and a label has no spaces. |
 | `read NODE SENTENCE WORD` | Asks one node for a label. |
 | `offline NODE` | Cuts a node's power, so it keeps only its disk. Nodes are numbered from 1. |
-| `isolate NODE` | Cuts its network, and leaves it running. |
+| `isolate NODE` | Cuts its network, and leaves it running. An offline node stays offline. |
 | `online NODE` | Undoes either. |
 | `clean [NODE]` | Runs a pass of cleaning on one node, or on each. |
 | `interrupt NODE WRITES` | Starts a pass, and restarts the node after that many writes. A segment takes two: a draft, then a swap. |

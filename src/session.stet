@@ -12,6 +12,7 @@ pub fn perform(edit cluster: Cluster, command: Command) -> Text {
     :submit(change) => return submit(edit cluster, change)
     :read(id, word) => return read_label(cluster, id, word)
     :offline(id) => cluster.set_presence(id, :offline)
+    :isolate(id) if cluster.presence(id) == :offline => return is_offline(id)
     :isolate(id) => cluster.set_presence(id, :isolated)
     :online(id) => cluster.set_presence(id, :online)
     :clean(some(id)) => return clean(edit cluster, id)
