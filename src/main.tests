@@ -155,3 +155,10 @@ test "isolating a node that's offline doesn't give it power" with scenarios {
       == "node 3 is offline\nnode 3 is offline\n"
   })
 }
+
+test "--faults needn't divide --edits" with scenarios {
+  with_tool(() => {
+    expect run_command("random --edits 1000 --faults 600").stdout
+      .contains("Faults: 200 followers taken offline")
+  })
+}
