@@ -37,6 +37,12 @@ test "once the edits stop, nodes that clean by themselves leave nothing for anot
   }
 }
 
+test "every third round takes a follower offline, and there's a round for each fault that fits" {
+  workload = Workload { edits: each(0..25), faults: each(0..25) }
+  var cluster = Cluster(config, Weather {}, 1)
+  expect run(edit cluster, workload, 1).outages == min(workload.edits, workload.faults).ceil_div(3)
+}
+
 test "a run may have no edits, no faults, or more faults than edits" {
   var cluster = Cluster(Config { ..config, members: each(1, 2, 3) }, Weather {}, 1)
   _ = run(edit cluster, Workload { edits: each(0, 1, 50), faults: each(0, 1, 99) }, 1)
