@@ -24,6 +24,7 @@
 - A node that cleans by itself waits longer between passes as its log grows, but gets to every sparse segment even if the edits stop.
 - Once a later leader has committed an entry, the simulator no longer treats the earlier one as a leader, even if that one hasn't heard. The report calls every other online node a follower.
 - A script's edit that a deposed leader lost is submitted again. A random run doesn't retry, so it may commit fewer edits than it offers.
+- A random run has as many rounds as `--faults`, but at most one for each edit. The report only counts the faults that happened: there may be no follower or leader to take away, and a node may not be caught cleaning before another is chosen.
 - The simulator stops waiting for an edit after 2,000 ticks, and for the cluster to settle after 2,000 ticks in which the online nodes get no closer to catching up. Elections alone don't count. It says so and goes on, and the exit code is still 0.
 - A script ends with a `settle`, which leaves offline and isolated nodes as they are.
 - Space is counted for the entries that a node has applied, against the full log up to the same entry. An entry takes 1 byte for its kind, 8 for each number or length, and its label's bytes. Drafts and the list of terms aren't counted.

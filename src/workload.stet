@@ -55,12 +55,18 @@ pub fn run(edit cluster: Cluster, workload: Workload, seed: Int) -> Tally {
 
 // A node is away for the first half of a round, and has the second half to catch up.
 fn Driver.schedule_faults(edit self, edit cluster: Cluster, now: Int) {
-  if @workload.faults == 0 { return }
-  round_ticks = @workload.edits.ceil_div(@workload.faults)
-  if now % round_ticks == 0 {
+  rounds = min(@workload.faults, @workload.edits)
+  if rounds == 0 { return }
+
+  // A round needn't be a whole number of ticks. In these units, a tick is `rounds` long, and a
+  // round is `edits` long.
+  elapsed = i128(now) * rounds
+  round = Int(elapsed / @workload.edits)
+  into_round = elapsed % @workload.edits
+  if into_round < rounds {
     restore_all(edit cluster)
-    @begin_fault(edit cluster, Fault.all[now / round_ticks % Fault.all.size])
-  } else if now % round_ticks == round_ticks / 2 {
+    @begin_fault(edit cluster, Fault.all[round % Fault.all.size])
+  } else if into_round >= @workload.edits / 2 {
     restore_all(edit cluster)
   }
 }
