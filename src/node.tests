@@ -5,8 +5,8 @@ const a = word(1, 1)
 // Three nodes, whose messages each test carries by hand.
 type Trio { nodes: List<Node> }
 
-fn Trio.new() -> Trio {
-  config = Config { members: 3, segment_size: 2, batch_size: 1 }
+fn Trio.new(batch_size: Positive = 1) -> Trio {
+  config = Config { members: 3, segment_size: 2, batch_size }
   var trio = Trio { nodes: List.filled_by(3, at => Node(at + 1, config, random.new(at))) }
   trio.elect(1, [2, 3])
   trio.replicate(1, [2, 3])
@@ -152,6 +152,27 @@ test "while its replies get through, a follower is never sent an entry that it h
       }
     }
   }
+}
+
+// Has a leader take an edit in each tick, and returns how many entries it sends in all.
+fn Trio.count_sent(edit self, id: Int, reached: [Int], ticks: Int) -> Int {
+  var count = 0
+  for _ in 0..ticks {
+    expect @node(id).propose(:reset(1)) is not none
+    messages = @node(id).tick()
+    for message in messages {
+      if message.body is :append(append) { count += append.stretch.entries.size }
+    }
+
+    @exchange(messages, reached)
+  }
+
+  count
+}
+
+test "a follower that's away isn't sent all that it has missed in every tick" {
+  var trio = Trio(batch_size: 10_000)
+  expect trio.count_sent(1, [2], ticks: 1000) < 10_000
 }
 
 const b = word(1, 2)
