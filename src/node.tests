@@ -175,6 +175,23 @@ test "a follower that's away isn't sent all that it has missed in every tick" {
   expect trio.count_sent(1, [2], ticks: 1000) < 10_000
 }
 
+test "a leader sends a few entries for each edit, whoever is away and whatever the batch size" {
+  var trio = Trio(batch_size: each(4, 16, 100, Int.max_value()))
+  leader = each(1, 2)
+  if leader == 2 { trio.elect(2, [1, 3]) }  // No follower has answered this one's stretches yet.
+  var reached = List<Int>()
+  for id in trio.node(leader).others() {
+    if each(true, false) { reached.push(id) }
+  }
+
+  ticks = each(1000, 3000)
+  expect trio.count_sent(leader, reached, ticks) < 10 * ticks
+
+  // Those that return catch up, though the edits keep coming.
+  expect trio.count_sent(leader, [1, 2, 3], ticks) < 10 * ticks
+  expect trio.nodes.all(node => node.log.last == trio.node(leader).log.last)
+}
+
 const b = word(1, 2)
 
 fn Trio.clean(edit self, id: Int) {
