@@ -11,6 +11,9 @@ const heartbeat_ticks = 5
 const min_election_ticks = 30
 const max_election_ticks = 60
 
+// A follower that's been silent for longer is only sent one entry at a time, until it answers.
+const max_silent_ticks = 30
+
 // The members are numbered from 1.
 pub data Config {
   members: Positive,
@@ -49,6 +52,7 @@ data Progress {
   matched: Int = 0,  // The follower's log agrees with the leader's up to here.
   applied: Int = 0,
   ticks_to_send: Int = 0,
+  silent_ticks: Int = 0,
 }
 
 type Role = follower | candidate(voters: Set<Int>) | leader(followers: Map<Int, Progress>)
@@ -424,12 +428,14 @@ fn Node.replicate(edit self) -> List<Message> {
   :leader(followers) = edit @role else return messages
   @all_applied = max(@all_applied, applied_by_all(@log.applied, followers))
   for member, edit progress in followers {
+    progress.silent_ticks += 1
     progress.ticks_to_send -= 1
     if progress.ticks_to_send > 0 { continue }
 
     progress.ticks_to_send = heartbeat_ticks
+    limit = if progress.silent_ticks > max_silent_ticks { 1 } else { @config.batch_size }
     append = Append {
-      stretch: @log.stretch(progress.sent_after, @config.batch_size),
+      stretch: @log.stretch(progress.sent_after, limit),
       applied: @log.applied,
       all_applied: @all_applied,
     }
@@ -450,6 +456,7 @@ fn Node.send_soon(edit self) {
 fn Node.note_accepted(edit self, member: Int, through: Int, applied: Int) {
   :leader(followers) = edit @role else return
   edit progress = followers.get(member) else panic("only members send messages")
+  progress.silent_ticks = 0
   progress.applied = max(progress.applied, applied)
   progress.matched = max(progress.matched, through)
   if through > progress.sent_after {
@@ -464,6 +471,7 @@ fn Node.note_accepted(edit self, member: Int, through: Int, applied: Int) {
 fn Node.note_refused(edit self, member: Int, last: Position) {
   :leader(followers) = edit @role else return
   edit progress = followers.get(member) else panic("only members send messages")
+  progress.silent_ticks = 0
   progress.sent_after = max(progress.matched, @log.last_within(last).number)
   progress.ticks_to_send = 0
 }
