@@ -162,3 +162,10 @@ test "--faults needn't divide --edits" with scenarios {
       .contains("Faults: 200 followers taken offline")
   })
 }
+
+test "hundreds of nodes elect a new leader" with scenarios {
+  with_tool(() => {
+    expect transcript("run --nodes 700", "set 1 1 X\noffline 1\nset 1 1 Y")
+      == "entry 2: set 1 1 X\nentry 4: set 1 1 Y\n"
+  })
+}
