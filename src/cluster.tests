@@ -27,6 +27,14 @@ test "nothing is confirmed without a majority" {
   expect cluster.submit(:reset(1)) == :no_leader and cluster.read(1, a) is none
 }
 
+test "a lost leader is replaced within a few terms, however many members there are" {
+  config = Config { members: each(3, 4, 9, 30, 100, 300, 1000), segment_size: 2, batch_size: 2 }
+  var cluster = Cluster(config, Weather {}, each(0..10))
+  expect cluster.settle()
+  cluster.set_presence(1, :offline)
+  expect cluster.settle() and cluster.nodes.all(node => node.term <= 10)
+}
+
 test "whoever has been away, settling leaves each online node with every committed entry" {
   var cluster = three_nodes()
   expect cluster.settle()
