@@ -9,7 +9,6 @@ import ./obsolete { Percent, same_after_appending }
 
 const heartbeat_ticks = 5
 const min_election_ticks = 30
-const max_election_ticks = 60
 
 // A follower that's been silent for longer is only sent one entry at a time, until it answers.
 const max_silent_ticks = 30
@@ -317,8 +316,10 @@ fn Node.is_cleaning_due(self) -> Bool {
 
 // Elections
 
+// The timeouts are spread over at least a tick for each member, so that few stand at once.
 fn Node.postpone_election(edit self) {
-  @ticks_to_election = @rng.between(min_election_ticks, max_election_ticks)
+  spread = max(min_election_ticks, @config.members)
+  @ticks_to_election = @rng.between(min_election_ticks, min_election_ticks + spread)
 }
 
 fn Node.enter_term(edit self, term: Int) {
