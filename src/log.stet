@@ -289,7 +289,7 @@ pub fn Log.stretch(self, after: Int, limit: Positive) -> Stretch {
 }
 
 // Whether the stretch has news of this number: the log ends sooner, or has it from another term.
-spec fn Log.lacks(self, stretch: Stretch, number: Int) -> Bool {
+pub spec fn Log.lacks(self, stretch: Stretch, number: Int) -> Bool {
   stretch.after.number < number <= stretch.through
     and (number > @last or term_of(@terms, number) != stretch.term)
 }

@@ -384,6 +384,20 @@ fn Node.follow(edit self, append: Append) -> Body {
     identical(@log, old @log) and result == :refused(@log.last_within(append.stretch.after))
   }
 
+  // Where it lacked an entry, it stores the one that was sent, or takes on the leader's horizon.
+  spec stretch = append.stretch
+  claim if agrees {
+    every sent in stretch.entries {
+      if (old @log).lacks(stretch, sent.number) { @log.stored().has(sent) }
+    }
+  }
+
+  claim if agrees and @log.horizon < stretch.horizon {
+    every number in stretch.after.number + 1..=stretch.through {
+      if (old @log).lacks(stretch, number) { stretch.entries.any(sent => sent.number == number) }
+    }
+  }
+
   @role = :follower
   @postpone_election()
   if not @log.accept(append.stretch) { return :refused(@log.last_within(append.stretch.after)) }
@@ -394,6 +408,11 @@ fn Node.follow(edit self, append: Append) -> Body {
 }
 
 fn Node.apply_through(edit self, committed: Int) {
+  // A leader has no way around the rule for committing.
+  proved require if committed > @log.applied and @role is :leader(followers) {
+    @log.term_at(committed) == @term and is_on_majority(committed, followers, @config.members)
+  }
+
   spec added = between((old @log).stored(), old @log.applied, committed)
   claim @log.applied == max(old @log.applied, committed) and @uncleaned == old @uncleaned + added
 
@@ -477,13 +496,17 @@ fn Node.note_refused(edit self, member: Int, last: Position) {
   progress.ticks_to_send = 0
 }
 
+// Whether more than half of the members have this entry of the leader's, by its records.
+spec fn is_on_majority(number: Int, followers: Map<Int, Progress>, members: Int) -> Bool {
+  2 * (1 + followers.values().count(progress => progress.matched >= number)) > members
+}
+
 // As in Raft, a majority only commits an entry of the leader's own term, with all that's before it.
 fn Node.commit(edit self) {
   claim if @log.applied != old @log.applied {
     @log.term_at(@log.applied) == @term
       and old @role is :leader(followers)
-      and 2 * (1 + followers.values().count(progress => progress.matched >= @log.applied))
-        > @config.members
+      and is_on_majority(@log.applied, followers, @config.members)
   }
 
   claim assumes_nothing(old self, self)
