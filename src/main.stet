@@ -11,8 +11,9 @@ import ./script { BadLine }
 import ./session
 import ./workload { Workload }
 
-// No read goes around the comparison with the full log.
+// No read, and no report of the final labels, goes around the comparison with the full log.
 claim never uses Node.read except [Cluster.read]
+claim never uses Node.read_all except [print_summary]
 
 // Simulates replicas of an annotation log that discard superseded entries, without snapshots.
 data Options {
@@ -76,6 +77,8 @@ fn run_random(options: Options, load: Workload) {
 }
 
 fn print_summary(cluster: Cluster) {
+  claim if succeeds { Cluster.check_labels returned _ }
+
   print(report.summary(cluster))
   cluster.check_labels()
 }
