@@ -84,7 +84,8 @@ fn print_summary(cluster: Cluster) {
 }
 
 fn print(lines: Str) {
-  if lines.strip_suffix("\n") is some(text) { Console.print(text) }
+  if lines.is_empty() { return }
+  Console.print(lines.strip_suffix("\n") else panic("each line ends with a newline"))
 }
 
 fn main() -> u8 {
