@@ -230,3 +230,8 @@ test "the rules hold after every tick of a storm, and all nodes agree once it's 
   for seed in 0..200 { partway_count += run_storm(seed) }
   expect partway_count > 1000  // The storms do reach the case that matters.
 }
+
+test "the rules hold in a storm from any seed" (seed: Int) {
+  set_time_limit(120s)
+  _ = run_storm(seed)
+}

@@ -43,6 +43,19 @@ test "every third round takes a follower offline, and there's a round for each f
   expect run(edit cluster, workload, 1).outages == min(workload.edits, workload.faults).ceil_div(3)
 }
 
+test "a node is away for the first half of its round" {
+  var cluster = Cluster(config, Weather {}, 1)
+  expect cluster.settle()
+  var driver = Driver { workload: Workload { edits: 12, faults: 3 }, rng: random.new(1) }
+  var away_at = List<Int>()
+  for now in 0..12 {
+    driver.schedule_faults(edit cluster, now)
+    if [1, 2, 3].any(id => cluster.presence(id) != :online) { away_at.push(now) }
+  }
+
+  expect away_at == [0, 1, 8, 9]
+}
+
 test "a run may have no edits, no faults, or more faults than edits" {
   var cluster = Cluster(Config { ..config, members: each(1, 2, 3) }, Weather {}, 1)
   _ = run(edit cluster, Workload { edits: each(0, 1, 50), faults: each(0, 1, 99) }, 1)
