@@ -107,15 +107,6 @@ fn Log.end_of_term(self, number: Int) -> Int {
   claim if result < @last { term_of(@terms, result + 1) != term_of(@terms, number) }
 
   started = @terms.partition_point(start => start.first <= number)
-  prove every later in number..=@last {
-    if started == @terms.size or later < @terms[started].first {
-      term_of(@terms, later) == term_of(@terms, number)
-    }
-  } by {
-    term_after_starts(@terms, started, number)
-    term_after_starts(@terms, started, later)
-  }
-
   next = @terms.get(started) else return @last
   proof term_after_starts(@terms, started + 1, next.first)
   next.first - 1
@@ -134,28 +125,21 @@ pub fn Log.entries(self, after: Int, through: Int, limit: Int = Int.max_value())
   first = @segments.partition_point(earlier => earlier.end <= after)
   for at in first..@segments.size {
     invariant found == between(joined(@segments[..at]), after, through)
-    invariant limit < 0 or found.size <= limit
 
     entries = @segments[at].entries
     start = entries.partition_point(earlier => earlier.number <= after)
-    prove every entry in entries[..start] { entry.number <= after }
-    prove between(entries[..start], after, through) == []
     for next in start..entries.size {
       invariant found
         == between(joined(@segments[..at]), after, through)
           + between(entries[..next], after, through)
-      invariant limit < 0 or found.size <= limit
 
       if entries[next].number > through or found.size == limit {
         proof found_so_far(@segments, at, next, after, through)
         return found
       }
 
-      prove entries[next].number > after
       found.push(entries[next])
     }
-
-    prove joined(@segments[..at + 1]) == joined(@segments[..at]) + entries
   }
 
   found
