@@ -5,6 +5,8 @@
 - **May a deletion go early once a later entry has overridden it?** The spec makes no exception, so it's kept. A member that never returns therefore holds every later deletion in every log.
 - **Where does a stretch with gaps end?** Not at its last gap, since the entry that replaced a discarded one may come much later. It ends at the sender's *horizon*: the entry that had been applied when the log was last cleaned.
 - **How fresh must a read be?** The spec doesn't say. A read names the entry that it's as of, and is exact for that entry, but a node that lags or is cut off may answer as of an old one.
+- **Should `--nodes` have a limit?** The spec gives none, so any number is accepted. Two thousand work, but millions run out of memory. A limit would refuse those as a bad option.
+- **How bad a network must the cluster cope with?** The timeouts don't adapt to loss. From about 60% loss, leaders can be deposed so often that the cluster doesn't settle, and the run says so. Longer timeouts would help there, but would slow every change of leader.
 
 ## Rules that must always hold
 1. Replaying a cleaned log gives exactly the labels that the full log would give, wherever cleaning was interrupted.

@@ -25,7 +25,8 @@ and interrupts cleaning. Both end with the space that each replica saved, and it
       sentence 2: 1=PROPN
 
 `run --help` and `random --help` list the options. The exit code is 2 for a bad option or script,
-and 1 if a node ever disagrees with the full log, which would be a bug.
+and 1 if a node ever disagrees with the full log, which would be a bug. It's 101 for a panic or
+output that can't be written, and 102 if memory runs out, as it does with millions of nodes.
 
 | In a script | What it does |
 |-|-|
@@ -66,7 +67,7 @@ disk to be atomic, as it is in the simulator.
   through any crashes, elections, and lost, late or repeated messages.
 - **Reads.** A node refuses reads exactly while it has applied less than its horizon, and otherwise
   serves exactly those labels. Its horizon never falls. Cleaning raises it to all that's applied, and
-  a log that's sent a gap where it lacked an entry takes on the sender's.
+  a node that's sent a gap where it lacked an entry takes on the sender's.
 - **Entries stay as they are.** A node never changes an applied entry, fills a gap among them or
   lowers how far it has applied. A pass that finishes has removed all that it planned to.
 - **Catching up.** A leader's stretch has every entry that it stores in that range, and its horizon.
@@ -75,13 +76,15 @@ disk to be atomic, as it is in the simulator.
 - **Parts of Raft.** A node votes for one candidate in a term, even across a restart, and ignores
   messages from earlier terms. A leader only commits up to an entry of its own term that, by its
   records, a majority has.
+- **No endless waits.** Each pass of cleaning, each command of a script and each random run comes to
+  an end, on any network. That doesn't say how soon, or that the nodes have caught up by then.
 
 ## What's checked on every run
 
 - The simulator keeps the full log, copying each entry from the first node to commit it. Each read
-  that's served is compared with it, and so are the final labels and log of each node that isn't
-  partway. It's proved that a run can't skip those comparisons, and exits with 1 if one fails.
-  Recording the full log, and looking up a word in it, are only tested.
+  that's served is compared with it, and so are the final labels of each node that isn't partway,
+  and a replay of its log. It's proved that a run can't skip those comparisons, and exits with 1 if
+  one fails. Recording the full log, and looking up a word in it, are only tested.
 - A stretch that would overwrite an applied entry stops the program with a panic. That no leader
   sends one is only tested.
 
@@ -91,8 +94,9 @@ disk to be atomic, as it is in the simulator.
   agree on which edit has each number.
 - That a follower which was sent gaps has the full log's labels once it reaches the horizon. The
   proofs stop at the entries that it has applied itself.
-- That nodes catch up, that the all-applied mark rises, and that a plan frees the space of the
-  sparse segments.
+- That a leader is elected, that nodes catch up, and that `settle` waits for them.
+- That the all-applied mark rises, that nodes start cleaning by themselves, and that a plan frees the
+  space of the sparse segments.
 - Scripts, options and the report, and that each fault that a run reports has really happened.
 
 Besides cases written by hand, 200 random storms of crashes, isolation, lost and repeated messages
