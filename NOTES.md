@@ -1,23 +1,25 @@
 # Notes
 
 ## Open questions about the spec
-- **Is a whole-sentence reset a deletion?** It's taken to be one, since a member that missed it would keep labels that should be gone.
-- **May a deletion go early once a later entry has overridden it?** The spec makes no exception, so it's kept. A member that never returns therefore holds every later deletion in every log.
-- **Where does a stretch with gaps end?** Not at its last gap, since the entry that replaced a discarded one may come much later. It ends at the sender's *horizon*: the entry that had been applied when the log was last cleaned.
-- **How fresh must a read be?** The spec doesn't say. A read names the entry that it's as of, and is exact for that entry, but a node that lags or is cut off may answer as of an old one.
-- **Should `--nodes` have a limit?** The spec gives none, so any number is accepted. Two thousand work, but millions run out of memory. A limit would refuse those as a bad option.
-- **How bad a network must the cluster cope with?** The timeouts don't adapt to loss. From about 60% loss, leaders can be deposed so often that the cluster doesn't settle, and the run says so. Longer timeouts would help there, but would slow every change of leader.
+- **When is a retirement written to the log?** The ticket says that it's submitted like an edit, which is written at once. But in its fifth case, a leader that's alone has an undecided `retire 3` and shows no entry for it. The case is followed: a leader holds a retirement in memory until it hears from a majority, of either the old or the changed members, or takes a later edit. A restart before then loses it.
 
 ## Rules that must always hold
 1. Replaying a cleaned log gives exactly the labels that the full log would give, wherever cleaning was interrupted.
-2. A deletion or a reset is kept until every member has applied it, so a label that I removed never comes back.
+2. A deletion or a reset is kept until every member has applied it, so a label that I removed never comes back. A newcomer holds back those after its join entry. A member holds back its deletions until its retirement is committed, and one that's undecided or lost frees none.
 3. A follower serves no reads while it's partway through a stretch with gaps, so I never see labels that the corpus never had.
-4. An entry keeps its number and its contents through every rewrite.
-5. An edit that was confirmed is never lost, and all replicas agree on which edit has each number.
+4. An entry keeps its number and its contents through every rewrite. A join or a retirement is never discarded.
+5. Through any changes of members and any faults, an edit that was confirmed is never lost, and members agree on which edit has each number.
 6. Once every member is back and connected, they all reach the same labels, and cleaning frees the space of sparse segments.
+7. A newcomer serves exactly the full log's labels, even if, while it catches up, it restarts, others clean, or a leader whose log was cleaned differently takes over.
+8. A retired node doesn't depose a working leader, even if it's unaware that it was retired.
 
 ## Other rules
-- The members are fixed. On a network that loses nothing, node 1 is normally the first leader.
+- A whole-sentence reset counts as a deletion, and a deletion is kept even if a later entry overrides it.
+- A stretch with gaps ends at the sender's *horizon*: the entry that had been applied when its log was last cleaned.
+- A read is exact as of the entry that it names, but a node that lags or is cut off may answer as of an old one.
+- `--nodes` has no limit. Two thousand work, but millions run out of memory.
+- The timeouts don't adapt to loss. From about 60% loss, the cluster may not settle, and the run says so.
+- On a network that loses nothing, node 1 is normally the first leader.
 - Each new leader writes an entry that changes no label, so the first edit is entry 2. Cleaning discards it like any obsolete entry.
 - A segment covers a fixed range of numbers, and is only rewritten once the node has applied that whole range. An empty one is removed, and small ones aren't merged.
 - Any node refuses reads while it's partway, even a new leader or one that has restarted. The report shows no labels for it.
@@ -28,5 +30,9 @@
 - A script's edit that a deposed leader lost is submitted again. A random run doesn't retry, so it may commit fewer edits than it offers.
 - A random run has as many rounds as `--faults`, but at most one for each edit. The report only counts the faults that happened: there may be no follower or leader to take away, and a node may not be caught cleaning before another is chosen.
 - The simulator stops waiting for an edit after 2,000 ticks, and for the cluster to settle after 2,000 ticks in which the online nodes get no closer to catching up. Elections alone don't count. It says so and goes on, and the exit code is still 0.
+- `join` starts its node even if the change is then refused. A repeated `join` leaves an offline or isolated node as it is.
+- A join is answered once it's committed, which may be before the newcomer has caught up. A newcomer applies nothing until it has its own join entry, and knows that it's committed.
+- With no leader, a change that the committed changes rule out is refused for that reason, and any other for want of a leader.
+- A random run's replacements fall due in the middle of equal shares of the run. The join comes first, and the retired node is switched off afterward. One that's under way when the edits end is finished.
 - A script ends with a `settle`, which leaves offline and isolated nodes as they are.
 - Space is counted for the entries that a node has applied, against the full log up to the same entry. An entry takes 1 byte for its kind, 8 for each number or length, and its label's bytes. Drafts and the list of terms aren't counted.
