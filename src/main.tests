@@ -169,3 +169,62 @@ test "hundreds of nodes elect a new leader" with scenarios {
       == "entry 2: set 1 1 X\nentry 4: set 1 1 Y\n"
   })
 }
+
+// Changes of members
+
+fn expect_output(arguments: Str, script: Str, output: Str) {
+  with_tool(() => {
+    expect run_command(arguments, input: script) == CommandResult { stdout: "{output}\n" }
+  })
+}
+
+test "the report says who holds back deletions" with scenarios {
+  expect_output(
+    "run --nodes 5 --segment-size 2",
+    script: """
+      set 1 1 DET
+      set 2 1 PRON
+      settle
+      offline 4
+      delete 1 1
+      settle
+      offline 5
+      reset 2
+      set 1 2 NOUN
+      settle
+      clean
+      show 1
+      """,
+    output: """
+      entry 2: set 1 1 DET
+      entry 3: set 2 1 PRON
+      entry 4: delete 1 1
+      entry 5: reset 2
+      entry 6: set 1 2 NOUN
+      node 1 cleaned: discarded 3 of 6 entries
+      node 2 cleaned: discarded 3 of 6 entries
+      node 3 cleaned: discarded 3 of 6 entries
+      node 4 is offline
+      node 5 is offline
+      node 1 has applied 6 of 6
+        3-4: 4 delete 1 1
+        5-6: 5 reset 2 | 6 set 1 2 NOUN
+      The full log would have 6 entries, 161 bytes.
+      node  state     applied  entries  deletions  bytes  saved
+      1     leader          6        3          2     79     82  (50%)
+      2     follower        6        3          2     79     82  (50%)
+      3     follower        6        3          2     79     82  (50%)
+      4     offline         3        3          0     82      0  (0%)
+      5     offline         4        4          1    107      0  (0%)
+      Node 4 holds back 2 deletions.
+      Node 5 holds back 1 deletion.
+      Labels of nodes 1, 2, 3 as of entry 6:
+        sentence 1: 2=NOUN
+      Labels of node 4 as of entry 3:
+        sentence 1: 1=DET
+        sentence 2: 1=PRON
+      Labels of node 5 as of entry 4:
+        sentence 2: 1=PRON
+      """,
+  )
+}

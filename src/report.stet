@@ -53,7 +53,10 @@ pub fn random_run(cluster: Cluster, offered: Int, tally: Tally) -> Text {
 pub fn summary(cluster: Cluster) -> Text {
   full = cluster.history.entries
   size = "{full.size.with_noun("entry", "entries")}, {full.sum(bytes_of).with_commas()} bytes"
-  "The full log would have {size}.\n{space_table(cluster)}{final_labels(cluster)}"
+  "The full log would have {size}.\n"
+    + space_table(cluster)
+    + held_back(cluster)
+    + final_labels(cluster)
 }
 
 // A node is compared with the full log as far as it has applied, so lagging doesn't count as
@@ -88,6 +91,19 @@ fn state_of(cluster: Cluster, node: Node) -> Text {
     :isolated => "isolated"
     :offline => "offline"
   }
+}
+
+// Who is keeping deletions in the others' logs.
+fn held_back(cluster: Cluster) -> Text {
+  var text = ""
+  for node in cluster.nodes {
+    count = cluster.history.entries[node.log.applied..].count(entry => entry.change.is_deletion())
+    if count > 0 {
+      text.add("Node {node.id} holds back {count.with_noun("deletion")}.\n")
+    }
+  }
+
+  text
 }
 
 // Nodes that have the same labels as of the same entry.

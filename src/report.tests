@@ -18,6 +18,7 @@ test "the summary has each node's space and labels, and a log is shown by segmen
     1     leader          5        3          1     93     43  (31%)
     2     follower        5        5          1    136      0  (0%)
     3     offline         2        2          0     43      0  (0%)
+    Node 3 holds back 1 deletion.
     Labels of nodes 1, 2 as of entry 5:
       sentence 2: 9=A 10=B
     Labels of node 3 as of entry 2:
