@@ -8,6 +8,8 @@ pub type Edit =
   | delete(Word)     // Removes a word's label.
   | reset(Int)       // Removes the labels of a whole sentence.
   | begin_term       // A new leader's first entry, which changes no label.
+  | join(Int)        // Makes a node a member.
+  | retire(Int)      // Ends a node's membership for good.
 
 // Entries are numbered from 1, and cleaning never renumbers them.
 pub data Entry { number: Int, change: Edit }
@@ -15,15 +17,17 @@ pub data Entry { number: Int, change: Edit }
 pub fn Edit.is_deletion(self) -> Bool {
   match self {
     :delete(_) | :reset(_) => true
-    :set(_, _) | :begin_term => false
+    :set(_, _) | :begin_term | :join(_) | :retire(_) => false
   }
 }
+
+pub fn Edit.changes_members(self) -> Bool { self is :join(_) | :retire(_) }
 
 pub spec fn touches(change: Edit, word: Word) -> Bool {
   match change {
     :set(target, _) | :delete(target) => target == word
     :reset(sentence) => sentence == word.sentence
-    :begin_term => false
+    :begin_term | :join(_) | :retire(_) => false
   }
 }
 

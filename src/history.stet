@@ -21,7 +21,7 @@ pub fn History.record(edit self, log: Log) {
     match entry.change {
       :set(word, _) | :delete(word) => @edits_of_word.get_or_insert(word, []).push(entry.number)
       :reset(sentence) => @resets_of_sentence.get_or_insert(sentence, []).push(entry.number)
-      :begin_term => {}
+      :begin_term | :join(_) | :retire(_) => {}
     }
 
     @terms.push(log.position(entry.number).term)

@@ -28,7 +28,7 @@ pub fn Labels.apply(edit self, change: Edit) {
       if sentence.is_empty() { _ = @by_sentence.swap_remove(word.sentence) }
     }
     :reset(sentence) => _ = @by_sentence.swap_remove(sentence)
-    :begin_term => {}
+    :begin_term | :join(_) | :retire(_) => {}
   }
 }
 

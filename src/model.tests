@@ -2,7 +2,14 @@
 import ./edits { Edit, Entry, Word }
 
 pub type Few = Int where 1 <= it <= 2
-pub type SmallEdit = set(Few, Few, Few) | delete(Few, Few) | reset(Few) | begin_term
+
+pub type SmallEdit =
+  | set(Few, Few, Few)
+  | delete(Few, Few)
+  | reset(Few)
+  | begin_term
+  | join(Few)
+  | retire(Few)
 
 pub fn word(sentence: Int, position: Int) -> Word { Word { sentence, position } }
 
@@ -12,6 +19,8 @@ pub fn SmallEdit.change(self) -> Edit {
     :delete(sentence, position) => :delete(word(sentence, position))
     :reset(sentence) => :reset(sentence)
     :begin_term => :begin_term
+    :join(id) => :join(id)
+    :retire(id) => :retire(id)
   }
 }
 
@@ -30,9 +39,20 @@ pub fn labels_of(entries: [Entry]) -> List<(Word, Text)> {
       }
       :delete(target) => labels.retain(((other, _)) => other != target)
       :reset(sentence) => labels.retain(((other, _)) => other.sentence != sentence)
-      :begin_term => {}
+      :begin_term | :join(_) | :retire(_) => {}
     }
   }
 
   labels.sorted_by(((each_word, _)) => (each_word.sentence, each_word.position))
+}
+
+// The members that these entries leave, in order of number.
+pub fn members_of(founders: Int, entries: [Entry]) -> List<Int> {
+  var members = List.filled_by(founders, at => at + 1)
+  for entry in entries {
+    if entry.change is :join(id) { members.push(id) }
+    if entry.change is :retire(id) { members.retain(other => other != id) }
+  }
+
+  members.sorted()
 }

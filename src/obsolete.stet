@@ -18,7 +18,7 @@ fn scope_of(change: Edit) -> Scope {
   match change {
     :set(word, _) | :delete(word) => :word(word)
     :reset(sentence) => :sentence(sentence)
-    :begin_term => :nothing
+    :begin_term | :join(_) | :retire(_) => :nothing
   }
 }
 
@@ -94,6 +94,7 @@ fn Survey.is_obsolete(self, entries: [Entry], at: Int) -> Bool {
     :delete(_) | :reset(_) => entry.number <= @all_applied
       and (@overridden[at] or not @lingering.has(scope_of(entry.change)))
     :begin_term => true
+    :join(_) | :retire(_) => false  // They're the only record of who the members are.
   }
 }
 

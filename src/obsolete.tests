@@ -37,6 +37,10 @@ test "a new label doesn't override a reset, which covers other words too" {
   expect discarded(dense + [:reset(1), :set(a, "X"), :set(a, "Y"), :set(a, "Z")], 7, 3) == [5, 6]
 }
 
+test "a join or a retirement is never discarded" {
+  expect discarded([:join(4), :begin_term, :retire(4), :begin_term], all_applied: 4) == [2, 4]
+}
+
 test "the segment that's still being written is left alone" {
   expect discarded([:set(a, "1"), :set(a, "2"), :set(a, "3")], 3, segment_size: 4).is_empty()
 }
@@ -66,8 +70,11 @@ test "a plan keeps the labels wherever it's interrupted" (
   }
 }
 
-test "a thorough plan leaves one entry for each label" (changes: List<SmallEdit>) {
+test "a thorough plan leaves one entry for each label, join and retirement" (
+  changes: List<SmallEdit>,
+) {
   entries = numbered(changes.map(small => small.change()))
   discard = plan(entries, entries.size, entries.size, Policy { segment_size: 1, sparse_percent: 1 })
-  expect entries.size - discard.size == labels_of(entries).size
+  expect entries.size - discard.size
+    == labels_of(entries).size + changes.count(small => small is :join(_) | :retire(_))
 }

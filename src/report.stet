@@ -10,7 +10,7 @@ fn bytes_of(entry: Entry) -> Int {
   9 + match entry.change {
     :set(_, label) => 24 + label.size
     :delete(_) => 16
-    :reset(_) => 8
+    :reset(_) | :join(_) | :retire(_) => 8
     :begin_term => 0
   }
 }
@@ -22,6 +22,8 @@ pub fn describe(change: Edit) -> Text {
     :delete(word) => "delete {word.sentence} {word.position}"
     :reset(sentence) => "reset {sentence}"
     :begin_term => "new leader"
+    :join(id) => "join {id}"
+    :retire(id) => "retire {id}"
   }
 }
 
@@ -38,7 +40,8 @@ pub fn segments(node: Node) -> Text {
 }
 
 pub fn random_run(cluster: Cluster, offered: Int, tally: Tally) -> Text {
-  committed = cluster.history.entries.count(entry => entry.change != :begin_term)
+  committed =
+    cluster.history.entries.count(entry => entry.change is :set(_, _) | :delete(_) | :reset(_))
   outages = tally.outages.with_noun("follower", "followers")
   isolations = tally.isolations.with_noun("leader", "leaders")
   interruptions = tally.interruptions.with_noun("cleaning", "cleanings")
