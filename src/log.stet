@@ -93,6 +93,8 @@ pub fn Log.position(self, number: Int) -> Position {
   Position { number, term: @term_at(number) else panic("the number is within the log") }
 }
 
+pub fn Log.has(self, position: Position) -> Bool { @term_at(position.number) == position.term }
+
 // The last position that this log could share with one that ends at `end`. Terms never fall along
 // a log, so that one has no later number, and no later term.
 pub fn Log.last_within(self, end: Position) -> Position {

@@ -6,13 +6,14 @@ pub type Members {
   pub readonly founders: Positive,         // Nodes 1 to this were members from the start.
   newcomers: Map<Int, Int> = Map(),        // The other members, each with its join entry's number.
   pub readonly retired: Set<Int> = Set(),  // These can never be members again.
-  pub readonly changed_at: Int = 0,        // The number of the latest join or retirement.
+  pub readonly size: Int,
+  pub readonly changed_at: Int = 0,  // The number of the latest join or retirement.
 }
 
 // Why a node can't join, or can't be retired.
 pub type Objection = already_member(Int) | was_retired(Int) | not_member(Int) | last_member(Int)
 
-pub fn Members.new(founders: Positive) -> Members { Members { founders } }
+pub fn Members.new(founders: Positive) -> Members { Members { founders, size: founders } }
 
 pub fn Members.is_founder(self, id: Int) -> Bool { 1 <= id <= @founders }
 
@@ -37,7 +38,7 @@ pub fn Members.objection(self, change: Edit) -> Objection? {
     :join(id) if @has(id) => :already_member(id)
     :join(id) if @retired.has(id) => :was_retired(id)
     :retire(id) if not @has(id) => :not_member(id)
-    :retire(id) if @list().all(other => other == id) => :last_member(id)
+    :retire(id) if @size == 1 => :last_member(id)
     else => none
   }
 }
@@ -54,6 +55,7 @@ pub fn Members.apply(edit self, entry: Entry) {
     :set(_, _) | :delete(_) | :reset(_) | :begin_term => return
   }
 
+  @size = @list().size
   @changed_at = entry.number
 }
 

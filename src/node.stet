@@ -5,6 +5,7 @@ import ./cleaning { Pass, suits_after_applying }
 import ./edits { Edit, Entry, Word, between, between_join, label_after }
 import ./labels { Labels, replay }
 import ./log { Log, Position, Positive, Stretch }
+import ./members { Members }
 import ./obsolete { Percent, same_after_appending }
 
 const heartbeat_ticks = 5
@@ -13,9 +14,8 @@ const min_election_ticks = 30
 // A follower that's been silent for longer is only sent one entry at a time, until it answers.
 const max_silent_ticks = 30
 
-// The members are numbered from 1.
 pub data Config {
-  members: Positive,
+  members: Positive,  // How many there are at the start, numbered from 1. These are the founders.
   segment_size: Positive,
   batch_size: Positive,
   sparse_percent: Percent = 50,
@@ -54,7 +54,7 @@ data Progress {
   silent_ticks: Int = 0,
 }
 
-type Role = follower | candidate(voters: Set<Int>) | leader(followers: Map<Int, Progress>)
+type Role = follower | candidate(backers: Set<Int>) | leader(followers: Map<Int, Progress>)
 
 pub type Node {
   pub readonly id: Int,
@@ -68,7 +68,10 @@ pub type Node {
 
   // A power cut loses these.
   labels: Labels = Labels.new(),
+  pub readonly members: Members,  // Going by the applied entries. These hold back deletions.
+  pub readonly voters: Members,   // Going by the whole log. Majorities are of these.
   role: Role = :follower,
+  held: Edit? = none,  // A change of members that this leader has taken, but not yet written.
   ticks_to_election: Int = 0,
   // Every member is known to have applied this much, and to have it on disk.
   pub readonly all_applied: Int = 0,
@@ -96,10 +99,12 @@ pub type Node {
       or (@term == old @term and (old @voted_for is none or @voted_for == old @voted_for))
   }
   claim @role is :follower or @voted_for == @id
-  // The members are fixed, and a leader overlooks none of them.
   claim every method { @id == old @id and @config == old @config }
+  // A leader overlooks no member.
   claim if @role is :leader(followers) {
-    every member in 1..=@config.members { member == @id or followers.has(member) }
+    every member: Int {
+      if @members.has(member) { member == @id or followers.has(member) }
+    }
   }
 
 // An applied entry is never taken back or changed, and a gap is never filled. An entry only goes if
@@ -155,7 +160,8 @@ pub fn Node.new(id: Int, config: Config, rng: random.Rng) -> Node {
   claim result.id == id and result.config == config
   claim every member: Int { result.credit(member) == 0 }
 
-  var node = Node { id, config, rng, log: Log.new(config.segment_size) }
+  members = Members(config.members)
+  var node = Node { id, config, rng, log: Log.new(config.segment_size), members, voters: members }
   if id != 1 { node.postpone_election() }
   node
 }
@@ -164,6 +170,8 @@ pub fn Node.new(id: Int, config: Config, rng: random.Rng) -> Node {
 pub fn Node.restart(edit self) {
   claim assumes_nothing(old self, self)
 
+  applied = @log.entries(0, @log.applied)
+  members = Members(@config.members).after(applied)
   self = Node {
     id: @id,
     config: @config,
@@ -171,11 +179,13 @@ pub fn Node.restart(edit self) {
     term: @term,
     voted_for: @voted_for,
     log: @log,
+    labels: replay(applied),
+    members,
+    voters: voters_of(@log, members),
     uncleaned: @uncleaned,
   }
 
   @log.remove_leftovers()
-  @labels = replay(@log.entries(0, @log.applied))
   @postpone_election()
 }
 
@@ -184,13 +194,30 @@ pub fn Node.is_leader(self) -> Bool { @role is :leader(_) }
 // Returns where the edit went in the log, or none if this node isn't the leader. The edit is
 // confirmed once a node has applied that position.
 pub fn Node.propose(edit self, take change: Edit) -> Position? {
+  require not change.changes_members()
   claim assumes_nothing(old self, self)
 
+  @write_held_change()  // It was submitted first.
   if not @is_leader() { return none }
-  @log.append(@term, change)
-  @send_soon()
-  @commit()
+  @write(change)
   @log.position(@log.last)
+}
+
+// Returns whether this node is the leader, and has taken the join or the retirement. Members change
+// one at a time, so that any majority before a change overlaps any majority after it.
+pub fn Node.propose_change(edit self, take change: Edit) -> Bool {
+  require change.changes_members()
+
+  if not @is_leader() or @has_undecided_change() or @members.objection(change) is not none {
+    return false
+  }
+
+  @held = change
+  true
+}
+
+pub fn Node.has_undecided_change(self) -> Bool {
+  @held is not none or @voters.changed_at > @log.applied
 }
 
 pub fn Node.read(self, word: Word) -> Reading {
@@ -223,7 +250,9 @@ pub fn Node.tick(edit self) -> List<Message> {
   if @is_cleaning_due() { @start_cleaning() }
   @continue_cleaning()
 
+  @write_held_change()
   if @is_leader() { return @replicate() }
+  if not @may_stand() { return [] }
   @ticks_to_election -= 1
   if @ticks_to_election <= 0 { return @stand_for_election() }
   if @ticks_to_election % heartbeat_ticks == 0 { @ask_for_votes() } else { [] }
@@ -266,15 +295,11 @@ fn Node.message(self, to: Int, take body: Body) -> Message {
   Message { from: @id, to, term: @term, body }
 }
 
-fn Node.others(self) -> List<Int> {
-  claim every member in 1..=@config.members { member == @id or result.has(member) }
+fn Node.others(self) -> List<Int> { @voters.list().filter(voter => voter != @id) }
 
-  members = List.filled_by(@config.members, at => at + 1)
-  prove every member in 1..=@config.members { members[member - 1] == member }
-  members.filter(member => member != @id)
+fn voters_of(log: Log, members: Members) -> Members {
+  members.after(log.entries(log.applied, log.last))
 }
-
-fn Node.majority(self) -> Int { @config.members / 2 + 1 }
 
 // Cleaning
 
@@ -318,7 +343,7 @@ fn Node.is_cleaning_due(self) -> Bool {
 
 // The timeouts are spread over at least a tick for each member, so that few stand at once.
 fn Node.postpone_election(edit self) {
-  spread = max(min_election_ticks, @config.members)
+  spread = max(min_election_ticks, @voters.size)
   @ticks_to_election = @rng.between(min_election_ticks, min_election_ticks + spread)
 }
 
@@ -328,7 +353,14 @@ fn Node.enter_term(edit self, term: Int) {
   @term = term
   @voted_for = none
   @role = :follower
+  @held = none
 }
+
+// Whether the log has this node's own retirement, which isn't known to be committed.
+fn Node.is_retiring(self) -> Bool { @voters.retired.has(@id) and not @members.retired.has(@id) }
+
+// A retiring node has no vote of its own, but its log may be the only one that can win.
+fn Node.may_stand(self) -> Bool { @voters.has(@id) or @is_retiring() }
 
 fn Node.stand_for_election(edit self) -> List<Message> {
   claim assumes_nothing(old self, self)
@@ -344,8 +376,8 @@ fn Node.stand_for_election(edit self) -> List<Message> {
 
 // A candidate keeps asking those who haven't voted for it, in case a message was lost.
 fn Node.ask_for_votes(self) -> List<Message> {
-  :candidate(voters) = @role else return []
-  undecided = @others().filter(member => not voters.has(member))
+  :candidate(backers) = @role else return []
+  undecided = @others().filter(member => not backers.has(member))
   undecided.map(member => @message(member, :ask_for_vote(@log.position(@log.last))))
 }
 
@@ -363,12 +395,12 @@ fn Node.grant_vote(edit self, candidate: Int, last: Position) -> Bool {
 fn Node.count_vote(edit self, voter: Int) {
   claim assumes_nothing(old self, self)
 
-  majority = @majority()
-  :candidate(voters) = edit @role else return
-  voters.add(voter)
-  if voters.size < majority { return }
+  :candidate(backers) = edit @role else return
+  if @voters.has(voter) { backers.add(voter) }
+  if 2 * backers.size <= @voters.size { return }
 
-  @role = :leader(Map.of(@others(), member => (member, Progress { sent_after: @log.last })))
+  @role = :leader(Map())
+  @track_members()
   _ = @propose(:begin_term)
 }
 
@@ -400,7 +432,10 @@ fn Node.follow(edit self, append: Append) -> Body {
 
   @role = :follower
   @postpone_election()
+  latest_change = @log.position(@voters.changed_at)
   if not @log.accept(append.stretch) { return :refused(@log.last_within(append.stretch.after)) }
+  if not @log.has(latest_change) { @voters = voters_of(@log, @members) }
+  for entry in append.stretch.entries { @voters.apply(entry) }
 
   @all_applied = max(@all_applied, append.all_applied)
   @apply_through(min(append.applied, append.stretch.through))
@@ -410,7 +445,7 @@ fn Node.follow(edit self, append: Append) -> Body {
 fn Node.apply_through(edit self, committed: Int) {
   // A leader has no way around the rule for committing.
   proved require if committed > @log.applied and @role is :leader(followers) {
-    @log.term_at(committed) == @term and is_on_majority(committed, followers, @config.members)
+    @log.term_at(committed) == @term and @is_on_majority(committed, followers)
   }
 
   spec added = between((old @log).stored(), old @log.applied, committed)
@@ -423,6 +458,7 @@ fn Node.apply_through(edit self, committed: Int) {
     }
 
     @labels.apply(entry.change)
+    @members.apply(entry)
   }
 
   proof between_join(@log.stored(), 0, @log.applied, committed)
@@ -438,6 +474,39 @@ fn Node.apply_through(edit self, committed: Int) {
 }
 
 // Leading
+
+fn Node.write(edit self, take change: Edit) {
+  claim assumes_nothing(old self, self)
+
+  if change.changes_members() {
+    @voters.apply(Entry { number: @log.last + 1, change })
+    @track_members()
+  }
+
+  @log.append(@term, change)
+  @send_soon()
+  @commit()
+}
+
+// Until this leader has committed an entry, an earlier one's change could still come back, and the
+// two sets of members might have no majority in common.
+fn Node.write_held_change(edit self) {
+  claim assumes_nothing(old self, self)
+
+  change = (copy @held) else return
+  if @log.term_at(@log.applied) != @term { return }
+  @held = none
+  @write(change)
+}
+
+// A leader keeps track of a node from when its join is written until its retirement is committed.
+fn Node.track_members(edit self) {
+  :leader(followers) = edit @role else return
+  followers.retain((id, _) => @members.has(id) or @voters.has(id))
+  for id in @members.list() + @voters.list() {
+    if id != @id and not followers.has(id) { followers[id] = Progress { sent_after: @log.last } }
+  }
+}
 
 fn Node.replicate(edit self) -> List<Message> {
   claim every message in result { @sends_faithfully(message) }
@@ -475,7 +544,7 @@ fn Node.send_soon(edit self) {
 
 fn Node.note_accepted(edit self, member: Int, through: Int, applied: Int) {
   :leader(followers) = edit @role else return
-  edit progress = followers.get(member) else panic("only members send messages")
+  edit progress = followers.get(member) else return  // It has been retired since it answered.
   progress.silent_ticks = 0
   progress.applied = max(progress.applied, applied)
   progress.matched = max(progress.matched, through)
@@ -490,15 +559,27 @@ fn Node.note_accepted(edit self, member: Int, through: Int, applied: Int) {
 // Goes back only past what the two logs can't share. If they still differ, it's refused again.
 fn Node.note_refused(edit self, member: Int, last: Position) {
   :leader(followers) = edit @role else return
-  edit progress = followers.get(member) else panic("only members send messages")
+  edit progress = followers.get(member) else return  // It has been retired since it answered.
   progress.silent_ticks = 0
   progress.sent_after = max(progress.matched, @log.last_within(last).number)
   progress.ticks_to_send = 0
 }
 
-// Whether more than half of the members have this entry of the leader's, by its records.
-spec fn is_on_majority(number: Int, followers: Map<Int, Progress>, members: Int) -> Bool {
-  2 * (1 + followers.values().count(progress => progress.matched >= number)) > members
+// Whether more than half of the members as of this entry have it, by the leader's records.
+spec fn Node.is_on_majority(self, number: Int, followers: Map<Int, Progress>) -> Bool {
+  ids = if number >= @voters.changed_at { @voters.list() } else { @members.list() }
+  2 * ids.count(id => @matched(id, followers) >= number) > ids.size
+}
+
+fn Node.matched(self, id: Int, followers: Map<Int, Progress>) -> Int {
+  if id == @id { @log.last } else { followers[id].matched }
+}
+
+// The last entry that more than half of these members have.
+fn Node.last_on_majority(self, members: Members, followers: Map<Int, Progress>) -> Int {
+  var numbers = members.list().map(id => @matched(id, followers))
+  numbers.sort()
+  numbers[(numbers.size - 1) / 2]
 }
 
 // As in Raft, a majority only commits an entry of the leader's own term, with all that's before it.
@@ -506,23 +587,23 @@ fn Node.commit(edit self) {
   claim if @log.applied != old @log.applied {
     @log.term_at(@log.applied) == @term
       and old @role is :leader(followers)
-      and is_on_majority(@log.applied, followers, @config.members)
+      and (old self).is_on_majority(@log.applied, followers)
   }
 
   claim assumes_nothing(old self, self)
 
   :leader(followers) = @role else return
-  var held = followers.map((_, progress) => progress.matched)
-  held.push(@log.last)
-  held.sort()
-  committed = held[held.size - @majority()]
-  prove held[held.size - @majority()..].count(number => number >= committed) == @majority()
-  prove held.count(number => number >= committed) >= @majority()
-  prove followers.values().count(progress => progress.matched >= committed) + 1 >= @majority()
-  if committed > @log.applied and @log.term_at(committed) == @term {
-    @apply_through(committed)
-    @send_soon()
+  var committed = @last_on_majority(@voters, followers)
+  if committed < @voters.changed_at {
+    committed = min(@last_on_majority(@members, followers), @voters.changed_at - 1)
   }
+
+  if committed <= @log.applied or @log.term_at(committed) != @term { return }
+  decides_change = @log.applied < @voters.changed_at <= committed
+  @apply_through(committed)
+  @send_soon()
+  if not decides_change { return }
+  if @members.has(@id) { @track_members() } else { @role = :follower }
 }
 
 // A member that hasn't answered this leader counts as having applied nothing.

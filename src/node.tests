@@ -273,3 +273,76 @@ test "a pass that starts over doesn't install the last one's draft" {
   trio.node(1).start_cleaning()
   expect trio.node(1).log.draft is none
 }
+
+// Changes of members
+
+fn Trio.change(edit self, id: Int, change: Edit, reached: [Int]) {
+  expect @node(id).propose_change(change)
+  @node(id).write_held_change()
+  @replicate(id, reached)
+}
+
+test "a retirement needs a majority of those who stay, and frees deletions only once it has one" {
+  var trio = Trio()
+  trio.write(1, :delete(a), [2])
+  trio.change(1, :retire(3), [])
+  trio.clean(1)
+  expect trio.numbers(1) == [2, 3]
+
+  trio.replicate(1, [2])
+  trio.clean(1)
+  expect trio.numbers(1) == [3]
+}
+
+test "a retiring member counts toward the entries before its retirement, and no others" {
+  var trio = Trio()
+  trio.write(1, :set(a, "X"), [])
+  trio.change(1, :retire(each(1, 3)), [3])
+  expect trio.node(3).log.last == 3 and trio.node(1).log.applied == 2
+}
+
+test "a lost retirement is forgotten, and frees no deletions" {
+  var trio = Trio()
+  trio.change(1, :retire(3), [])
+  if each(true, false) { trio.node(1).restart() }
+  expect trio.node(1).voters.list() == [1, 2]
+
+  trio.elect(2, [3])
+  trio.write(2, :delete(a), [1])
+  trio.elect(1, [2])
+  trio.replicate(1, [2])
+  trio.clean(1)
+  expect trio.node(1).voters.list() == [1, 2, 3] and trio.numbers(1) == [3]
+}
+
+test "a leader takes one change at a time, and writes none before it has committed an entry" {
+  var trio = Trio()
+  trio.elect(2, [3])
+  trio.change(2, :retire(1), [])
+  expect trio.node(2).log.last == 2 and not trio.node(2).propose_change(:retire(3))
+
+  trio.replicate(2, [3])
+  expect trio.node(2).propose(:reset(1))?.number == 4 and trio.node(2).voters.changed_at == 3
+  expect not trio.node(2).propose_change(:retire(3))
+}
+
+test "a retired leader steps down, and never stands again" {
+  var trio = Trio()
+  trio.change(1, :retire(1), [2, 3])
+  if each(true, false) { trio.node(1).restart() }
+  for _ in 0..200 { expect trio.node(1).tick().is_empty() }
+  expect not trio.node(1).is_leader()
+}
+
+test "a retiring node can be elected, but not with its own vote" {
+  var trio = Trio()
+  trio.change(1, :retire(1), [])
+  trio.node(1).restart()
+  for _ in 0..100 { _ = trio.node(1).tick() }
+  expect trio.node(1).role is :candidate(_)
+
+  trio.elect(1, [2])
+  expect trio.node(2).voted_for == 1 and not trio.node(1).is_leader()
+  trio.elect(1, [2, 3])
+  expect trio.node(1).is_leader()
+}
