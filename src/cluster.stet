@@ -4,6 +4,7 @@ import ./edits { Edit, Word }
 import ./history { History }
 import ./labels { replay }
 import ./log { Position }
+import ./members { Objection }
 import ./network { Network, Weather }
 import ./node { Config, Message, Node, Reading }
 
@@ -17,13 +18,18 @@ pub type Presence = online | isolated | offline
 // A node has disagreed with the full log, which only a bug in the rules could cause.
 pub data Mismatch { node: Int, as_of: Int }
 
-pub type Submission = confirmed(number: Int) | undecided | no_leader
+pub type Submission =
+  | confirmed(number: Int)
+  | undecided
+  | no_leader
+  | earlier_change_undecided
+  | refused(Objection)
 
 pub type Cluster {
   pub readonly nodes: List<Node>,
   presences: List<Presence>,
   network: Network,
-  pub readonly history: History = History.new(),
+  pub readonly history: History,
 }
   // What a node takes every member to have applied, each of them really has.
   claim every node in @nodes {
@@ -52,12 +58,18 @@ pub fn Cluster.new(config: Config, weather: Weather, seed: Int) -> Cluster {
     nodes: List.filled_by(config.members, at => Node(at + 1, config, random.stream(seed, at + 1))),
     presences: List.filled(config.members, Presence.online),
     network: Network(weather, random.stream(seed, 0)),
+    history: History(config.members),
   }
 }
 
 pub fn Cluster.node(self, id: Int) -> read Node { @nodes[id - 1] }
 
 pub fn Cluster.presence(self, id: Int) -> Presence { @presences[id - 1] }
+
+// These two go by the committed changes, whatever any node believes.
+pub fn Cluster.members(self) -> List<Int> { @history.members.list() }
+
+pub fn Cluster.is_member(self, id: Int) -> Bool { @history.members.has(id) }
 
 // Cuts a node's power briefly, so that it keeps only what's on its disk.
 pub fn Cluster.restart(edit self, id: Int) { @nodes[id - 1].restart() }
@@ -123,6 +135,8 @@ pub fn Cluster.offer(edit self, change: Edit) -> Position? {
 
 // Waits for an edit to be committed. It's only offered again once it's certain to have been lost.
 pub fn Cluster.submit(edit self, change: Edit) -> Submission {
+  if change.changes_members() { return @submit_change(change) }
+
   var offered: Position? = none
   for _ in 0..patience_ticks {
     if offered is none { offered = @offer(change) }
@@ -140,7 +154,37 @@ pub fn Cluster.submit(edit self, change: Edit) -> Submission {
   if offered is none { :no_leader } else { :undecided }
 }
 
-// Runs until the online nodes have caught up. Returns false if they stop making progress first.
+// Hands a join or a retirement to the leader without waiting. Returns its term if it takes it.
+pub fn Cluster.offer_change(edit self, change: Edit) -> Int? {
+  edit leader = @nodes[(try @leader()) - 1]
+  if leader.propose_change(change) { leader.term } else { none }
+}
+
+fn Cluster.submit_change(edit self, change: Edit) -> Submission {
+  var offered_in: Int? = none
+  for _ in 0..patience_ticks {
+    if offered_in is none and @leader() is some(id) and not @node(id).has_undecided_change() {
+      if @history.members.objection(change) is some(objection) { return :refused(objection) }
+      offered_in = @offer_change(change)
+    }
+
+    @tick()
+    if offered_in is some(term) {
+      if @history.changes.get(change) is some(number) { return :confirmed(number) }
+      if @history.has_moved_past(term) { offered_in = none }
+    }
+  }
+
+  if offered_in is not none { return :undecided }
+  if @leader() is some(id) and @node(id).has_undecided_change() { return :earlier_change_undecided }
+  if @history.members.objection(change) is some(objection) {
+    :refused(objection)
+  } else {
+    :no_leader
+  }
+}
+
+// Runs until the online members have caught up. Returns false if they stop making progress first.
 pub fn Cluster.settle(edit self) -> Bool {
   var least_backlog = @backlog(), idle_ticks = 0
   while not @is_settled() {
@@ -159,7 +203,7 @@ pub fn Cluster.settle(edit self) -> Bool {
 // How much the online nodes have still to store, and still to apply, to reach the longest of their
 // logs. Mere growth of the logs isn't progress, since every election adds an entry.
 fn Cluster.backlog(self) -> Size {
-  online = @nodes.filter_map(node => if @presence(node.id) == :online { node.id } else { none })
+  online = @members().filter(id => @presence(id) == :online)
   longest = online.map(id => @node(id).log.last).max() else return 0
   leader = @leader()
   online.sum(id => {
@@ -175,10 +219,13 @@ fn Cluster.backlog(self) -> Size {
 // If every member is online, each also has to have heard that all the others have caught up.
 fn Cluster.is_settled(self) -> Bool {
   leader = @leader() else return false
+  if @node(leader).has_undecided_change() { return false }
   last = @node(leader).log.last
-  is_everyone_online = @presences.all(presence => presence == :online)
-  @presence(leader) == :online and @nodes.all(node => {
-    @presence(node.id) != :online
+  members = @members()
+  is_everyone_online = members.all(id => @presence(id) == :online)
+  @is_member(leader) and @presence(leader) == :online and members.all(id => {
+    node = @node(id)
+    @presence(id) != :online
       or (node.log.applied == last and (node.all_applied == last or not is_everyone_online))
   })
 }

@@ -1,10 +1,13 @@
 // The full log, which no node keeps. The simulator records it, to check the nodes against.
-import ./edits { Entry, Word }
+import ./edits { Edit, Entry, Word }
 import ./labels { replay }
-import ./log { Log, Position }
+import ./log { Log, Position, Positive }
+import ./members { Members }
 
 pub type History {
   pub readonly entries: List<Entry> = [],
+  pub readonly members: Members,
+  pub readonly changes: Map<Edit, Int> = Map(),  // The number of each join and retirement.
   terms: List<Int> = [],
   edits_of_word: Map<Word, List<Int>> = Map(),
   resets_of_sentence: Map<Int, List<Int>> = Map(),
@@ -12,7 +15,7 @@ pub type History {
 
 pub type Outcome = confirmed | lost | undecided
 
-pub fn History.new() -> History { History {} }
+pub fn History.new(founders: Positive) -> History { History { members: Members(founders) } }
 
 // Copies what a log has newly committed. This has to be called before the log can clean it.
 pub fn History.record(edit self, log: Log) {
@@ -21,9 +24,11 @@ pub fn History.record(edit self, log: Log) {
     match entry.change {
       :set(word, _) | :delete(word) => @edits_of_word.get_or_insert(word, []).push(entry.number)
       :reset(sentence) => @resets_of_sentence.get_or_insert(sentence, []).push(entry.number)
-      :begin_term | :join(_) | :retire(_) => {}
+      :join(_) | :retire(_) => @changes[entry.change] = entry.number
+      :begin_term => {}
     }
 
+    @members.apply(entry)
     @terms.push(log.position(entry.number).term)
     @entries.push(entry)
   }

@@ -1,7 +1,7 @@
 import ./model { SmallEdit, labels_of, word }
 
 test "a word's label as of each entry agrees with the model" (changes: List<SmallEdit>) {
-  var log = Log.new(2), history = History()
+  var log = Log.new(2), history = History(2)
   for small in changes { log.append(1, small.change()) }
   log.mark_applied(log.last)
   history.record(log)
@@ -14,7 +14,7 @@ test "a word's label as of each entry agrees with the model" (changes: List<Smal
 }
 
 test "an edit is lost once a later term commits without it" {
-  var log = Log.new(2), history = History()
+  var log = Log.new(2), history = History(2)
   for term in [1, 3] { log.append(term, :begin_term) }
   log.mark_applied(2)
   history.record(log)

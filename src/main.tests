@@ -228,3 +228,66 @@ test "the report says who holds back deletions" with scenarios {
       """,
   )
 }
+
+test "majorities are of the members that are left" with scenarios {
+  expect_output(
+    "run --nodes 5",
+    script: """
+      set 1 1 DET
+      settle
+      offline 4
+      offline 5
+      retire 4
+      retire 5
+      settle
+      offline 3
+      set 1 1 PRON
+      """,
+    output: """
+      entry 2: set 1 1 DET
+      entry 3: retire 4
+      entry 4: retire 5
+      entry 5: set 1 1 PRON
+      The full log would have 5 entries, 116 bytes.
+      node  state     applied  entries  deletions  bytes  saved
+      1     leader          5        5          0    116      0  (0%)
+      2     follower        5        5          0    116      0  (0%)
+      3     offline         4        4          0     79      0  (0%)
+      Labels of nodes 1, 2 as of entry 5:
+        sentence 1: 1=PRON
+      Labels of node 3 as of entry 4:
+        sentence 1: 1=DET
+      """,
+  )
+}
+
+test "the survivor of two can retire the other" with scenarios {
+  with_tool(() => {
+    expect transcript("run --nodes 2", "settle\noffline 2\nreset 1\nretire 2\nretire 2\nretire 1")
+      == """
+        not confirmed, but may still take effect: reset 1
+        entry 3: retire 2
+        refused, as node 2 isn't a member: retire 2
+        refused, as node 1 is the last member: retire 1
+
+        """
+  })
+}
+
+test "a change that an isolated leader took is submitted again to the next" with scenarios {
+  with_tool(() => {
+    expect transcript("run --nodes 5", "settle\nisolate 1\nretire 5") == "entry 3: retire 5\n"
+  })
+}
+
+test "a change needs a leader" with scenarios {
+  with_tool(() => {
+    expect transcript("run", "retire 3\noffline 1\nretire 1\nretire 3") == """
+      entry 2: retire 3
+      refused, as there's no leader: retire 1
+      refused, as node 3 isn't a member: retire 3
+      the cluster didn't settle
+
+      """
+  })
+}

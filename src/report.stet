@@ -68,7 +68,8 @@ fn space_table(cluster: Cluster) -> Text {
   var rows: List<List<Text>> = [
     ["node", "state", "applied", "entries", "deletions", "bytes", "saved", ""],
   ]
-  for node in cluster.nodes {
+  for id in cluster.members() {
+    node = cluster.node(id)
     stored = node.log.entries(0, node.log.applied)
     bytes = stored.sum(bytes_of)
     full_bytes = cluster.history.entries[..node.log.applied].sum(bytes_of)
@@ -99,7 +100,8 @@ fn state_of(cluster: Cluster, node: Node) -> Text {
 // Who is keeping deletions in the others' logs.
 fn held_back(cluster: Cluster) -> Text {
   var text = ""
-  for node in cluster.nodes {
+  for id in cluster.members() {
+    node = cluster.node(id)
     count = cluster.history.entries[node.log.applied..].count(entry => entry.change.is_deletion())
     if count > 0 {
       text.add("Node {node.id} holds back {count.with_noun("deletion")}.\n")
@@ -114,7 +116,8 @@ data Agreement { as_of: Int, labels: List<(Word, Text)>, ids: List<Int> = [] }
 
 fn final_labels(cluster: Cluster) -> Text {
   var agreements = List<Agreement>(), refusals = ""
-  for node in cluster.nodes {
+  for id in cluster.members() {
+    node = cluster.node(id)
     labels = node.read_all() else {
       refusals.add("Node {node.id} shows no labels, as it's {partway(node.log.horizon)}.\n")
       continue

@@ -41,6 +41,7 @@ fn parse_command(line: Str, members: Int) -> Command {
     ["set", sentence, position, label] => :submit(:set(parse_word(sentence, position), label))
     ["delete", sentence, position] => :submit(:delete(parse_word(sentence, position)))
     ["reset", sentence] => :submit(:reset(parse_number(sentence)))
+    ["retire", node] => :submit(:retire(parse_node(node, members)))
     ["read", node, sentence, position] =>
       :read(parse_node(node, members), parse_word(sentence, position))
     ["offline", node] => :offline(parse_node(node, members))

@@ -1,6 +1,7 @@
 // Carries out a script's commands on a cluster.
 import ./cluster { Cluster }
 import ./edits { Edit, Word }
+import ./members { Objection }
 import ./report
 import ./script { Command }
 
@@ -10,6 +11,8 @@ pub fn perform(edit cluster: Cluster, command: Command) -> Text {
 
   match command {
     :submit(change) => return submit(edit cluster, change)
+    :read(id, _) | :clean(some(id)) | :interrupt(id, _) if not cluster.is_member(id) =>
+      return "{explain(:not_member(id))}\n"
     :read(id, word) => return read_label(cluster, id, word)
     :offline(id) => cluster.set_presence(id, :offline)
     :isolate(id) if cluster.presence(id) == :offline => return is_offline(id)
@@ -32,6 +35,17 @@ fn submit(edit cluster: Cluster, change: Edit) -> Text {
     :confirmed(number) => "entry {number}: {described}\n"
     :undecided => "not confirmed, but may still take effect: {described}\n"
     :no_leader => "refused, as there's no leader: {described}\n"
+    :earlier_change_undecided => "refused, as an earlier change is undecided: {described}\n"
+    :refused(objection) => "refused, as {explain(objection)}: {described}\n"
+  }
+}
+
+fn explain(objection: Objection) -> Text {
+  match objection {
+    :already_member(id) => "node {id} is already a member"
+    :was_retired(id) => "node {id} was retired"
+    :not_member(id) => "node {id} isn't a member"
+    :last_member(id) => "node {id} is the last member"
   }
 }
 
@@ -54,7 +68,7 @@ fn clean(edit cluster: Cluster, id: Int) -> Text {
 
 fn clean_all(edit cluster: Cluster) -> Text {
   var text = ""
-  for id in 1..=cluster.nodes.size { text.add(clean(edit cluster, id)) }
+  for id in cluster.members() { text.add(clean(edit cluster, id)) }
   text
 }
 
