@@ -130,6 +130,51 @@ test "no message reaches an isolated node" {
   expect cluster.node(3).log.last == 2
 }
 
+test "a retired node deposes no leader, even through a member that hasn't heard it was retired" {
+  var cluster =
+    Cluster(Config { members: 5, segment_size: 2, batch_size: 1 }, Weather {}, each(0..10))
+  expect cluster.settle()
+  cluster.set_presence(4, :offline)
+  for _ in 0..50 { _ = cluster.offer(:reset(1)) }
+
+  retired = each(1, 5)
+  cluster.set_presence(retired, each(Presence.all))
+  expect cluster.submit(:retire(retired)) is :confirmed(_) and cluster.settle()
+  leader = cluster.leader()
+  last = cluster.history.entries.size
+
+  cluster.set_presence(retired, each(Presence.all))
+  for _ in 0..300 { cluster.tick() }
+  for id in [retired, 4] { cluster.set_presence(id, :online) }
+  for now in 0..600 {
+    if now == 20 { cluster.restart(4) }
+    cluster.tick()
+    expect cluster.leader() == leader
+  }
+
+  expect cluster.history.entries.size == last and cluster.node(4).log.applied == last
+}
+
+test "a leader that restarts while retiring itself finishes the job, though it alone has the entry" {
+  var cluster =
+    Cluster(Config { members: 2, segment_size: 2, batch_size: 2 }, Weather {}, each(0..20))
+  expect cluster.settle() and cluster.offer_change(:retire(1)) is not none
+  expect cluster.offer(:reset(1))?.number == 3
+  cluster.restart(1)
+  expect cluster.settle() and cluster.members() == [2] and cluster.leader() == 2
+}
+
+test "a node whose retirement was lost catches up, however late its term" {
+  var cluster = three_nodes()
+  expect cluster.settle() and cluster.offer_change(:retire(1)) is not none
+  expect cluster.offer(:reset(1))?.number == 3
+  cluster.restart(1)
+  cluster.set_presence(1, :isolated)
+  for _ in 0..1000 { cluster.tick() }
+  cluster.set_presence(1, :online)
+  expect cluster.settle() and cluster.node(1).voters.list() == [1, 2, 3]
+}
+
 // Checks the rules in NOTES.md against the model. `confirmed` has the edits that the client was
 // told of.
 fn expect_rules(cluster: Cluster, confirmed: [Entry]) {

@@ -291,3 +291,56 @@ test "a change needs a leader" with scenarios {
       """
   })
 }
+
+test "a retired node holds back no deletions, and changes nothing by returning" with scenarios {
+  expect_output(
+    "run --segment-size 2",
+    script: """
+      set 1 1 DET
+      set 2 1 PRON
+      settle
+      offline 3
+      delete 1 1
+      reset 2
+      set 1 2 NOUN
+      settle
+      clean 1
+      retire 3
+      settle
+      clean
+      show 1
+      read 3 1 1
+      online 3
+      wait 1000
+      read 3 1 1
+      clean 3
+      interrupt 3 1
+      set 1 3 VERB
+      """,
+    output: """
+      entry 2: set 1 1 DET
+      entry 3: set 2 1 PRON
+      entry 4: delete 1 1
+      entry 5: reset 2
+      entry 6: set 1 2 NOUN
+      node 1 cleaned: discarded 3 of 6 entries
+      entry 7: retire 3
+      node 1 cleaned: discarded 2 of 4 entries
+      node 2 cleaned: discarded 5 of 7 entries
+      node 1 has applied 7 of 7
+        5-6: 6 set 1 2 NOUN
+        7-8: 7 retire 3
+      node 3 isn't a member
+      node 3 isn't a member
+      node 3 isn't a member
+      node 3 isn't a member
+      entry 8: set 1 3 VERB
+      The full log would have 8 entries, 215 bytes.
+      node  state     applied  entries  deletions  bytes  saved
+      1     leader          8        3          0     91    124  (57%)
+      2     follower        8        3          0     91    124  (57%)
+      Labels of nodes 1, 2 as of entry 8:
+        sentence 1: 2=NOUN 3=VERB
+      """,
+  )
+}

@@ -25,20 +25,21 @@ pub data Config {
 pub data Message { from: Int, to: Int, term: Int, body: Body }
 
 pub type Body =
-  | ask_for_vote(last: Position)
+  | ask_for_vote(last: Position, is_retiring: Bool)
   | vote
   | append(Append)
   | accepted(through: Int, applied: Int)
   | refused(last: Position)  // The last position that the two logs could share.
+  | outdated                 // Only tells the receiver of a later term.
 
-pub data Append { stretch: Stretch, applied: Int, all_applied: Int }
+pub data Append { stretch: Stretch, applied: Int, all_applied: Int, retired: Set<Int> }
 
 // How much a message says that a member has applied.
 pub spec fn Message.credit(self, member: Int) -> Int {
   match @body {
     :append(append) => append.all_applied
     :accepted(_, applied) => if member == @from { applied } else { 0 }
-    :ask_for_vote(_) | :vote | :refused(_) => 0
+    :ask_for_vote(_, _) | :vote | :refused(_) | :outdated => 0
   }
 }
 
@@ -64,6 +65,10 @@ pub type Node {
   // These are on disk, and are written before any message that depends on them is sent.
   pub readonly term: Int = 0,
   voted_for: Int? = none,
+  // The latest term in which each candidate that wasn't retiring asked for a vote, and the latest
+  // that the node has taken part in for any other reason.
+  asked_in: Map<Int, Int> = Map(),
+  binding_term: Int = 0,
   pub readonly log: Log,
 
   // A power cut loses these.
@@ -73,6 +78,7 @@ pub type Node {
   role: Role = :follower,
   held: Edit? = none,  // A change of members that this leader has taken, but not yet written.
   ticks_to_election: Int = 0,
+  leaderless_ticks: Int = 0,
   // Every member is known to have applied this much, and to have it on disk.
   pub readonly all_applied: Int = 0,
   pass: Pass? = none,
@@ -178,6 +184,8 @@ pub fn Node.restart(edit self) {
     rng: @rng,
     term: @term,
     voted_for: @voted_for,
+    asked_in: @asked_in,
+    binding_term: @binding_term,
     log: @log,
     labels: replay(applied),
     members,
@@ -251,6 +259,7 @@ pub fn Node.tick(edit self) -> List<Message> {
   @continue_cleaning()
 
   @write_held_change()
+  @leaderless_ticks = if @is_leader() { 0 } else { @leaderless_ticks + 1 }
   if @is_leader() { return @replicate() }
   if not @may_stand() { return [] }
   @ticks_to_election -= 1
@@ -273,19 +282,33 @@ pub fn Node.receive(edit self, message: Message) -> Message? {
   }
 
   // A late vote or acceptance can't count toward a later term's majority.
-  claim if message.term < old @term { result is none and identical(self, old self) }
+  claim if message.term < old @term and not (old self).was_misled_past(message) {
+    identical(self, old self) and if result is some(reply) { reply.body == :outdated }
+  }
 
-  if message.term < @term { return none }
+  if @ignores(message) { return none }
+  if message.term < @term and not @was_misled_past(message) { return @tell_term(message.from) }
   if message.term > @term { @enter_term(message.term) }
+  if message.body is :ask_for_vote(_, false) {
+    @asked_in[message.from] = message.term
+  } else {
+    @binding_term = message.term
+  }
 
   match message.body {
-    :ask_for_vote(last) => if @grant_vote(message.from, last) {
+    :ask_for_vote(last, _) => if @grant_vote(message.from, last) {
       return @message(message.from, :vote)
     }
     :vote => @count_vote(message.from)
-    :append(append) => return @message(message.from, @follow(append))
+    :append(append) => return Message {
+      from: @id,
+      to: message.from,
+      term: message.term,
+      body: @follow(append),
+    }
     :accepted(through, applied) => @note_accepted(message.from, through, applied)
     :refused(last) => @note_refused(message.from, last)
+    :outdated => @ticks_to_election = 0  // It stands before the sender can move on again.
   }
 
   none
@@ -342,9 +365,12 @@ fn Node.is_cleaning_due(self) -> Bool {
 // Elections
 
 // The timeouts are spread over at least a tick for each member, so that few stand at once.
+fn Node.max_election_ticks(self) -> Int {
+  min_election_ticks + max(min_election_ticks, @voters.size)
+}
+
 fn Node.postpone_election(edit self) {
-  spread = max(min_election_ticks, @voters.size)
-  @ticks_to_election = @rng.between(min_election_ticks, min_election_ticks + spread)
+  @ticks_to_election = @rng.between(min_election_ticks, @max_election_ticks())
 }
 
 fn Node.enter_term(edit self, term: Int) {
@@ -368,6 +394,7 @@ fn Node.stand_for_election(edit self) -> List<Message> {
 
   @enter_term(@term + 1)
   @voted_for = @id
+  @binding_term = @term
   @role = :candidate(Set())
   @postpone_election()
   @count_vote(@id)
@@ -378,14 +405,18 @@ fn Node.stand_for_election(edit self) -> List<Message> {
 fn Node.ask_for_votes(self) -> List<Message> {
   :candidate(backers) = @role else return []
   undecided = @others().filter(member => not backers.has(member))
-  undecided.map(member => @message(member, :ask_for_vote(@log.position(@log.last))))
+  undecided.map(member => @message(member, :ask_for_vote(@log.position(@log.last), @is_retiring())))
+}
+
+fn Node.is_ahead_of(self, last: Position) -> Bool {
+  own = @log.position(@log.last)
+  (last.term, last.number) < (own.term, own.number)
 }
 
 // A gap counts as if its entries were there. The winner has every committed number, so it also has
 // the entries that explain its gaps.
 fn Node.grant_vote(edit self, candidate: Int, last: Position) -> Bool {
-  own = @log.position(@log.last)
-  if (last.term, last.number) < (own.term, own.number) { return false }
+  if @is_ahead_of(last) { return false }
   if @voted_for is some(chosen) and chosen != candidate { return false }
   @voted_for = candidate
   @postpone_election()
@@ -402,6 +433,41 @@ fn Node.count_vote(edit self, voter: Int) {
   @role = :leader(Map())
   @track_members()
   _ = @propose(:begin_term)
+}
+
+// Outsiders
+//
+// No leader writes to a node that was retired, or whose join was lost, so it may never find out. It
+// stands for election again and again, in ever later terms.
+
+fn Node.has_lost_leader(self) -> Bool {
+  not @is_leader() and @leaderless_ticks > @max_election_ticks()
+}
+
+// A candidate that may be an outsider only gets a hearing if it could be needed, and could win.
+fn Node.ignores(self, message: Message) -> Bool {
+  match message.body {
+    :ask_for_vote(last, is_retiring) => (is_retiring or not @voters.has(message.from))
+      and (not @has_lost_leader() or @members.retired.has(message.from) or @is_ahead_of(last))
+    :outdated => message.term <= @term or not @voters.has(message.from)
+    :vote | :append(_) | :accepted(_, _) | :refused(_) => false
+  }
+}
+
+// Whether this is from a leader whose term the node has only left because of retired candidates, as
+// a lagging node may. It can still follow that leader: those candidates lacked their own committed
+// retirements, so no vote for them can ever have counted.
+fn Node.was_misled_past(self, message: Message) -> Bool {
+  :append(append) = message.body else return false
+  message.term >= @binding_term
+    and @asked_in.all((candidate, term) => term <= message.term or append.retired.has(candidate))
+}
+
+// A node whose term is behind normally learns of this one when it's asked for its vote. It's only
+// told here if it wouldn't be asked, or wouldn't listen.
+fn Node.tell_term(self, to: Int) -> Message? {
+  if not @has_lost_leader() or (@voters.has(@id) and @voters.has(to)) { return none }
+  @message(to, :outdated)
 }
 
 // Following
@@ -431,6 +497,7 @@ fn Node.follow(edit self, append: Append) -> Body {
   }
 
   @role = :follower
+  @leaderless_ticks = 0
   @postpone_election()
   latest_change = @log.position(@voters.changed_at)
   if not @log.accept(append.stretch) { return :refused(@log.last_within(append.stretch.after)) }
@@ -527,6 +594,7 @@ fn Node.replicate(edit self) -> List<Message> {
       stretch: @log.stretch(progress.sent_after, limit),
       applied: @log.applied,
       all_applied: @all_applied,
+      retired: @members.retired,
     }
 
     messages.push(Message { from: @id, to: member, term: @term, body: :append(append) })

@@ -341,8 +341,36 @@ test "a retiring node can be elected, but not with its own vote" {
   for _ in 0..100 { _ = trio.node(1).tick() }
   expect trio.node(1).role is :candidate(_)
 
+  for id in [2, 3] { trio.node(id).leaderless_ticks = 100 }
   trio.elect(1, [2])
-  expect trio.node(2).voted_for == 1 and not trio.node(1).is_leader()
+  expect trio.node(2).term == trio.node(1).term and not trio.node(1).is_leader()
   trio.elect(1, [2, 3])
   expect trio.node(1).is_leader()
+}
+
+test "a node only follows an earlier term's leader if no later candidate could have won" {
+  var trio = Trio()
+  trio.change(1, :retire(3), [2])
+  var lagging = copy Trio().node(2)
+
+  // A retired node that has its own retirement could still be elected.
+  (from, is_retiring) = each((3, false), (3, true), (1, false))
+  lagging.leaderless_ticks = 100
+  request: Body = :ask_for_vote(Position { number: 2, term: 1 }, is_retiring)
+  expect lagging.receive(Message { from, to: 2, term: 9, body: request })?.body == :vote
+  if each(true, false) { lagging.restart() }
+
+  trio.node(1).send_soon()
+  reply = lagging.receive(trio.node(1).replicate()[0])
+  expect (reply is not none) == (from == 3 and not is_retiring)
+  expect lagging.term == 9 and lagging.voted_for == from
+}
+
+test "a node that has stood for election never goes back to an earlier term's leader" {
+  var trio = Trio()
+  trio.change(1, :retire(3), [2])
+  trio.elect(2, [])
+  if each(true, false) { trio.node(2).restart() }
+  trio.write(1, :set(a, "X"), [2])
+  expect trio.node(2).log.last == 2
 }
