@@ -1,5 +1,5 @@
 // A node's log, as it is on disk. Each method that changes it stands for one atomic write.
-import ./edits { Edit, Entry, between, is_in_order, same_entries }
+import ./edits { Edit, Entry, Word, between, is_in_order, same_entries }
 
 part proofs/log
 
@@ -205,7 +205,7 @@ fn Log.skip_to(edit self, last: Int, horizon: Int) {
 }
 
 // Removes the entries above `last`, which a deposed leader wrote.
-fn Log.truncate(edit self, last: Int) {
+pub fn Log.truncate(edit self, last: Int) {
   require @applied <= last <= @last
   claim @last == last and @stored() == between((old self).stored(), 0, last)
   claim leaves_cleaning_alone(old self, self)
@@ -239,6 +239,22 @@ pub fn Log.mark_applied(edit self, through: Int) {
   require @applied <= through <= @last
 
   @applied = through
+}
+
+pub fn Log.raise_horizon(edit self, horizon: Int) { @horizon = max(@horizon, horizon) }
+
+// Removes these words' labels from a newcomer's copy, as far as `through`.
+pub fn Log.discard_labels(edit self, words: Set<Word>, through: Int) {
+  require @applied == 0
+
+  @draft = none
+  for edit segment in @segments {
+    segment.entries.retain(entry => not is_label_of(entry, words, through))
+  }
+}
+
+fn is_label_of(entry: Entry, words: Set<Word>, through: Int) -> Bool {
+  entry.number <= through and entry.change is :set(word, _) and words.has(word)
 }
 
 // Whether a replay of the applied entries would stop partway through a stretch with gaps.

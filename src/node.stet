@@ -3,6 +3,7 @@
 import random
 import ./cleaning { Pass, suits_after_applying }
 import ./edits { Edit, Entry, Word, between, between_join, label_after }
+import ./joining { Joining, labeled_among, unlabeled_words }
 import ./labels { Labels, replay }
 import ./log { Log, Position, Positive, Stretch }
 import ./members { Members }
@@ -32,7 +33,14 @@ pub type Body =
   | refused(last: Position)  // The last position that the two logs could share.
   | outdated                 // Only tells the receiver of a later term.
 
-pub data Append { stretch: Stretch, applied: Int, all_applied: Int, retired: Set<Int> }
+pub data Append {
+  stretch: Stretch,
+  applied: Int,
+  all_applied: Int,
+  retired: Set<Int>,      // The nodes whose retirements are committed.
+  joined: Position,       // The receiver's join entry, or the start of the log for a founder.
+  unlabeled: List<Word>,  // The words in the stretch that have no label as of that entry.
+}
 
 // How much a message says that a member has applied.
 pub spec fn Message.credit(self, member: Int) -> Int {
@@ -50,7 +58,9 @@ pub type Reading = served(label: Text?, as_of: Int) | partway(until: Int)
 data Progress {
   sent_after: Int,   // Where the next stretch begins.
   matched: Int = 0,  // The follower's log agrees with the leader's up to here.
-  applied: Int = 0,
+  joined: Int,
+  applied: Int,                  // This starts at its join, as it holds back nothing earlier.
+  unlabeled: Set<Word>? = none,  // As of its join. This is only kept while it's copying.
   ticks_to_send: Int = 0,
   silent_ticks: Int = 0,
 }
@@ -70,6 +80,7 @@ pub type Node {
   asked_in: Map<Int, Int> = Map(),
   binding_term: Int = 0,
   pub readonly log: Log,
+  joining: Joining = Joining.new(),
 
   // A power cut loses these.
   labels: Labels = Labels.new(),
@@ -79,7 +90,7 @@ pub type Node {
   held: Edit? = none,  // A change of members that this leader has taken, but not yet written.
   ticks_to_election: Int = 0,
   leaderless_ticks: Int = 0,
-  // Every member is known to have applied this much, and to have it on disk.
+  // Every member is known to have applied this much and have it on disk, or to have joined since.
   pub readonly all_applied: Int = 0,
   pass: Pass? = none,
   progress_at_last_pass: Int = 0,
@@ -187,6 +198,7 @@ pub fn Node.restart(edit self) {
     asked_in: @asked_in,
     binding_term: @binding_term,
     log: @log,
+    joining: @joining,
     labels: replay(applied),
     members,
     voters: voters_of(@log, members),
@@ -304,7 +316,7 @@ pub fn Node.receive(edit self, message: Message) -> Message? {
       from: @id,
       to: message.from,
       term: message.term,
-      body: @follow(append),
+      body: @answer(append),
     }
     :accepted(through, applied) => @note_accepted(message.from, through, applied)
     :refused(last) => @note_refused(message.from, last)
@@ -472,11 +484,33 @@ fn Node.tell_term(self, to: Int) -> Message? {
 
 // Following
 
+fn Node.answer(edit self, append: Append) -> Body {
+  @role = :follower
+  @leaderless_ticks = 0
+  @postpone_election()
+  if not @log.has(append.joined) { @copy_as_newcomer(append) }
+  @follow(append)
+}
+
+// A newcomer is partway from the first, as it may be sent a label that outlasted its deletion.
+fn Node.copy_as_newcomer(edit self, append: Append) {
+  require @log.applied == 0
+
+  @pass = none
+  latest_change = @log.position(@voters.changed_at)
+  @joining.aim_at(append.joined, edit @log)
+  @log.raise_horizon(append.stretch.horizon)
+  if @log.accept(append.stretch) { @joining.note(append.unlabeled, edit @log) }
+  if not @log.has(latest_change) { @voters = voters_of(@log, @members) }
+}
+
 fn Node.follow(edit self, append: Append) -> Body {
-  // It applies what the leader has, but only as far as their logs are now known to agree.
+  // It applies what the leader has, but only as far as their logs are now known to agree. A
+  // newcomer applies nothing until that takes in its join.
+  spec known = min(append.applied, append.stretch.through)
   spec agrees = (old @log).term_at(append.stretch.after.number) == append.stretch.after.term
   claim if agrees {
-    @log.applied == max(old @log.applied, min(append.applied, append.stretch.through))
+    @log.applied == max(old @log.applied, if known >= append.joined.number { known } else { 0 })
       and result == :accepted(append.stretch.through, @log.applied)
   } else {
     identical(@log, old @log) and result == :refused(@log.last_within(append.stretch.after))
@@ -496,16 +530,14 @@ fn Node.follow(edit self, append: Append) -> Body {
     }
   }
 
-  @role = :follower
-  @leaderless_ticks = 0
-  @postpone_election()
   latest_change = @log.position(@voters.changed_at)
   if not @log.accept(append.stretch) { return :refused(@log.last_within(append.stretch.after)) }
   if not @log.has(latest_change) { @voters = voters_of(@log, @members) }
   for entry in append.stretch.entries { @voters.apply(entry) }
 
   @all_applied = max(@all_applied, append.all_applied)
-  @apply_through(min(append.applied, append.stretch.through))
+  committed = min(append.applied, append.stretch.through)
+  if committed >= append.joined.number { @apply_through(committed) }
   :accepted(append.stretch.through, @log.applied)
 }
 
@@ -571,7 +603,9 @@ fn Node.track_members(edit self) {
   :leader(followers) = edit @role else return
   followers.retain((id, _) => @members.has(id) or @voters.has(id))
   for id in @members.list() + @voters.list() {
-    if id != @id and not followers.has(id) { followers[id] = Progress { sent_after: @log.last } }
+    if id == @id or followers.has(id) { continue }
+    joined = @members.joined_at(id) else @voters.joined_at(id) else panic("one of them listed it")
+    followers[id] = Progress { sent_after: @log.last, joined, applied: joined }
   }
 }
 
@@ -584,23 +618,43 @@ fn Node.replicate(edit self) -> List<Message> {
   :leader(followers) = edit @role else return messages
   @all_applied = max(@all_applied, applied_by_all(@log.applied, followers))
   for member, edit progress in followers {
+    // An earlier leader may have committed this retirement, and freed deletions that the node
+    // lacks.
+    if not @voters.has(member) and @log.term_at(@voters.changed_at) != @term { continue }
+
     progress.silent_ticks += 1
     progress.ticks_to_send -= 1
     if progress.ticks_to_send > 0 { continue }
 
     progress.ticks_to_send = heartbeat_ticks
     limit = if progress.silent_ticks > max_silent_ticks { 1 } else { @config.batch_size }
+    stretch = @log.stretch(progress.sent_after, limit)
+    unlabeled = progress.unlabeled_in(stretch, @log)
     append = Append {
-      stretch: @log.stretch(progress.sent_after, limit),
+      stretch,
       applied: @log.applied,
       all_applied: @all_applied,
       retired: @members.retired,
+      joined: @log.position(progress.joined),
+      unlabeled,
     }
 
     messages.push(Message { from: @id, to: member, term: @term, body: :append(append) })
   }
 
   messages
+}
+
+fn Progress.unlabeled_in(edit self, stretch: Stretch, log: Log) -> List<Word> {
+  if stretch.after.number >= @joined {
+    @unlabeled = none
+    return []
+  }
+
+  words = @unlabeled.take() else unlabeled_words(log.entries(0, @joined))
+  labeled = labeled_among(words, stretch.entries)
+  @unlabeled = words
+  labeled
 }
 
 fn Node.send_soon(edit self) {

@@ -374,3 +374,74 @@ test "a node that has stood for election never goes back to an earlier term's le
   trio.write(1, :set(a, "X"), [2])
   expect trio.node(2).log.last == 2
 }
+
+fn Trio.add_newcomer(edit self) { @nodes.push(Node(4, @node(1).config, random.new(4))) }
+
+// Node 4 has joined at entry 6, and has copied the label at entry 2, but not its deletion at 5.
+fn with_fourth_copying(deletion: Edit) -> Trio {
+  var trio = Trio()
+  changes: List<Edit> = [:set(a, "X"), :set(word(2, 1), "Y"), :set(word(2, 2), "Z"), deletion]
+  for change in changes { trio.write(1, change, [2, 3]) }
+  trio.add_newcomer()
+  trio.change(1, :join(4), [2, 3])
+  while trio.node(4).log.last < 2 { trio.heartbeat(1, [4]) }
+  expect trio.numbers(4) == [1, 2]
+  trio
+}
+
+test "a newcomer copies a log as it is" {
+  var trio = with_fourth_copying(:delete(a))
+  trio.replicate(1, [4])
+  expect trio.node(4).log == trio.node(1).log and trio.node(4).members.list() == [1, 2, 3, 4]
+}
+
+test "a label doesn't come back on a newcomer, though its deletion goes before it's copied" {
+  var trio = with_fourth_copying(each(:delete(a), :reset(1)))
+  leader = each(1, 2)
+  trio.clean(leader)
+  expect trio.numbers(leader) == [3, 4, 6]
+  if leader == 2 { trio.elect(2, [1, 3]) }
+
+  restarts = each(true, false)
+  while trio.node(4).log.applied == 0 {
+    trio.heartbeat(leader, [1, 2, 3, 4])
+    if restarts { trio.node(4).restart() }
+    expect trio.node(4).read(a) is :partway(6) | :served(none, 6 | 7)
+  }
+
+  expect trio.node(4).read_all() == [(word(2, 1), "Y"), (word(2, 2), "Z")]
+}
+
+test "a newcomer holds back the deletions after its join" {
+  var trio = with_fourth_copying(:delete(a))
+  for _ in 0..2 { trio.write(1, :reset(2), [2, 3]) }
+  trio.clean(1)
+  expect trio.numbers(1) == [6, 7, 8]
+}
+
+test "a newcomer whose join was lost starts again" {
+  var trio = Trio()
+  trio.write(1, :set(a, "X"), [2, 3])
+  trio.add_newcomer()
+  trio.change(1, :join(4), [4])
+  expect trio.numbers(4) == [1, 2, 3] and trio.node(4).log.applied == 0
+
+  trio.elect(2, [3])
+  trio.write(2, :delete(a), [1, 3])
+  trio.clean(2)
+  trio.change(2, :join(4), [1, 3, 4])
+  expect trio.numbers(4) == [5] and trio.node(4).read(a) == :served(none, 5)
+}
+
+test "a newcomer doesn't stand for election before it has its join" {
+  var trio = with_fourth_copying(:delete(a))
+  for _ in 0..200 { expect trio.node(4).tick().is_empty() }
+}
+
+test "a new leader sends nothing to a node that an earlier one may have retired" {
+  var trio = Trio()
+  trio.change(1, :retire(3), [])
+  trio.heartbeat(1, [2])
+  trio.elect(2, [1])
+  expect trio.node(2).members.has(3) and trio.node(2).replicate().map(sent => sent.to) == [1]
+}
