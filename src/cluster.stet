@@ -28,6 +28,7 @@ pub type Submission =
 pub type Cluster {
   pub readonly nodes: List<Node>,
   presences: List<Presence>,
+  seed: Int,
   network: Network,
   pub readonly history: History,
 }
@@ -57,9 +58,18 @@ pub fn Cluster.new(config: Config, weather: Weather, seed: Int) -> Cluster {
   Cluster {
     nodes: List.filled_by(config.members, at => Node(at + 1, config, random.stream(seed, at + 1))),
     presences: List.filled(config.members, Presence.online),
+    seed,
     network: Network(weather, random.stream(seed, 0)),
     history: History(config.members),
   }
+}
+
+// Starts an online node with an empty disk, and returns its number. It isn't a member yet.
+pub fn Cluster.add_node(edit self) -> Int {
+  id = @nodes.size + 1
+  @nodes.push(Node(id, @node(1).config, random.stream(@seed, id)))
+  @presences.push(:online)
+  id
 }
 
 pub fn Cluster.node(self, id: Int) -> read Node { @nodes[id - 1] }
@@ -160,15 +170,23 @@ pub fn Cluster.offer_change(edit self, change: Edit) -> Int? {
   if leader.propose_change(change) { leader.term } else { none }
 }
 
+// A majority may need a newcomer, so the wait goes on for as long as one is catching up.
 fn Cluster.submit_change(edit self, change: Edit) -> Submission {
+  if change == :join(@nodes.size + 1) { _ = @add_node() }
+
+  first_newcomer = @history.members.founders + 1
   var offered_in: Int? = none
-  for _ in 0..patience_ticks {
+  var patience = Patience { least_backlog: @backlog(first_newcomer) }
+  while patience.ticks_left > 0 {
+    decreases (patience.least_backlog, patience.ticks_left)
+
     if offered_in is none and @leader() is some(id) and not @node(id).has_undecided_change() {
       if @history.members.objection(change) is some(objection) { return :refused(objection) }
       offered_in = @offer_change(change)
     }
 
     @tick()
+    patience.note(@backlog(first_newcomer))
     if offered_in is some(term) {
       if @history.changes.get(change) is some(number) { return :confirmed(number) }
       if @history.has_moved_past(term) { offered_in = none }
@@ -186,31 +204,47 @@ fn Cluster.submit_change(edit self, change: Edit) -> Submission {
 
 // Runs until the online members have caught up. Returns false if they stop making progress first.
 pub fn Cluster.settle(edit self) -> Bool {
-  var least_backlog = @backlog(), idle_ticks = 0
+  var patience = Patience { least_backlog: @backlog() }
   while not @is_settled() {
-    decreases (least_backlog, patience_ticks - idle_ticks)
+    decreases (patience.least_backlog, patience.ticks_left)
 
-    if idle_ticks == patience_ticks { return false }
+    if patience.ticks_left == 0 { return false }
     @tick()
-    backlog = @backlog()
-    idle_ticks = if backlog < least_backlog { 0 } else { idle_ticks + 1 }
-    least_backlog = min(least_backlog, backlog)
+    patience.note(@backlog())
   }
 
   true
 }
 
+data Patience { least_backlog: Size, ticks_left: Size = patience_ticks }
+
+fn Patience.note(edit self, backlog: Size) {
+  if backlog < @least_backlog {
+    self = Patience { least_backlog: backlog }
+  } else {
+    @ticks_left -= 1
+  }
+}
+
 // How much the online nodes have still to store, and still to apply, to reach the longest of their
-// logs. Mere growth of the logs isn't progress, since every election adds an entry.
-fn Cluster.backlog(self) -> Size {
-  online = @members().filter(id => @presence(id) == :online)
+// logs. Mere growth of the logs isn't progress, since every election adds an entry. This counts the
+// nodes from `first` on, and includes one that's still joining, since the members may be waiting
+// for it.
+fn Cluster.backlog(self, first: Int = 1) -> Size {
+  online = @nodes.map(node => node.id).filter(id => {
+    @presence(id) == :online and not @history.members.retired.has(id)
+  })
+
   longest = online.map(id => @node(id).log.last).max() else return 0
   leader = @leader()
-  online.sum(id => {
+  online.filter(id => id >= first).sum(id => {
     log = @node(id).log
 
-    // If the log ends with entries that the leader lacks, those are going to be replaced.
-    agrees = leader is some(chosen) and @node(chosen).log.term_at(log.last) == log.term_at(log.last)
+    // If the leader lacks the log's last entries, or the join that they were copied for, they're
+    // going to be replaced.
+    agrees = leader is some(chosen)
+      and @node(chosen).log.has(log.position(log.last))
+      and @node(chosen).log.has(@node(id).joining.entry)
     stored = if agrees { log.last } else { log.applied }
     (longest - stored) + (longest - log.applied)
   })

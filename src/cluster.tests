@@ -175,6 +175,46 @@ test "a node whose retirement was lost catches up, however late its term" {
   expect cluster.settle() and cluster.node(1).voters.list() == [1, 2, 3]
 }
 
+fn with_long_log(members: Int) -> Cluster {
+  var cluster = Cluster(Config { members, segment_size: 16, batch_size: 1 }, Weather {}, 1)
+  expect cluster.settle()
+  for position in 0..1000 { _ = cluster.offer(:set(word(1, position), "X")) }
+  expect cluster.settle()
+  cluster
+}
+
+test "a change outlasts its patience while a newcomer is catching up" {
+  var alone = with_long_log(1), pair = with_long_log(2)
+  expect alone.submit(:join(2)) == :confirmed(1002)
+  expect pair.submit(:join(3)) == :confirmed(1002) and pair.node(3).log.applied == 0
+  expect pair.submit(:retire(2)) == :confirmed(1003)
+}
+
+test "settling, or a later change, waits for the newcomer of an undecided join" {
+  var cluster = with_long_log(1)
+  cluster.set_presence(cluster.add_node(), :offline)
+  expect cluster.submit(:join(2)) == :undecided
+  expect cluster.submit(:join(2)) == :earlier_change_undecided
+  cluster.set_presence(2, :online)
+  if each(true, false) { expect cluster.settle() }
+  expect cluster.submit(:join(2)) == :refused(:already_member(2))
+}
+
+test "a member that was cut off while all the others were replaced catches up" {
+  var cluster = labeled("X")
+  cluster.set_presence(3, :isolated)
+  changes: List<Edit> = [:join(4), :join(5), :retire(1), :retire(2)]
+  for change in changes { expect cluster.submit(change) is :confirmed(_) }
+  for _ in 0..1000 { cluster.tick() }
+
+  // With node 5 away, there may be no leader without node 3's vote.
+  for id in [1, 2] { cluster.set_presence(id, each(:online, :offline)) }
+  cluster.set_presence(5, each(:online, :offline))
+  if each(true, false) { cluster.restart(4) }
+  cluster.set_presence(3, :online)
+  expect cluster.settle() and cluster.node(3).members.list() == [3, 4, 5]
+}
+
 // Checks the rules in NOTES.md against the model. `confirmed` has the edits that the client was
 // told of.
 fn expect_rules(cluster: Cluster, confirmed: [Entry]) {

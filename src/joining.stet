@@ -30,7 +30,7 @@ pub fn labeled_among(words: Set<Word>, entries: [Entry]) -> List<Word> {
 
 // What a newcomer keeps on disk about its copy.
 pub type Joining {
-  entry: Position = Position { number: 0, term: 0 },
+  pub readonly entry: Position = Position { number: 0, term: 0 },
   unlabeled: Set<Word> = Set(),  // Some leader's log had no label for these as of that entry.
 }
 

@@ -344,3 +344,151 @@ test "a retired node holds back no deletions, and changes nothing by returning" 
       """,
   )
 }
+
+test "a newcomer catches up from a cleaned log, and holds back later deletions" with scenarios {
+  expect_output(
+    "run --segment-size 2",
+    script: """
+      set 1 1 DET
+      set 1 2 NOUN
+      settle
+      offline 3
+      delete 1 1
+      retire 3
+      settle
+      clean
+      join 4
+      settle
+      show 4
+      show 3
+      read 4 1 1
+      read 4 1 2
+      offline 4
+      delete 1 2
+      set 2 1 ADV
+      settle
+      clean 1
+      show 1
+      """,
+    output: """
+      entry 2: set 1 1 DET
+      entry 3: set 1 2 NOUN
+      entry 4: delete 1 1
+      entry 5: retire 3
+      node 1 cleaned: discarded 3 of 5 entries
+      node 2 cleaned: discarded 3 of 5 entries
+      entry 6: join 4
+      node 4 has applied 6 of 6
+        3-4: 3 set 1 2 NOUN
+        5-6: 5 retire 3 | 6 join 4
+      node 3 has applied 3 of 3
+        1-2: 1 new leader | 2 set 1 1 DET
+        3-4: 3 set 1 2 NOUN
+      node 4 reads 1 1 as of entry 6: no label
+      node 4 reads 1 2 as of entry 6: NOUN
+      entry 7: delete 1 2
+      entry 8: set 2 1 ADV
+      node 1 cleaned: discarded 1 of 5 entries
+      node 1 has applied 8 of 8
+        5-6: 5 retire 3 | 6 join 4
+        7-8: 7 delete 1 2 | 8 set 2 1 ADV
+      The full log would have 8 entries, 202 bytes.
+      node  state     applied  entries  deletions  bytes  saved
+      1     leader          8        4          1     95    107  (52%)
+      2     follower        8        5          1    132     70  (34%)
+      4     offline         6        3          0     71     70  (49%)
+      Node 4 holds back 1 deletion.
+      Labels of nodes 1, 2 as of entry 8:
+        sentence 2: 1=ADV
+      Labels of node 4 as of entry 6:
+        sentence 1: 2=NOUN
+      """,
+  )
+}
+
+test "a retired leader gives way, and changes that make no sense are refused" with scenarios {
+  expect_output(
+    "run --nodes 2",
+    script: """
+      set 1 1 DET
+      settle
+      join 2
+      retire 1
+      set 1 2 NOUN
+      retire 1
+      join 1
+      retire 2
+      read 1 1 1
+      show 2
+      """,
+    output: """
+      entry 2: set 1 1 DET
+      refused, as node 2 is already a member: join 2
+      entry 3: retire 1
+      entry 5: set 1 2 NOUN
+      refused, as node 1 isn't a member: retire 1
+      refused, as node 1 was retired: join 1
+      refused, as node 2 is the last member: retire 2
+      node 1 isn't a member
+      node 2 has applied 5 of 5
+        1-16: 1 new leader | 2 set 1 1 DET | 3 retire 1 | 4 new leader | 5 set 1 2 NOUN
+      The full log would have 5 entries, 108 bytes.
+      node  state   applied  entries  deletions  bytes  saved
+      2     leader        5        5          0    108      0  (0%)
+      Labels of node 2 as of entry 5:
+        sentence 1: 1=DET 2=NOUN
+      """,
+  )
+}
+
+test "a newcomer is part of the majority" with scenarios {
+  expect_output(
+    "run --nodes 1",
+    script: """
+      set 1 1 DET
+      join 2
+      settle
+      offline 2
+      set 1 1 PRON
+      read 1 1 1
+      online 2
+      settle
+      read 2 1 1
+      """,
+    output: """
+      entry 2: set 1 1 DET
+      entry 3: join 2
+      not confirmed, but may still take effect: set 1 1 PRON
+      node 1 reads 1 1 as of entry 3: DET
+      node 2 reads 1 1 as of entry 4: PRON
+      The full log would have 4 entries, 99 bytes.
+      node  state     applied  entries  deletions  bytes  saved
+      1     leader          4        4          0     99      0  (0%)
+      2     follower        4        4          0     99      0  (0%)
+      Labels of nodes 1, 2 as of entry 4:
+        sentence 1: 1=PRON
+      """,
+  )
+}
+
+test "a join can't skip a number" with scenarios {
+  with_tool(() => {
+    expect run_command("run", input: "join 4\nread 4 1 1\njoin 6\n")
+      == CommandResult { exit_code: 2, stderr: "logclean: line 3: no node has that number\n" }
+  })
+}
+
+test "a newcomer that's away from the start holds back only the deletions after its join"
+    with scenarios {
+  with_tool(() => {
+    failed_join =
+      "set 1 1 X\ndelete 1 1\nsettle\noffline 1\noffline 2\njoin 4\noffline 4\nonline 1\nonline 2\n"
+    output = run_command(
+      "run --segment-size 1",
+      input: "{failed_join}join 4\nreset 2\nwait 50\nclean 1\nshow 1",
+    ).stdout
+    expect output.contains("refused, as there's no leader: join 4\nentry 5: join 4\n")
+    expect output.contains("applied 6 of 6\n  5-5: 5 join 4\n  6-6: 6 reset 2\n")
+    expect output.contains("%)\nNode 4 holds back 1 deletion.\nLabels")
+  })
+}

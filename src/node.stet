@@ -80,7 +80,7 @@ pub type Node {
   asked_in: Map<Int, Int> = Map(),
   binding_term: Int = 0,
   pub readonly log: Log,
-  joining: Joining = Joining.new(),
+  pub readonly joining: Joining = Joining.new(),
 
   // A power cut loses these.
   labels: Labels = Labels.new(),

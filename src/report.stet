@@ -101,10 +101,11 @@ fn state_of(cluster: Cluster, node: Node) -> Text {
 fn held_back(cluster: Cluster) -> Text {
   var text = ""
   for id in cluster.members() {
-    node = cluster.node(id)
-    count = cluster.history.entries[node.log.applied..].count(entry => entry.change.is_deletion())
+    joined = cluster.history.members.joined_at(id) else panic("it was listed as a member")
+    unapplied = cluster.history.entries[max(cluster.node(id).log.applied, joined)..]
+    count = unapplied.count(entry => entry.change.is_deletion())
     if count > 0 {
-      text.add("Node {node.id} holds back {count.with_noun("deletion")}.\n")
+      text.add("Node {id} holds back {count.with_noun("deletion")}.\n")
     }
   }
 

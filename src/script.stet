@@ -22,37 +22,40 @@ pub table Problem | message: LogLine {
 pub data BadLine { number: Int, problem: Problem }
 
 // Only a whole line can be a comment, since # is a label in some tag sets.
-pub fn parse(script: Str, members: Int) -> List<Command> {
-  var commands = List<Command>()
+pub fn parse(script: Str, founders: Int) -> List<Command> {
+  var commands = List<Command>(), highest = founders
   for at, line in script.lines() {
     if line.is_blank() or line.trim_start().starts_with("#") { continue }
-    command = parse_command(line, members) catch problem {
+    command = parse_command(line, highest) catch problem {
       fail BadLine { number: at + 1, problem }
     }
 
+    if command is :submit(:join(id)) { highest = max(highest, id) }
     commands.push(command)
   }
 
   commands
 }
 
-fn parse_command(line: Str, members: Int) -> Command {
+fn parse_command(line: Str, highest: Int) -> Command {
   match line.words().list() {
     ["set", sentence, position, label] => :submit(:set(parse_word(sentence, position), label))
     ["delete", sentence, position] => :submit(:delete(parse_word(sentence, position)))
     ["reset", sentence] => :submit(:reset(parse_number(sentence)))
-    ["retire", node] => :submit(:retire(parse_node(node, members)))
+    ["join", node] if parse_number(node) - 1 == highest => :submit(:join(highest + 1))
+    ["join", node] => :submit(:join(parse_node(node, highest)))
+    ["retire", node] => :submit(:retire(parse_node(node, highest)))
     ["read", node, sentence, position] =>
-      :read(parse_node(node, members), parse_word(sentence, position))
-    ["offline", node] => :offline(parse_node(node, members))
-    ["isolate", node] => :isolate(parse_node(node, members))
-    ["online", node] => :online(parse_node(node, members))
+      :read(parse_node(node, highest), parse_word(sentence, position))
+    ["offline", node] => :offline(parse_node(node, highest))
+    ["isolate", node] => :isolate(parse_node(node, highest))
+    ["online", node] => :online(parse_node(node, highest))
     ["clean"] => :clean(none)
-    ["clean", node] => :clean(parse_node(node, members))
-    ["interrupt", node, writes] => :interrupt(parse_node(node, members), parse_number(writes))
+    ["clean", node] => :clean(parse_node(node, highest))
+    ["interrupt", node, writes] => :interrupt(parse_node(node, highest), parse_number(writes))
     ["wait", ticks] => :wait(parse_number(ticks))
     ["settle"] => :settle
-    ["show", node] => :show(parse_node(node, members))
+    ["show", node] => :show(parse_node(node, highest))
     else => fail Problem.unknown_command
   }
 }
@@ -63,10 +66,10 @@ fn parse_word(sentence: Str, position: Str) -> Word {
   Word { sentence: parse_number(sentence), position: parse_number(position) }
 }
 
-fn parse_node(text: Str, members: Int) -> Int {
-  claim if succeeds { 1 <= result <= members }
+fn parse_node(text: Str, highest: Int) -> Int {
+  claim if succeeds { 1 <= result <= highest }
 
   id = parse_number(text)
-  if id < 1 or id > members { fail Problem.unknown_node }
+  if id < 1 or id > highest { fail Problem.unknown_node }
   id
 }

@@ -16,3 +16,11 @@ test "a mistake is reported with its line" {
 
   expect parse(each("show 0", "read 4 1 1"), 3) fails BadLine { number: 1, problem: :unknown_node }
 }
+
+test "only a join can name a new node, and only the next one" {
+  expect parse("join 4\njoin 4\njoin 5\nretire 5", 3).last() == :submit(:retire(5))
+  expect parse(
+    "join 4\njoin 4\n{each("join 0", "join 6", "retire 5", "show 5")}",
+    3,
+  ) fails BadLine { number: 3, problem: :unknown_node }
+}
