@@ -492,3 +492,48 @@ test "a newcomer that's away from the start holds back only the deletions after 
     expect output.contains("%)\nNode 4 holds back 1 deletion.\nLabels")
   })
 }
+
+test "an undecided retirement frees no deletions, and holds up other changes" with scenarios {
+  expect_output(
+    "run --segment-size 1",
+    script: """
+      set 1 1 DET
+      settle
+      offline 3
+      delete 1 1
+      settle
+      offline 2
+      retire 3
+      retire 2
+      join 4
+      read 4 1 1
+      clean 1
+      show 1
+      online 2
+      settle
+      clean
+      join 4
+      """,
+    output: """
+      entry 2: set 1 1 DET
+      entry 3: delete 1 1
+      not confirmed, but may still take effect: retire 3
+      refused, as an earlier change is undecided: retire 2
+      refused, as an earlier change is undecided: join 4
+      node 4 isn't a member
+      node 1 cleaned: discarded 2 of 3 entries
+      node 1 has applied 3 of 3
+        3-3: 3 delete 1 1
+      node 1 cleaned: discarded 1 of 2 entries
+      node 2 cleaned: discarded 3 of 4 entries
+      entry 5: join 4
+      The full log would have 5 entries, 104 bytes.
+      node  state     applied  entries  deletions  bytes  saved
+      1     leader          5        2          0     34     70  (67%)
+      2     follower        5        2          0     34     70  (67%)
+      4     follower        5        2          0     34     70  (67%)
+      Labels of nodes 1, 2, 4 as of entry 5:
+        none
+      """,
+  )
+}
