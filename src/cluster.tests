@@ -1,5 +1,5 @@
 import ./edits { Entry }
-import ./model { labels_of, word }
+import ./model { labels_of, members_of, word }
 
 const a = word(1, 1)
 
@@ -215,21 +215,36 @@ test "a member that was cut off while all the others were replaced catches up" {
   expect cluster.settle() and cluster.node(3).members.list() == [3, 4, 5]
 }
 
+fn is_change(entry: Entry) -> Bool { entry.change is :join(_) | :retire(_) }
+
 // Checks the rules in NOTES.md against the model. `confirmed` has the edits that the client was
 // told of.
 fn expect_rules(cluster: Cluster, confirmed: [Entry]) {
   full = cluster.history.entries
   expect confirmed.all(entry => full[entry.number - 1] == entry)
 
-  slowest = cluster.nodes.map(node => node.log.applied).min() else panic("there are nodes")
+  // The deletions after `slowest` are held back by some member.
+  founders = cluster.node(1).config.members
+  marks = members_of(founders, full).map(id => {
+    joined = full.first_where(entry => entry.change == :join(id))?.number else 0
+    max(joined, cluster.node(id).log.applied)
+  })
+
+  slowest = marks.min() else panic("there are members")
+  led_terms = cluster.nodes.filter_map(node => if node.is_leader() { node.term } else { none })
+  expect Set.of(led_terms).size == led_terms.size
   for node in cluster.nodes {
     applied = node.log.applied
     stored = node.log.entries(0, applied)
     expect node.all_applied <= slowest
     expect stored.all(entry => entry == full[entry.number - 1])
-    expect full[slowest..applied].all(entry => {
+    expect full[min(slowest, applied)..applied].all(entry => {
       entry.change is :set(_, _) | :begin_term or stored.has(entry)
     })
+
+    expect stored.count(is_change) == full[..applied].count(is_change)
+    expect node.members.list() == members_of(founders, stored)
+    expect node.voters.list() == members_of(founders, node.log.entries(0, node.log.last))
 
     if node.read_all() is some(served) {
       expect served == labels_of(full[..applied])
@@ -241,8 +256,8 @@ fn expect_rules(cluster: Cluster, confirmed: [Entry]) {
   }
 }
 
-fn random_edit(edit rng: random.Rng, label: Int) -> Edit {
-  target = word(rng.between(1, 3), rng.between(1, 3))
+fn random_edit(edit rng: random.Rng, label: Int, sentences: Int) -> Edit {
+  target = word(rng.between(1, sentences), rng.between(1, 3))
   match rng.below(10) {
     0 => :reset(target.sentence)
     1..=3 => :delete(target)
@@ -250,9 +265,29 @@ fn random_edit(edit rng: random.Rng, label: Int) -> Edit {
   }
 }
 
-// Any node may fail at any time, so there's often no majority. Returns how often a node was
-// partway.
-fn run_storm(seed: Int) -> Int {
+// Each node that thinks it leads is offered a change of its own. A failed join is often repeated.
+fn offer_random_changes(edit cluster: Cluster, edit rng: random.Rng) {
+  if cluster.history.changes.has(:join(cluster.nodes.size)) or rng.chance(0.05) {
+    _ = cluster.add_node()
+  }
+
+  highest = cluster.nodes.size
+  members = cluster.members()
+  for edit node in cluster.nodes {
+    _ = node.propose_change(
+      if rng.below(6) < members.size {
+        :retire(members[rng.below(members.size)])
+      } else {
+        :join(rng.between(highest - 1, highest))
+      }
+    )
+  }
+}
+
+data Storm { partway_count: Int, changes: Int }
+
+// Any node may fail at any time, so there's often no majority.
+fn run_storm(seed: Int, changes_members: Bool = false) -> Storm {
   var rng = random.new(seed)
   config = Config {
     members: rng.between(1, 5),
@@ -265,8 +300,16 @@ fn run_storm(seed: Int) -> Int {
   weather = Weather { loss_percent: rng.below(30), repeat_percent: rng.below(30) }
   var cluster = Cluster(config, weather, seed)
   var waiting = List<(Position, Edit)>(), confirmed = List<Entry>(), partway_count = 0
+
+  // In a larger corpus, a label that came back on a newcomer isn't overridden before it's seen.
+  sentences = if changes_members { rng.between(1, 12) } else { 3 }
+  if changes_members { _ = cluster.add_node() }
   for now in 0..1000 {
-    id = rng.between(1, config.members)
+    if changes_members and rng.chance(0.03) { offer_random_changes(edit cluster, edit rng) }
+
+    // A node that isn't a member has its turn too, but less often.
+    var id = rng.between(1, cluster.nodes.size)
+    while not cluster.is_member(id) and rng.chance(0.7) { id = rng.between(1, cluster.nodes.size) }
     match rng.below(200) {
       0 => cluster.set_presence(id, :offline)
       1 => cluster.set_presence(cluster.leader() else id, :isolated)
@@ -275,7 +318,7 @@ fn run_storm(seed: Int) -> Int {
       10..=13 => cluster.clean(id)
       14..=50 => {
         // Each node that thinks it leads takes edits, so deposed leaders compete with the real one.
-        change = random_edit(edit rng, now)
+        change = random_edit(edit rng, now, sentences)
         if cluster.nodes[id - 1].propose(change) is some(position) {
           waiting.push((position, change))
         }
@@ -298,25 +341,33 @@ fn run_storm(seed: Int) -> Int {
     partway_count += cluster.nodes.count(node => node.log.is_partway())
   }
 
-  for id in 1..=config.members { cluster.set_presence(id, :online) }
+  for id in 1..=cluster.nodes.size { cluster.set_presence(id, :online) }
   expect cluster.settle()
-  for id in 1..=config.members {
+  for id in cluster.members() {
     cluster.clean(id)
     expect cluster.node(id).read_all() == labels_of(cluster.history.entries)
   }
 
   expect_rules(cluster, confirmed)
-  partway_count
+  Storm { partway_count, changes: cluster.history.changes.size }
 }
 
 test "the rules hold after every tick of a storm, and all nodes agree once it's over" {
   set_time_limit(120s)
   var partway_count = 0
-  for seed in 0..200 { partway_count += run_storm(seed) }
+  for seed in 0..200 { partway_count += run_storm(seed).partway_count }
   expect partway_count > 1000  // The storms do reach the case that matters.
+}
+
+test "the rules hold after every tick of a storm in which members join and retire" {
+  set_time_limit(120s)
+  var changes = 0
+  for seed in 0..200 { changes += run_storm(seed, changes_members: true).changes }
+  expect changes > 1000
 }
 
 test "the rules hold in a storm from any seed" (seed: Int) {
   set_time_limit(120s)
   _ = run_storm(seed)
+  _ = run_storm(seed, changes_members: true)
 }
