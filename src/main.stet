@@ -71,8 +71,8 @@ fn run_random(options: Options, load: Workload) {
   var cluster = options.cluster(cleans_itself: true)
   tally = workload.run(edit cluster, load, options.seed)
   print(session.perform(edit cluster, :settle))
-  for id in 1..=options.nodes { cluster.clean(id) }
-  print(report.random_run(cluster, load.edits, tally))
+  for id in cluster.members() { cluster.clean(id) }
+  print(report.random_run(cluster, load, tally))
   print_summary(cluster)
 }
 

@@ -537,3 +537,22 @@ test "an undecided retirement frees no deletions, and holds up other changes" wi
       """,
   )
 }
+
+test "a random run replaces members, and reports just those that are left" with scenarios {
+  with_tool(() => {
+    nodes = each(1, 2, 3, 5)
+    outcome = run_command("random --nodes {nodes} --edits 4000 --loss 10 --replacements 4")
+    lines = outcome.stdout.lines()
+    expect outcome.exit_code == 0 and lines[1].starts_with("Faults:")
+    expect lines[2] == "Members: 4 joined, 4 retired." and lines[3].starts_with("Reads:")
+    expect outcome.stdout.count("%)") == nodes and outcome.stdout.count("Labels of") == 1
+  })
+}
+
+test "joins and retirements aren't counted as edits, or mentioned unless asked for" with scenarios {
+  with_tool(() => {
+    expect run_command("random --edits 1 --faults 0 --replacements 1").stdout
+      .starts_with("Edits: 1 offered, 1 committed.")
+    expect not run_command("random --edits 1").stdout.contains("Members")
+  })
+}

@@ -3,7 +3,7 @@ import unicode
 import ./cluster { Cluster }
 import ./edits { Edit, Entry, Word }
 import ./node { Node }
-import ./workload { Tally }
+import ./workload { Tally, Workload }
 
 // The simulated disk takes 8 bytes for a number or a length, and 1 for the kind of edit.
 fn bytes_of(entry: Entry) -> Int {
@@ -39,18 +39,25 @@ pub fn segments(node: Node) -> Text {
   text
 }
 
-pub fn random_run(cluster: Cluster, offered: Int, tally: Tally) -> Text {
+pub fn random_run(cluster: Cluster, workload: Workload, tally: Tally) -> Text {
   committed =
     cluster.history.entries.count(entry => entry.change is :set(_, _) | :delete(_) | :reset(_))
   outages = tally.outages.with_noun("follower", "followers")
   isolations = tally.isolations.with_noun("leader", "leaders")
   interruptions = tally.interruptions.with_noun("cleaning", "cleanings")
+  members = if workload.replacements > 0 { changes_of_members(cluster) } else { "" }
   """
-    Edits: {offered.with_commas()} offered, {committed.with_commas()} committed.
+    Edits: {workload.edits.with_commas()} offered, {committed.with_commas()} committed.
     Faults: {outages} taken offline, {isolations} isolated, {interruptions} interrupted.
-    Reads: {tally.reads_served.with_commas()} served, {tally.reads_refused.with_commas()} refused.
+    {members}Reads: {tally.reads_served.with_commas()} served, {tally.reads_refused.with_commas()} refused.
 
     """
+}
+
+fn changes_of_members(cluster: Cluster) -> Text {
+  joined = cluster.history.changes.count((change, _) => change is :join(_))
+  retired = cluster.history.changes.count((change, _) => change is :retire(_))
+  "Members: {joined.with_commas()} joined, {retired.with_commas()} retired.\n"
 }
 
 pub fn summary(cluster: Cluster) -> Text {

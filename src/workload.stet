@@ -12,6 +12,7 @@ pub data Workload {
   sentences: Positive = 20,  // how many sentences the corpus has
   words: Positive = 8,       // how many words each sentence has
   faults: Size = 30,         // how many rounds to divide the run into, each with one fault
+  replacements: Size = 0,    // how many times to replace a member with a new node
 }
 
 pub Workload is cli.Cli
@@ -27,14 +28,17 @@ pub data Tally {
 // The rounds take these in turn.
 type Fault = follower_offline | cleaning_interrupted | leader_isolated
 
+data Replacement { joining: Int, leaving: Int }
+
 type Driver {
   workload: Workload,
   rng: random.Rng,
   tally: Tally = Tally {},
   to_interrupt: Int? = none,  // This node loses power the next time that it's caught cleaning.
+  replacement: Replacement? = none,  // The one that's under way.
 }
 
-// Leaves every node online, though some may still have to catch up.
+// Leaves every member online, though some may still have to catch up.
 pub fn run(edit cluster: Cluster, workload: Workload, seed: Int) -> Tally {
   claim terminates
 
@@ -43,6 +47,7 @@ pub fn run(edit cluster: Cluster, workload: Workload, seed: Int) -> Tally {
   var driver = Driver { workload, rng: random.new(seed) }
   for now in 0..workload.edits {
     driver.schedule_faults(edit cluster, now)
+    driver.schedule_replacements(edit cluster, now)
     _ = cluster.offer(driver.random_edit())
     cluster.tick()
     driver.try_interrupting(edit cluster)
@@ -50,7 +55,43 @@ pub fn run(edit cluster: Cluster, workload: Workload, seed: Int) -> Tally {
   }
 
   restore_all(edit cluster)
+  driver.finish_replacement(edit cluster)
   driver.tally
+}
+
+// One falls due in the middle of each equal share of the run.
+fn Workload.is_replacement_due(self, now: Int) -> Bool {
+  (i128(now) * @replacements + @edits / 2) % @edits < @replacements
+}
+
+// A change is offered in every tick until it's committed, since a leader may lose it.
+fn Driver.schedule_replacements(edit self, edit cluster: Cluster, now: Int) {
+  if @replacement is some(replacement) and not cluster.is_member(replacement.leaving) {
+    cluster.set_presence(replacement.leaving, :offline)
+    if @to_interrupt == replacement.leaving { @to_interrupt = none }
+    @replacement = none
+  }
+
+  if @replacement is none and @workload.is_replacement_due(now) {
+    @replacement = Replacement { leaving: @random_member(cluster), joining: cluster.add_node() }
+  }
+
+  if @next_change(cluster) is some(change) { _ = cluster.offer_change(change) }
+}
+
+// The join comes first, so that even the only member can be replaced.
+fn Driver.next_change(self, cluster: Cluster) -> Edit? {
+  Replacement { joining, leaving } = try @replacement
+  if not cluster.is_member(joining) { return :join(joining) }
+  if cluster.is_member(leaving) { :retire(leaving) } else { none }
+}
+
+fn Driver.finish_replacement(self, edit cluster: Cluster) {
+  if @replacement is none { return }
+  for _ in 0..2 {
+    _ = cluster.settle()  // A change may be waiting behind many edits.
+    _ = cluster.submit(@next_change(cluster) else return)
+  }
 }
 
 // A node is away for the first half of a round, and has the second half to catch up.
@@ -74,20 +115,22 @@ fn Driver.schedule_faults(edit self, edit cluster: Cluster, now: Int) {
 fn Driver.begin_fault(edit self, edit cluster: Cluster, fault: Fault) {
   match fault {
     :follower_offline => {
-      followers = cluster.nodes.filter_map(node => if node.is_leader() { none } else { node.id })
+      followers = cluster.members().filter(id => not cluster.node(id).is_leader())
       cluster.set_presence(@rng.choice(followers) else return, :offline)
       @tally.outages += 1
     }
-    :cleaning_interrupted => @to_interrupt = @rng.between(1, cluster.nodes.size)
+    :cleaning_interrupted => @to_interrupt = @random_member(cluster)
     :leader_isolated => {
-      cluster.set_presence(cluster.leader() else return, :isolated)
+      leader = cluster.leader() else return
+      if not cluster.is_member(leader) { return }
+      cluster.set_presence(leader, :isolated)
       @tally.isolations += 1
     }
   }
 }
 
 fn restore_all(edit cluster: Cluster) {
-  for id in 1..=cluster.nodes.size { cluster.set_presence(id, :online) }
+  for id in cluster.members() { cluster.set_presence(id, :online) }
 }
 
 fn Driver.try_interrupting(edit self, edit cluster: Cluster) {
@@ -99,12 +142,17 @@ fn Driver.try_interrupting(edit self, edit cluster: Cluster) {
 }
 
 fn Driver.try_reading(edit self, cluster: Cluster) {
-  id = @rng.between(1, cluster.nodes.size)
+  id = @random_member(cluster)
   match cluster.read(id, @random_word()) {
     some(:served(_, _)) => @tally.reads_served += 1
     some(:partway(_)) => @tally.reads_refused += 1
     none => {}
   }
+}
+
+fn Driver.random_member(edit self, cluster: Cluster) -> Int {
+  members = cluster.members()
+  members[@rng.between(1, members.size) - 1]
 }
 
 fn Driver.random_word(edit self) -> Word {

@@ -98,3 +98,26 @@ test "an outage or an isolation is counted exactly when a node is taken away" {
   driver.begin_fault(edit cluster, :leader_isolated)
   expect cluster.presence(1) == :isolated and driver.tally == Tally { outages: 1, isolations: 1 }
 }
+
+test "replacements fall due evenly, and at most one in a tick" {
+  workload = Workload { edits: each(0..25), replacements: each(0..30) }
+  due = List.filled_by(workload.edits, now => now).filter(now => workload.is_replacement_due(now))
+  expect due.size == min(workload.edits, workload.replacements)
+  for at in 1..due.size {
+    expect due[at] - due[at - 1] - workload.edits / due.size is 0 | 1
+  }
+}
+
+test "a replacement is skipped while another is under way, and the last one is finished" {
+  var cluster = Cluster(Config { ..config, members: each(1, 2, 3) }, Weather {}, 1)
+  size = cluster.members().size
+  _ = run(edit cluster, Workload { edits: 3, replacements: 3 }, each(0..10))
+  expect cluster.history.changes.size == 2
+  expect cluster.nodes.size == size + 1 and cluster.members().size == size
+}
+
+test "every read goes to a member" {
+  var cluster = Cluster(config, Weather {}, 1)
+  tally = run(edit cluster, Workload { edits: 2000, faults: 0, replacements: 5 }, 1)
+  expect cluster.history.changes.size == 10 and tally.reads_served + tally.reads_refused == 2000
+}
