@@ -556,3 +556,18 @@ test "joins and retirements aren't counted as edits, or mentioned unless asked f
     expect not run_command("random --edits 1").stdout.contains("Members")
   })
 }
+
+// A random search found this. Node 5 has missed the retirements of 3, 7, 8 and 9.
+test "retired nodes don't keep a member that was cut off from following the leader" with scenarios {
+  commands = """
+    set 6 1 X0; set 6 1 X3; reset 8; set 1 3 X5; set 7 2 X7; delete 1 3; retire 1; join 4; join 5;
+    isolate 4; retire 4; set 2 3 X22; set 3 2 X23; settle; join 6; retire 6; set 5 3 X37;
+    set 5 3 X39; isolate 5; join 7; set 7 2 X54; set 5 3 X56; reset 1; retire 3; set 9 1 X62;
+    join 8; delete 6 2; join 9; offline 7; retire 9; join 10; online 7; retire 8; join 11;
+    reset 1; retire 7; online 4; online 5
+    """
+  arguments = "run --segment-size 4 --batch-size 3 --loss 10 --repeats 100 --seed 949 --auto-clean"
+  with_tool(() => {
+    expect transcript(arguments, commands.replace(";", "\n")).ends_with(": retire 7\n")
+  })
+}

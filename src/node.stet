@@ -87,8 +87,9 @@ pub type Node {
 
   // A power cut loses these.
   labels: Labels = Labels.new(),
-  pub readonly members: Members,  // Going by the applied entries. These hold back deletions.
-  pub readonly voters: Members,   // Going by the whole log. Majorities are of these.
+  pub readonly members: Members,    // Going by the applied entries. These hold back deletions.
+  pub readonly voters: Members,     // Going by the whole log. Majorities are of these.
+  heard_retired: Set<Int> = Set(),  // Leaders tell of these before the log gets that far.
   role: Role = :follower,
   held: Held? = none,
   ticks_to_election: Int = 0,
@@ -299,7 +300,12 @@ pub fn Node.receive(edit self, message: Message) -> Message? {
 
   // A late vote or acceptance can't count toward a later term's majority.
   claim if message.term < old @term and not (old self).was_misled_past(message) {
-    identical(self, old self) and if result is some(reply) { reply.body == :outdated }
+    identical(self, Node { ..old self, heard_retired: @heard_retired })
+      and if result is some(reply) { reply.body == :outdated }
+  }
+
+  if message.body is :append(append) and append.retired.size > @heard_retired.size {
+    @heard_retired = append.retired
   }
 
   if @ignores(message) { return none }
@@ -462,10 +468,12 @@ fn Node.has_lost_leader(self) -> Bool {
 
 // A candidate that may be an outsider only gets a hearing if it could be needed, and could win.
 fn Node.ignores(self, message: Message) -> Bool {
+  is_retired = @members.retired.has(message.from) or @heard_retired.has(message.from)
+  is_voter = @voters.has(message.from)
   match message.body {
-    :ask_for_vote(last, is_retiring) => (is_retiring or not @voters.has(message.from))
-      and (not @has_lost_leader() or @members.retired.has(message.from) or @is_ahead_of(last))
-    :outdated => message.term <= @term or not @voters.has(message.from)
+    :ask_for_vote(last, is_retiring) => is_retired
+      or ((is_retiring or not is_voter) and (not @has_lost_leader() or @is_ahead_of(last)))
+    :outdated => is_retired or not is_voter or message.term <= @term
     :vote | :append(_) | :accepted(_, _) | :refused(_) => false
   }
 }
