@@ -24,6 +24,7 @@ pub fn Members.has(self, id: Int) -> Bool {
 // In order of number.
 pub fn Members.list(self) -> List<Int> {
   var ids = List.filled_by(@founders, at => at + 1)
+  if @retired.is_empty() and @newcomers.is_empty() { return ids }
   ids.retain(id => not @retired.has(id))
   ids + @newcomers.keys().sorted()
 }

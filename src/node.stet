@@ -696,13 +696,14 @@ fn Node.note_accepted(edit self, member: Int, through: Int, applied: Int) {
   edit progress = followers.get(member) else return  // It has been retired since it answered.
   progress.silent_ticks = 0
   progress.applied = max(progress.applied, applied)
+  could_commit = through > max(progress.matched, @log.applied)
   progress.matched = max(progress.matched, through)
   if through > progress.sent_after {
     progress.sent_after = through
     if through < @log.last { progress.ticks_to_send = 0 }
   }
 
-  @commit()
+  if could_commit { @commit() }
 }
 
 // Goes back only past what the two logs can't share. If they still differ, it's refused again.
