@@ -1,5 +1,5 @@
 // Carries out a pass of cleaning in small steps, while the log stays in use.
-import ./edits { Entry, Word, between, between_join, label_after, same_entries }
+import ./edits { Entry, Word, between, between_join, label_after, must_stay, same_entries }
 import ./log { Log, Segment, leaves_cleaning_alone, stored_by_segment }
 import ./obsolete { Percent, Policy, cleaned, plan, same_after_appending }
 
@@ -31,9 +31,7 @@ spec fn keeps_labels(entries: [Entry], discard: Set<Int>) -> Bool {
 
 spec fn keeps_deletions(entries: [Entry], discard: Set<Int>, all_applied: Int) -> Bool {
   every entry in entries {
-    if entry.change is :delete(_) | :reset(_) and entry.number > all_applied {
-      not discard.has(entry.number)
-    }
+    if must_stay(entry, all_applied) { not discard.has(entry.number) }
   }
 }
 
@@ -90,8 +88,7 @@ pub fn Pass.step(edit self, edit log: Log) -> Bool {
   claim every entry in log.stored() { was.stored().has(entry) }
   claim every entry in was.stored() {
     log.stored().has(entry)
-      or (entry.number <= log.applied <= log.horizon
-        and (entry.change is :set(_, _) | :begin_term or entry.number <= @all_applied))
+      or (entry.number <= log.applied <= log.horizon and not must_stay(entry, @all_applied))
   }
 
   claim log.horizon >= was.horizon

@@ -6,7 +6,7 @@ import ./labels { replay }
 import ./log { Position }
 import ./members { Objection }
 import ./network { Network, Weather }
-import ./node { Config, Message, Node, Reading }
+import ./node { Config, Message, Node, Reading, has_retired }
 
 // How long the simulator waits without progress before it concludes that there won't be any.
 const patience_ticks = 2000
@@ -28,36 +28,49 @@ pub type Submission =
 pub type Cluster {
   pub readonly nodes: List<Node>,
   presences: List<Presence>,
+  founders: Int,
   seed: Int,
   network: Network,
   pub readonly history: History,
 }
-  // What a node takes every member to have applied, each of them really has.
+  // What a node takes every member to have applied, each founder really has, unless its
+  // retirement is committed.
   claim every node in @nodes {
-    every other in @nodes { node.all_applied <= other.log.applied }
+    every other in @nodes { is_fair(node.all_applied, other, @nodes) }
   }
 
-  // That's because neither a node nor a message, however late, overrates any member.
-  claim every at, node in @nodes { node.id == at + 1 and node.config.members == @nodes.size }
+  // That's because neither a node nor a message, however late, overrates any founder.
+  claim @nodes.size >= @founders
+  claim every at, node in @nodes { node.id == at + 1 and node.config.members == @founders }
   claim overrate_nobody(@nodes)
   claim every message: Message {
     if @network.carries(message) { is_truthful(message, @nodes) }
   }
 
+// Whether it's safe to act as if this node has applied so much. This says nothing of a newcomer.
+spec fn is_fair(credit: Int, node: Node, nodes: [Node]) -> Bool {
+  credit <= node.log.applied or node.id > node.config.members or is_retired(node.id, nodes)
+}
+
+spec fn is_retired(id: Int, nodes: [Node]) -> Bool {
+  any node in nodes { has_retired(node.log, id) }
+}
+
 spec fn overrate_nobody(nodes: [Node]) -> Bool {
   every node in nodes {
-    every at, other in nodes { node.credit(at + 1) <= other.log.applied }
+    every at, other in nodes { is_fair(node.credit(at + 1), other, nodes) }
   }
 }
 
 spec fn is_truthful(message: Message, nodes: [Node]) -> Bool {
-  every at, node in nodes { message.credit(at + 1) <= node.log.applied }
+  every at, node in nodes { is_fair(message.credit(at + 1), node, nodes) }
 }
 
 pub fn Cluster.new(config: Config, weather: Weather, seed: Int) -> Cluster {
   Cluster {
     nodes: List.filled_by(config.members, at => Node(at + 1, config, random.stream(seed, at + 1))),
     presences: List.filled(config.members, Presence.online),
+    founders: config.members,
     seed,
     network: Network(weather, random.stream(seed, 0)),
     history: History(config.members),
@@ -100,7 +113,7 @@ pub fn Cluster.tick(edit self) {
   arrived = @network.tick()
   for message in arrived {
     invariant every index, each in @nodes {
-      each.id == index + 1 and each.config.members == @nodes.size
+      each.id == index + 1 and each.config.members == @founders
     }
 
     invariant overrate_nobody(@nodes)
@@ -118,7 +131,7 @@ pub fn Cluster.tick(edit self) {
 
   for at, edit node in @nodes {
     invariant every index, each in @nodes {
-      each.id == index + 1 and each.config.members == @nodes.size
+      each.id == index + 1 and each.config.members == @founders
     }
 
     invariant overrate_nobody(@nodes)
@@ -174,7 +187,7 @@ pub fn Cluster.offer_change(edit self, change: Edit) -> Int? {
 fn Cluster.submit_change(edit self, change: Edit) -> Submission {
   if change == :join(@nodes.size + 1) { _ = @add_node() }
 
-  first_newcomer = @history.members.founders + 1
+  first_newcomer = @founders + 1
   var offered_in: Int? = none
   var patience = Patience { least_backlog: @backlog(first_newcomer) }
   while patience.ticks_left > 0 {

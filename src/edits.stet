@@ -23,6 +23,16 @@ pub fn Edit.is_deletion(self) -> Bool {
 
 pub fn Edit.changes_members(self) -> Bool { self is :join(_) | :retire(_) }
 
+// Whether an entry has to stay even if it affects no label. No member holds back the deletions up
+// to `all_applied`.
+pub spec fn must_stay(entry: Entry, all_applied: Int) -> Bool {
+  match entry.change {
+    :set(_, _) | :begin_term => false
+    :delete(_) | :reset(_) => entry.number > all_applied
+    :join(_) | :retire(_) => true
+  }
+}
+
 pub spec fn touches(change: Edit, word: Word) -> Bool {
   match change {
     :set(target, _) | :delete(target) => target == word

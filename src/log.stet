@@ -246,6 +246,7 @@ pub fn Log.raise_horizon(edit self, horizon: Int) { @horizon = max(@horizon, hor
 // Removes these words' labels from a newcomer's copy, as far as `through`.
 pub fn Log.discard_labels(edit self, words: Set<Word>, through: Int) {
   require @applied == 0
+  claim @applied == 0 and @horizon == old @horizon
 
   @draft = none
   for edit segment in @segments {

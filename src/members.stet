@@ -23,7 +23,12 @@ pub fn Members.has(self, id: Int) -> Bool {
 
 // In order of number.
 pub fn Members.list(self) -> List<Int> {
+  claim every id: Int {
+    if @has(id) { result.has(id) }
+  }
+
   var ids = List.filled_by(@founders, at => at + 1)
+  prove every id in 1..=@founders { ids[id - 1] == id }
   if @retired.is_empty() and @newcomers.is_empty() { return ids }
   ids.retain(id => not @retired.has(id))
   ids + @newcomers.keys().sorted()
@@ -46,6 +51,12 @@ pub fn Members.objection(self, change: Edit) -> Objection? {
 
 // An entry that has been counted already changes nothing, so a stretch may be repeated.
 pub fn Members.apply(edit self, entry: Entry) {
+  claim @founders == old @founders
+  claim @changed_at > old @changed_at or identical(self, old self)
+  claim every id: Int {
+    if @retired.has(id) { (old @retired).has(id) or entry.change == :retire(id) }
+  }
+
   if entry.number <= @changed_at { return }
   match entry.change {
     :join(id) => @newcomers[id] = entry.number
@@ -60,8 +71,19 @@ pub fn Members.apply(edit self, entry: Entry) {
   @changed_at = entry.number
 }
 
+pub fn Members.apply_all(edit self, entries: [Entry]) {
+  for entry in entries { @apply(entry) }
+}
+
 pub fn Members.after(self, entries: [Entry]) -> Members {
+  claim result.founders == @founders
+  claim every id: Int {
+    if result.retired.has(id) {
+      @retired.has(id) or any entry in entries { entry.change == :retire(id) }
+    }
+  }
+
   var members = self
-  for entry in entries { members.apply(entry) }
+  members.apply_all(entries)
   members
 }

@@ -1,8 +1,8 @@
 // The rules that each node follows. Elections and replication are Raft's, over logs with gaps. A
 // node uses no ports: it's given ticks and messages, and returns the messages to send.
 import random
-import ./cleaning { Pass, suits_after_applying }
-import ./edits { Edit, Entry, Word, between, between_join, label_after }
+import ./cleaning { Pass, suits_after_accepting, suits_after_applying }
+import ./edits { Edit, Entry, Word, between, between_join, label_after, must_stay }
 import ./joining { Joining, labeled_among, unlabeled_words }
 import ./labels { Labels, replay }
 import ./log { Log, Position, Positive, Stretch }
@@ -121,7 +121,16 @@ pub type Node {
   }
   claim @role is :follower or @voted_for == @id
   claim every method { @id == old @id and @config == old @config }
-  // A leader overlooks no member.
+  claim @members.founders == @config.members and @voters.founders == @config.members
+  // A leader overlooks no member, and a member stays one until its retirement has been applied.
+  claim every id: Int {
+    if @members.retired.has(id) { has_retired(@log, id) }
+  }
+  claim every method {
+    every id: Int {
+      if has_retired(old @log, id) { has_retired(@log, id) }
+    }
+  }
   claim if @role is :leader(followers) {
     every member: Int {
       if @members.has(member) { member == @id or followers.has(member) }
@@ -130,16 +139,23 @@ pub type Node {
 
 // An applied entry is never taken back or changed, and a gap is never filled. An entry only goes if
 // the horizon covers all that had been applied, and a deletion only if it's at most `all_applied`.
+// A join or a retirement never goes.
 spec fn keeps_applied(was: Log, now: Log, all_applied: Int) -> Bool {
   was.applied <= now.applied
     and was.horizon <= now.horizon
     and (every entry in now.stored() { entry.number > was.applied or was.stored().has(entry) })
     and every entry in was.stored() {
       if entry.number <= was.applied and not now.stored().has(entry) {
-        was.applied <= now.horizon
-          and (entry.change is :set(_, _) | :begin_term or entry.number <= all_applied)
+        was.applied <= now.horizon and not must_stay(entry, all_applied)
       }
     }
+}
+
+// Whether a log has applied this node's retirement.
+pub spec fn has_retired(log: Log, id: Int) -> Bool {
+  any entry in log.stored() {
+    entry.number <= log.applied and entry.change is :retire(named) and named == id
+  }
 }
 
 // The most that a node believes a member to have applied. That's never less than `all_applied`.
@@ -154,15 +170,17 @@ pub spec fn Node.credit(self, member: Int) -> Int {
   max(@all_applied, max(own, reported))
 }
 
-// Whether all that a node has learned is how much it has applied itself.
+// Whether all that a node has learned of the founders is how much it has applied itself, and who
+// has been retired.
 pub spec fn assumes_nothing(was: Node, now: Node) -> Bool {
   every member in 1..=now.config.members {
     now.credit(member) <= was.credit(member)
       or (member == now.id and now.credit(member) == now.log.applied)
+      or has_retired(now.log, member)
   }
 }
 
-// Whether a message says no more of any member than this node believes.
+// Whether a message says no more of any founder than this node believes.
 pub spec fn Node.vouches_for(self, message: Message) -> Bool {
   every member in 1..=@config.members { message.credit(member) <= @credit(member) }
 }
@@ -286,10 +304,11 @@ pub fn Node.tick(edit self) -> List<Message> {
 
 // Returns the reply, if there is one.
 pub fn Node.receive(edit self, message: Message) -> Message? {
-  // Another member is only credited with what the message says of it.
+  // Until it's retired, another founder is only credited with what the message says of it.
   claim every member in 1..=@config.members {
     @credit(member) <= max((old self).credit(member), message.credit(member))
       or (member == @id and @credit(member) == @log.applied)
+      or has_retired(@log, member)
   }
 
   claim if result is some(reply) { @vouches_for(reply) }
@@ -453,7 +472,7 @@ fn Node.count_vote(edit self, voter: Int) {
   if 2 * backers.size <= @voters.size { return }
 
   @role = :leader(Map())
-  @track_members()
+  @role.track(@id, @members, @voters, @log.last)
   _ = @propose(:begin_term)
 }
 
@@ -497,17 +516,18 @@ fn Node.tell_term(self, to: Int) -> Message? {
 // Following
 
 fn Node.answer(edit self, append: Append) -> Body {
-  @role = :follower
-  @leaderless_ticks = 0
-  @postpone_election()
+  claim @role is :follower and @all_applied <= max(old @all_applied, append.all_applied)
+  claim result is :refused(_) or result == :accepted(append.stretch.through, @log.applied)
+
   if not @log.has(append.joined) { @copy_as_newcomer(append) }
   @follow(append)
 }
 
 // A newcomer is partway from the first, as it may be sent a label that outlasted its deletion.
 fn Node.copy_as_newcomer(edit self, append: Append) {
-  require @log.applied == 0
+  claim old @log.applied == 0 and @log.applied == 0 and @all_applied == old @all_applied
 
+  if @log.applied > 0 { panic("a newcomer applies nothing before it has its join") }
   @pass = none
   latest_change = @log.position(@voters.changed_at)
   @joining.aim_at(append.joined, edit @log)
@@ -517,6 +537,8 @@ fn Node.copy_as_newcomer(edit self, append: Append) {
 }
 
 fn Node.follow(edit self, append: Append) -> Body {
+  claim @role is :follower and @all_applied <= max(old @all_applied, append.all_applied)
+
   // It applies what the leader has, but only as far as their logs are now known to agree. A
   // newcomer applies nothing until that takes in its join.
   spec known = min(append.applied, append.stretch.through)
@@ -542,10 +564,14 @@ fn Node.follow(edit self, append: Append) -> Body {
     }
   }
 
+  @role = :follower
+  @leaderless_ticks = 0
+  @postpone_election()
   latest_change = @log.position(@voters.changed_at)
   if not @log.accept(append.stretch) { return :refused(@log.last_within(append.stretch.after)) }
+  proof if @pass is some(pass) { suits_after_accepting(pass, old @log, @log) }
   if not @log.has(latest_change) { @voters = voters_of(@log, @members) }
-  for entry in append.stretch.entries { @voters.apply(entry) }
+  @voters.apply_all(append.stretch.entries)
 
   @all_applied = max(@all_applied, append.all_applied)
   committed = min(append.applied, append.stretch.through)
@@ -561,11 +587,21 @@ fn Node.apply_through(edit self, committed: Int) {
 
   spec added = between((old @log).stored(), old @log.applied, committed)
   claim @log.applied == max(old @log.applied, committed) and @uncleaned == old @uncleaned + added
+  claim assumes_nothing(old self, self)
 
   if committed <= @log.applied { return }
+  changed_at = @members.changed_at
   for at, entry in @log.entries(@log.applied, committed) {
     invariant every word: Word {
       @labels.get(word) == label_after(@uncleaned + added[..at], word)
+    }
+
+    invariant @members.founders == @config.members
+    invariant @members.changed_at > changed_at or identical(@members, old @members)
+    invariant every id: Int {
+      if @members.retired.has(id) {
+        (old @members).retired.has(id) or any each in added { each.change == :retire(id) }
+      }
     }
 
     @labels.apply(entry.change)
@@ -582,6 +618,10 @@ fn Node.apply_through(edit self, committed: Int) {
   @log.mark_applied(committed)
   @uncleaned = proof_only(@uncleaned + added)
   proof if @pass is some(pass) { suits_after_applying(pass, old @log, @log) }
+
+  if @members.changed_at == changed_at { return }
+  if not @members.has(@id) { @role = :follower }
+  @role.track(@id, @members, @voters, @log.last)
 }
 
 // Leading
@@ -591,7 +631,7 @@ fn Node.write(edit self, take change: Edit) {
 
   if change.changes_members() {
     @voters.apply(Entry { number: @log.last + 1, change })
-    @track_members()
+    @role.track(@id, @members, @voters, @log.last)
   }
 
   @log.append(@term, change)
@@ -626,13 +666,31 @@ fn Node.write_held_change(edit self) {
 }
 
 // A leader keeps track of a node from when its join is written until its retirement is committed.
-fn Node.track_members(edit self) {
-  :leader(followers) = edit @role else return
-  followers.retain((id, _) => @members.has(id) or @voters.has(id))
-  for id in @members.list() + @voters.list() {
-    if id == @id or followers.has(id) { continue }
-    joined = @members.joined_at(id) else @voters.joined_at(id) else panic("one of them listed it")
-    followers[id] = Progress { sent_after: @log.last, joined, applied: joined }
+fn Role.track(edit self, own_id: Int, members: Members, voters: Members, last: Int) {
+  proved require members.founders == voters.founders
+  claim if old self is :leader(before) {
+    self is :leader(followers)
+      and (every id: Int {
+        if members.has(id) { id == own_id or followers.has(id) }
+      })
+      and every id in 1..=members.founders {
+        if followers.get(id) is some(progress) {
+          progress.applied == 0 or before.get(id)?.applied == progress.applied
+        }
+      }
+  } else {
+    identical(self, old self)
+  }
+
+  :leader(followers) = edit self else return
+  followers.retain((id, _) => members.has(id) or voters.has(id))
+  ids = members.list() + voters.list()
+  for at, id in ids {
+    invariant every done in ids[..at] { done == own_id or followers.has(done) }
+
+    if id == own_id or followers.has(id) { continue }
+    joined = members.joined_at(id) else voters.joined_at(id) else panic("one of them listed it")
+    followers[id] = Progress { sent_after: last, joined, applied: joined }
   }
 }
 
@@ -640,6 +698,12 @@ fn Node.replicate(edit self) -> List<Message> {
   claim every message in result { @sends_faithfully(message) }
   claim assumes_nothing(old self, self)
   claim every message in result { @vouches_for(message) }
+
+  // The mark only rises as far as every member, newcomers included, is recorded as having got.
+  claim if @all_applied != old @all_applied and @role is :leader(followers) {
+    @all_applied <= @log.applied
+      and every _, progress in followers { @all_applied <= progress.applied }
+  }
 
   var messages = List<Message>()
   :leader(followers) = edit @role else return messages
@@ -727,9 +791,19 @@ fn Node.matched(self, id: Int, followers: Map<Int, Progress>) -> Int {
 
 // The last entry that more than half of these members have.
 fn Node.last_on_majority(self, members: Members, followers: Map<Int, Progress>) -> Int {
+  claim 2 * members.list().count(id => @matched(id, followers) >= result) > members.list().size
+
   var numbers = members.list().map(id => @matched(id, followers))
+  spec unsorted = numbers
   numbers.sort()
-  numbers[(numbers.size - 1) / 2]
+  middle = (numbers.size - 1) / 2
+  last = numbers[middle]
+  prove numbers[middle..].count(number => number >= last) == numbers.size - middle
+  prove numbers.count(number => number >= last) >= numbers.size - middle
+  prove unsorted.count(number => number >= last) >= numbers.size - middle
+  prove members.list().count(id => @matched(id, followers) >= last)
+    == unsorted.count(number => number >= last)
+  last
 }
 
 // As in Raft, a majority only commits an entry of the leader's own term, with all that's before it.
@@ -749,11 +823,8 @@ fn Node.commit(edit self) {
   }
 
   if committed <= @log.applied or @log.term_at(committed) != @term { return }
-  decides_change = @log.applied < @voters.changed_at <= committed
   @apply_through(committed)
   @send_soon()
-  if not decides_change { return }
-  if @members.has(@id) { @track_members() } else { @role = :follower }
 }
 
 // A member that hasn't answered this leader counts as having applied nothing.

@@ -1,5 +1,5 @@
 // Works out which entries a pass of cleaning discards.
-import ./edits { Edit, Entry, Word, is_in_order, label_after, touches }
+import ./edits { Edit, Entry, Word, is_in_order, label_after, must_stay, touches }
 import ./log { Positive }
 
 part proofs/obsolete
@@ -127,9 +127,7 @@ pub fn plan(entries: [Entry], applied: Int, all_applied: Int, policy: Policy) ->
   }
 
   claim every entry in entries {
-    if entry.change is :delete(_) | :reset(_) and entry.number > all_applied {
-      not result.has(entry.number)
-    }
+    if must_stay(entry, all_applied) { not result.has(entry.number) }
   }
 
   claim every number: Int {
@@ -148,9 +146,7 @@ pub fn plan(entries: [Entry], applied: Int, all_applied: Int, policy: Policy) ->
     }
 
     invariant every done in 0..at {
-      if entries[done].change is :delete(_) | :reset(_) and entries[done].number > all_applied {
-        not discard.has(entries[done].number)
-      }
+      if must_stay(entries[done], all_applied) { not discard.has(entries[done].number) }
     }
 
     invariant every done in 0..at {

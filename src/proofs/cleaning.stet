@@ -74,6 +74,16 @@ proof fn cleaned_twice(entries: [Entry], discard: Set<Int>, first: Int, second: 
     == cleaned(entries, discard, max(first, second))
 }
 
+// A leader's stretch only changes what hasn't been applied.
+pub proof fn suits_after_accepting(pass: Pass, was: Log, now: Log) {
+  require pass.suits(was), leaves_cleaning_alone(was, now)
+  require now.applied == was.applied, now.applied_entries() == was.applied_entries()
+  claim pass.suits(now)
+
+  prove if pass.next > 0 { was.segments[pass.next - 1].end <= was.applied }
+  prove pass.next <= now.segments.size
+}
+
 // Newly applied entries come after all that the pass discards.
 pub proof fn suits_after_applying(pass: Pass, was: Log, now: Log) {
   require pass.suits(was),
