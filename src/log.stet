@@ -247,15 +247,26 @@ pub fn Log.raise_horizon(edit self, horizon: Int) { @horizon = max(@horizon, hor
 pub fn Log.discard_labels(edit self, words: Set<Word>, through: Int) {
   require @applied == 0
   claim @applied == 0 and @horizon == old @horizon
+  claim @stored() == without_labels((old self).stored(), words, through)
 
   @draft = none
-  for edit segment in @segments {
-    segment.entries.retain(entry => not is_label_of(entry, words, through))
+  for at, edit segment in @segments {
+    invariant every done in 0..at {
+      @segments[done].entries == without_labels((old @segments)[done].entries, words, through)
+    }
+
+    segment.entries.retain(entry => {
+      not (entry.number <= through and entry.change is :set(word, _) and words.has(word))
+    })
   }
+
+  proof joined_without_labels(old @segments, @segments, words, through)
 }
 
-fn is_label_of(entry: Entry, words: Set<Word>, through: Int) -> Bool {
-  entry.number <= through and entry.change is :set(word, _) and words.has(word)
+pub spec fn without_labels(entries: [Entry], words: Set<Word>, through: Int) -> [Entry] {
+  entries.filter(entry => {
+    not (entry.number <= through and entry.change is :set(word, _) and words.has(word))
+  })
 }
 
 // Whether a replay of the applied entries would stop partway through a stretch with gaps.

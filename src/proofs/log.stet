@@ -75,3 +75,17 @@ pub proof fn stored_by_segment(log: Log) {
     every entry in segment.entries { log.stored().has(entry) }
   }
 }
+
+proof fn joined_without_labels(was: [Segment], now: [Segment], words: Set<Word>, through: Int) {
+  require now.size == was.size
+  require every at in 0..now.size {
+    now[at].entries == without_labels(was[at].entries, words, through)
+  }
+
+  claim joined(now) == without_labels(joined(was), words, through)
+  decreases now.size
+
+  if now.size > 0 {
+    joined_without_labels(was[..was.size - 1], now[..now.size - 1], words, through)
+  }
+}
