@@ -120,6 +120,7 @@ pub type Node {
       or (@term == old @term and (old @voted_for is none or @voted_for == old @voted_for))
   }
   claim @role is :follower or @voted_for == @id
+  claim @binding_term == @term or any _, term in @asked_in { term == @term }
   claim every method { @id == old @id and @config == old @config }
   claim @members.founders == @config.members and @voters.founders == @config.members
   // A leader overlooks no member, and a member stays one until its retirement has been applied.
@@ -329,12 +330,8 @@ pub fn Node.receive(edit self, message: Message) -> Message? {
 
   if @ignores(message) { return none }
   if message.term < @term and not @was_misled_past(message) { return @tell_term(message.from) }
-  if message.term > @term { @enter_term(message.term) }
-  if message.body is :ask_for_vote(_, false) {
-    @asked_in[message.from] = message.term
-  } else {
-    @binding_term = message.term
-  }
+  asker = if message.body is :ask_for_vote(_, false) { message.from } else { none }
+  @take_part_in(message.term, asker)
 
   match message.body {
     :ask_for_vote(last, _) => if @grant_vote(message.from, last) {
@@ -414,9 +411,11 @@ fn Node.postpone_election(edit self) {
   @ticks_to_election = @rng.between(min_election_ticks, @max_election_ticks())
 }
 
-fn Node.enter_term(edit self, term: Int) {
-  proved require term > @term
+fn Node.take_part_in(edit self, term: Int, asker: Int?) {
+  proved require term >= @term or (asker is none and term >= @binding_term)
 
+  if asker is some(candidate) { @asked_in[candidate] = term } else { @binding_term = term }
+  if term <= @term { return }
   @term = term
   @voted_for = none
   @role = :follower
@@ -433,9 +432,8 @@ fn Node.stand_for_election(edit self) -> List<Message> {
   claim assumes_nothing(old self, self)
   claim every message in result { @vouches_for(message) }
 
-  @enter_term(@term + 1)
+  @take_part_in(@term + 1, asker: none)
   @voted_for = @id
-  @binding_term = @term
   @role = :candidate(Set())
   @postpone_election()
   @count_vote(@id)
@@ -501,6 +499,11 @@ fn Node.ignores(self, message: Message) -> Bool {
 // a lagging node may. It can still follow that leader: those candidates lacked their own committed
 // retirements, so no vote for them can ever have counted.
 fn Node.was_misled_past(self, message: Message) -> Bool {
+  claim if result and message.term < @term {
+    message.body is :append(sent)
+      and any candidate, term in @asked_in { term == @term and sent.retired.has(candidate) }
+  }
+
   :append(append) = message.body else return false
   message.term >= @binding_term
     and @asked_in.all((candidate, term) => term <= message.term or append.retired.has(candidate))
@@ -709,8 +712,7 @@ fn Node.replicate(edit self) -> List<Message> {
   :leader(followers) = edit @role else return messages
   @all_applied = max(@all_applied, applied_by_all(@log.applied, followers))
   for member, edit progress in followers {
-    // An earlier leader may have committed this retirement, and freed deletions that the node
-    // lacks.
+    // An earlier leader may have retired this node already, and freed deletions that it lacks.
     if not @voters.has(member) and @log.term_at(@voters.changed_at) != @term { continue }
 
     progress.silent_ticks += 1
@@ -786,6 +788,8 @@ spec fn Node.is_on_majority(self, number: Int, followers: Map<Int, Progress>) ->
 }
 
 fn Node.matched(self, id: Int, followers: Map<Int, Progress>) -> Int {
+  claim if id == @id { result == @log.last } else { followers.get(id)?.matched == result }
+
   if id == @id { @log.last } else { followers[id].matched }
 }
 
@@ -827,7 +831,7 @@ fn Node.commit(edit self) {
   @send_soon()
 }
 
-// A member that hasn't answered this leader counts as having applied nothing.
+// A member that hasn't answered this leader counts as having applied nothing since it joined.
 fn applied_by_all(own: Int, followers: Map<Int, Progress>) -> Int {
   claim result <= own and every _, progress in followers { result <= progress.applied }
   claim result == own or any _, progress in followers { result == progress.applied }
