@@ -10,3 +10,8 @@ grep -q '^Labels of nodes 1, 2, 3 as of' out
 # A corpus of 100,000 words.
 "$PROGRAM" random --edits 200000 --sentences 5000 --words 20 > out
 grep -q '^Labels of nodes 1, 2, 3 as of' out
+
+# Newcomers copy a corpus of 3,000 words, while the others clean and leaders change.
+"$PROGRAM" random --edits 200000 --sentences 375 --loss 5 --repeats 5 --replacements 20 > out
+grep -q '^Members: 20 joined, 20 retired.$' out
+grep -Eq '^Labels of nodes [0-9]+, [0-9]+, 23 as of' out
