@@ -3,13 +3,15 @@
 Simulates replicas of an annotation log that's cleaned without snapshots. The log holds label
 changes, deletions and whole-sentence resets, and is replicated to a majority by Raft. Each node
 works out for itself which entries no longer matter, and rewrites its sparse segments without
-renumbering anything. A follower that has been away catches up from what's left, gaps and all.
+renumbering anything. A follower that has been away catches up from what's left, gaps and all, and
+so does a new member.
 
 ## Running it
 
     stet build
     tmp/main run examples/lagging.txt --segment-size 4 --batch-size 1
     tmp/main random --nodes 5 --edits 100000 --loss 10 --repeats 10 --seed 7
+    tmp/main random --replacements 4
 
 `run` follows a script, from a file or standard input, and examples/lagging.out is what the first
 example prints. `random` makes edits and reads while it takes followers offline, isolates leaders
@@ -24,6 +26,10 @@ and interrupts cleaning. Both end with the space that each replica saved, and it
       sentence 1: 2=NOUN 3=VERB 4=ADV
       sentence 2: 1=PROPN
 
+A member that hasn't applied some deletions or resets gets a line after the table, such as
+`Node 3 holds back 1,204 deletions.` Retiring it frees them. `--replacements N` has a random run
+replace a member N times, skipping any that falls due while another is under way.
+
 `run --help` and `random --help` list the options. The exit code is 2 for a bad option or script,
 and 1 if a node ever disagrees with the full log, which would be a bug. It's 101 for a panic or
 output that can't be written, and 102 if memory runs out, as it does with millions of nodes.
@@ -31,16 +37,22 @@ output that can't be written, and 102 if memory runs out, as it does with millio
 | In a script | What it does |
 |-|-|
 | `set SENTENCE WORD LABEL`, `delete SENTENCE WORD`, `reset SENTENCE` | Submits an edit, and waits until it's committed. Sentences and words are numbers, and a label has no spaces. |
+| `retire NODE` | Submits a member's retirement, whether it's online or not. It keeps its disk, and can't join again. |
+| `join NODE` | Submits a node's join. The number one above the highest so far starts a new node, with an empty disk. |
 | `read NODE SENTENCE WORD` | Asks one node for a label. |
 | `offline NODE` | Cuts a node's power, so it keeps only its disk. Nodes are numbered from 1. |
 | `isolate NODE` | Cuts its network, and leaves it running. An offline node stays offline. |
 | `online NODE` | Undoes either. |
-| `clean [NODE]` | Runs a pass of cleaning on one node, or on each. |
+| `clean [NODE]` | Runs a pass of cleaning on one node, or on each member. |
 | `interrupt NODE WRITES` | Starts a pass, and restarts the node after that many writes. A segment takes two: a draft, then a swap. |
 | `wait TICKS` | Lets time pass. A message takes 1 to 3 ticks. |
-| `settle` | Waits until the online nodes have caught up. |
+| `settle` | Waits until the online members have caught up. |
 | `show NODE` | Prints a node's segments. |
 | `# …` | A comment, on a line of its own. |
+
+A join or a retirement is answered like an edit, but keeps waiting while a newcomer is catching up.
+It's refused if an earlier one stays undecided, or if it makes no sense, such as retiring the last
+member. A node that isn't a member is left out of the report, and can't be read or cleaned.
 
 ## How it works
 
@@ -51,6 +63,12 @@ output that can't be written, and 102 if memory runs out, as it does with millio
   compared even inside a gap. It also has a *horizon*: each gap is explained by some entry up to
   there. A follower that's sent a gap saves the sender's horizon, and refuses reads until it has
   applied that far.
+- **Members** (src/members.stet) change one at a time, by entries that are never discarded. A change
+  counts toward majorities as soon as it's in a log, but frees deletions only once it's committed.
+  A retired node may go on standing for election, and is ignored.
+- **Newcomers** (src/joining.stet) copy the log like any follower, but deletions from before their
+  join may go meanwhile. So the leader marks each label that it sends whose word ends up with none,
+  and the newcomer drops those whose deletions never arrive, before it applies anything.
 - **Nodes** (src/node.stet) only take ticks and messages, and return messages. src/cluster.stet runs
   them on the simulated network, with their disks in memory.
 
@@ -63,19 +81,25 @@ disk to be atomic, as it is in the simulator.
   are always those given by every entry that it has ever applied, discarded or not. That holds after
   each write of a pass, whatever arrives between writes, and after a restart.
 - **Deletions are kept.** A node only discards a deletion or a reset that it has applied if it's at
-  or below the node's all-applied mark. That mark is never above what any member has really applied,
-  through any crashes, elections, and lost, late or repeated messages.
+  or below the node's all-applied mark. That mark is never above what any of the original members
+  has really applied, until some node has applied its retirement. That holds through any crashes,
+  elections, and lost, late or repeated messages. For a newcomer, it's only proved that a leader
+  doesn't raise the mark past its own record of that member.
+- **Newcomers.** A newcomer that finishes its copy is left with no label, as of its join, for any
+  word that it has noted as marked, and drops nothing else. That this is enough is only tested.
 - **Reads.** A node refuses reads exactly while it has applied less than its horizon, and otherwise
   serves exactly those labels. Its horizon never falls. Cleaning raises it to all that's applied, and
   a node that's sent a gap where it lacked an entry takes on the sender's.
 - **Entries stay as they are.** A node never changes an applied entry, fills a gap among them or
-  lowers how far it has applied. A pass that finishes has removed all that it planned to.
+  lowers how far it has applied. It never discards a join or a retirement that it has applied. A
+  pass that finishes has removed all that it planned to.
 - **Catching up.** A leader's stretch has every entry that it stores in that range, and its horizon.
   A log accepts a stretch exactly if their terms agree where it begins. It then has just what was
   sent at each number that it lacked, and a stretch with no news changes nothing.
-- **Parts of Raft.** A node votes for one candidate in a term, even across a restart, and ignores
-  messages from earlier terms. A leader only commits up to an entry of its own term that, by its
-  records, a majority has.
+- **Parts of Raft.** A node votes for one candidate in a term, even across a restart. A message from
+  an earlier term changes nothing but who it has heard is retired, unless it's from a leader, and
+  says that the candidate which drew the node into its term is retired. A leader only commits up to
+  an entry of its own term that, by its records, a majority of the members as of that entry has.
 - **No endless waits.** Each pass of cleaning, each command of a script and each random run comes to
   an end, on any network. That doesn't say how soon, or that the nodes have caught up by then.
 
@@ -86,12 +110,16 @@ disk to be atomic, as it is in the simulator.
   and a replay of its log. It's proved that a run can't skip those comparisons, and exits with 1 if
   one fails. Recording the full log, and looking up a word in it, are only tested.
 - A stretch that would overwrite an applied entry stops the program with a panic. That no leader
-  sends one is only tested.
+  sends one is only tested. The same goes for a join entry that a newcomer lacks after it has begun
+  to apply.
 
 ## What's only tested
 
 - That Raft's parts add up: there's one leader in a term, no confirmed edit is lost, and replicas
-  agree on which edit has each number.
+  agree on which edit has each number, through any changes of members.
+- That each node's members are those that its log gives, and that they change one at a time.
+- That a newcomer has the full log's labels, and holds back the deletions after its join.
+- That a retired node doesn't depose a working leader. A member that has been cut off still can.
 - That a follower which was sent gaps has the full log's labels once it reaches the horizon. The
   proofs stop at the entries that it has applied itself.
 - That a leader is elected, that nodes catch up, and that `settle` waits for them.
@@ -100,5 +128,6 @@ disk to be atomic, as it is in the simulator.
 - Scripts, options and the report, and that each fault that a run reports has really happened.
 
 Besides cases written by hand, 200 random storms of crashes, isolation, lost and repeated messages
-and interrupted cleaning are compared with a plain model after every tick. A million edits take
-about 4 seconds on a small corpus, and about 30 on one of a million words.
+and interrupted cleaning are compared with a plain model after every tick, and so are 200 more in
+which members join and retire. A million edits take about 6 seconds on a small corpus, and about 20
+on one of a million words.
