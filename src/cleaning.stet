@@ -117,7 +117,6 @@ pub fn Pass.step(edit self, edit log: Log) -> Bool {
     @next += 1
   }
 
-  proof stored_by_segment(log)
   log.remove_leftovers()
   false
 }

@@ -803,8 +803,6 @@ fn Node.last_on_majority(self, members: Members, followers: Map<Int, Progress>) 
   middle = (numbers.size - 1) / 2
   last = numbers[middle]
   prove numbers[middle..].count(number => number >= last) == numbers.size - middle
-  prove numbers.count(number => number >= last) >= numbers.size - middle
-  prove unsorted.count(number => number >= last) >= numbers.size - middle
   prove members.list().count(id => @matched(id, followers) >= last)
     == unsorted.count(number => number >= last)
   last

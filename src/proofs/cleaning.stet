@@ -81,7 +81,6 @@ pub proof fn suits_after_accepting(pass: Pass, was: Log, now: Log) {
   claim pass.suits(now)
 
   prove if pass.next > 0 { was.segments[pass.next - 1].end <= was.applied }
-  prove pass.next <= now.segments.size
 }
 
 // Newly applied entries come after all that the pass discards.
