@@ -703,6 +703,7 @@ fn Node.replicate(edit self) -> List<Message> {
   claim every message in result { @vouches_for(message) }
 
   // The mark only rises as far as every member, newcomers included, is recorded as having got.
+  claim @all_applied >= old @all_applied
   claim if @all_applied != old @all_applied and @role is :leader(followers) {
     @all_applied <= @log.applied
       and every _, progress in followers { @all_applied <= progress.applied }
