@@ -1,7 +1,8 @@
 # Notes
 
 ## Open questions about the spec
-- **When is a retirement written to the log?** The ticket says that it's submitted like an edit, which is written at once. But in its fifth case, a leader that's alone has an undecided `retire 3` and shows no entry for it. The case is followed: a leader holds a retirement in memory until it hears from a majority, of either the old or the changed members, or takes a later edit. A restart before then loses it.
+- **What does a read say of an entry whose history was cleaned away?** The ticket has a node answer for any entry that it has applied, and store no more than today. But a cleaned log may lack the label that a word had then, and going by what's left would give labels that the corpus never had (rules 1 and 3). So a node answers whenever its log settles the label, and otherwise refuses: `node 2 won't read 1 3: cleaning may have discarded its label as of entry 7`. Two replicas never give different labels for an entry, but one may refuse where the other answers.
+- **Does a follower that's partway answer for an earlier entry?** The ticket doesn't say, and the spec says that it serves no reads. So it refuses, even at entry 0. If it hasn't applied the entry either, it gives the ticket's refusal.
 
 ## Rules that must always hold
 1. Replaying a cleaned log gives exactly the labels that the full log would give, wherever cleaning was interrupted.
@@ -12,11 +13,14 @@
 6. Once every member is back and connected, they all reach the same labels, and cleaning frees the space of sparse segments.
 7. A newcomer serves exactly the full log's labels, even if, while it catches up, it restarts, others clean, or a leader whose log was cleaned differently takes over.
 8. A retired node doesn't depose a working leader, even if it's unaware that it was retired.
+9. A read that's served has the full log's label as of the entry that it names. A read changes nothing on any node, lets no time pass, and has nothing stored or kept from cleaning for its sake.
 
 ## Other rules
 - A whole-sentence reset counts as a deletion, and a deletion is kept even if a later entry overrides it.
 - A stretch with gaps ends at the sender's *horizon*: the entry that had been applied when its log was last cleaned.
-- A read is exact as of the entry that it names, but a node that lags or is cut off may answer as of an old one.
+- A read that names no entry is answered as of the last one that the node has applied, which may be an old one if it lags or is cut off.
+- A node that isn't partway answers for entry 0, and for each entry that it has applied from its horizon on. For an earlier one, it refuses only if a gap lies between that entry and the word's last stored edit before it, and the word may have been edited again by the horizon. A new leader's first entry is known to be no edit, even once it's discarded.
+- A leader writes a retirement to its log just as it does a join, without waiting to hear from other members.
 - `--nodes` has no limit. Two thousand work, but millions run out of memory.
 - The timeouts don't adapt to loss. From about 60% loss, the cluster may not settle, and the run says so.
 - On a network that loses nothing, node 1 is normally the first leader.
