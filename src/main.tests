@@ -521,9 +521,10 @@ test "an undecided retirement frees no deletions, and holds up other changes" wi
       refused, as an earlier change is undecided: retire 2
       refused, as an earlier change is undecided: join 4
       node 4 isn't a member
-      node 1 cleaned: discarded 2 of 3 entries
-      node 1 has applied 3 of 3
+      node 1 cleaned: discarded 2 of 4 entries
+      node 1 has applied 3 of 4
         3-3: 3 delete 1 1
+        4-4: 4 retire 3
       node 1 cleaned: discarded 1 of 2 entries
       node 2 cleaned: discarded 3 of 4 entries
       entry 5: join 4

@@ -65,9 +65,6 @@ data Progress {
   silent_ticks: Int = 0,
 }
 
-// A change of members that a leader has taken, but not yet written.
-data Held { change: Edit, ticks: Int = 0 }
-
 type Role = follower | candidate(backers: Set<Int>) | leader(followers: Map<Int, Progress>)
 
 pub type Node {
@@ -91,7 +88,7 @@ pub type Node {
   pub readonly voters: Members,     // Going by the whole log. Majorities are of these.
   heard_retired: Set<Int> = Set(),  // Leaders tell of these before the log gets that far.
   role: Role = :follower,
-  held: Held? = none,
+  held: Edit? = none,  // A change of members that this leader has taken, but not yet written.
   ticks_to_election: Int = 0,
   leaderless_ticks: Int = 0,
   // Every member is known to have applied this much and have it on disk, or to have joined since.
@@ -255,7 +252,7 @@ pub fn Node.propose_change(edit self, take change: Edit) -> Bool {
     return false
   }
 
-  @held = Held { change }
+  @held = change
   true
 }
 
@@ -293,8 +290,7 @@ pub fn Node.tick(edit self) -> List<Message> {
   if @is_cleaning_due() { @start_cleaning() }
   @continue_cleaning()
 
-  if edit @held is some(held) { held.ticks += 1 }
-  if @is_change_due() { @write_held_change() }
+  @write_held_change()
   @leaderless_ticks = if @is_leader() { 0 } else { @leaderless_ticks + 1 }
   if @is_leader() { return @replicate() }
   if not @may_stand() { return [] }
@@ -642,27 +638,12 @@ fn Node.write(edit self, take change: Edit) {
   @commit()
 }
 
-// A leader that's cut off doesn't write a retirement (see NOTES.md). A join can't wait like that,
-// since the newcomer, which may complete a majority, is only contacted once it's written.
-fn Node.is_change_due(self) -> Bool {
-  held = @held else return false
-  :retire(leaving) = held.change else return true
-  :leader(followers) = @role else return false
-
-  // An answer within the first heartbeat may have been on its way already.
-  in_touch = @voters.list().filter(id => {
-    id == @id or followers[id].silent_ticks < held.ticks - heartbeat_ticks
-  })
-
-  2 * in_touch.size > @voters.size or 2 * in_touch.count(id => id != leaving) > @voters.size - 1
-}
-
 // Until this leader has committed an entry, an earlier one's change could still come back, and the
 // two sets of members might have no majority in common.
 fn Node.write_held_change(edit self) {
   claim assumes_nothing(old self, self)
 
-  change = (copy @held?.change) else return
+  change = (copy @held) else return
   if @log.term_at(@log.applied) != @term { return }
   @held = none
   @write(change)
