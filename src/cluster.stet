@@ -303,15 +303,16 @@ pub fn Cluster.interrupt_cleaning(edit self, id: Int, writes: Int) -> Bool {
   was_cleaning
 }
 
-// Returns none if the node is offline.
-pub fn Cluster.read(self, id: Int, word: Word) -> Reading? {
+// Reads as of an entry, or else as far as the node has got. Returns none if the node is offline.
+pub fn Cluster.read(self, id: Int, word: Word, entry: Int? = none) -> Reading? {
   // A label that differs from the full log's is never passed on.
   claim if succeeds and result is some(:served(label, as_of)) {
     label == @history.label(word, as_of)
   }
 
   if @presence(id) == :offline { return none }
-  reading = @node(id).read(word)
+  node = @node(id)
+  reading = if entry is some(number) { node.read_as_of(word, number) } else { node.read(word) }
   if reading is :served(label, as_of) and label != @history.label(word, as_of) {
     fail Mismatch { node: id, as_of }
   }

@@ -84,6 +84,7 @@ fn with_stray_node(id: Int, change: Edit) -> Cluster {
 test "a read that differs from the full log is caught" {
   cluster = with_stray_node(2, each(:set(a, "wrong"), :delete(a)))
   expect cluster.read(2, a) fails Mismatch { node: 2, as_of: 2 }
+  expect cluster.read(2, a, 2) fails Mismatch { node: 2, as_of: 2 }
   expect cluster.read(each(1, 3), a) == :served("X", 2)
 }
 

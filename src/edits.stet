@@ -41,6 +41,13 @@ pub spec fn touches(change: Edit, word: Word) -> Bool {
   }
 }
 
+pub fn Edit.affects(self, word: Word) -> Bool {
+  claim result == touches(self, word)
+
+  if self is :reset(sentence) { return sentence == word.sentence }
+  self is :set(target, _) | :delete(target) and target == word
+}
+
 // The label that an edit leaves on the words that it touches.
 pub spec fn label_left(change: Edit) -> Text? {
   if change is :set(_, label) { label } else { none }

@@ -1,5 +1,5 @@
 // A node's log, as it is on disk. Each method that changes it stands for one atomic write.
-import ./edits { Edit, Entry, Word, between, is_in_order, same_entries }
+import ./edits { Edit, Entry, Word, between, is_in_order, label_after, label_left, same_entries }
 
 part proofs/log
 
@@ -145,6 +145,21 @@ pub fn Log.entries(self, after: Int, through: Int, limit: Int = Int.max_value())
   }
 
   found
+}
+
+// The last stored entry up to `through` that touches a word.
+pub fn Log.last_edit(self, word: Word, through: Int) -> read Entry? {
+  claim label_after(between(@stored(), 0, through), word)
+    == if result is some(entry) { label_left(entry.change) } else { none }
+
+  reached = @segments.partition_point(earlier => earlier.end < through)
+  for segment in reverse @segments.first_items(reached + 1) {
+    for entry in reverse segment.entries {
+      if entry.number <= through and entry.change.affects(word) { return entry }
+    }
+  }
+
+  none
 }
 
 // Whether two logs have the same entries, gaps and terms as far as `through`.

@@ -13,6 +13,7 @@ import ./workload { Workload }
 
 // No read, and no report of the final labels, goes around the comparison with the full log.
 claim never uses Node.read except [Cluster.read]
+claim never uses Node.read_as_of except [Cluster.read]
 claim never uses Node.read_all except [print_summary]
 
 // Simulates replicas of an annotation log that discard superseded entries, without snapshots.

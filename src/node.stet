@@ -51,8 +51,11 @@ pub spec fn Message.credit(self, member: Int) -> Int {
   }
 }
 
-// A label is exact as of an entry. A refusal says which entry the node has to reach.
-pub type Reading = served(label: Text?, as_of: Int) | partway(until: Int)
+pub type Reading =
+  | served(label: Text?, as_of: Int)  // The label is exact as of that entry.
+  | partway(until: Int)               // The node serves nothing before it reaches that entry.
+  | unapplied(as_of: Int)
+  | cleaned_away(as_of: Int)  // What's left of the log doesn't settle the label.
 
 // What a leader knows of a follower.
 data Progress {
@@ -267,6 +270,23 @@ pub fn Node.read(self, word: Word) -> Reading {
   }
 
   if @log.is_partway() { :partway(@log.horizon) } else { :served(@labels.get(word), @log.applied) }
+}
+
+pub fn Node.read_as_of(self, word: Word, as_of: Int) -> Reading {
+  claim (result == :unapplied(as_of)) == (@log.applied < as_of)
+  claim (result == :partway(@log.horizon)) == (as_of <= @log.applied < @log.horizon)
+  claim if @log.horizon <= as_of <= @log.applied { result is :served(_, _) }
+  claim if result is :served(label, number) {
+    number == as_of and label == label_after(between(@log.stored(), 0, as_of), word)
+  }
+
+  if as_of > @log.applied { return :unapplied(as_of) }
+  if @log.is_partway() { return :partway(@log.horizon) }
+  if 0 < as_of < @log.horizon { return :cleaned_away(as_of) }
+  :served(
+    if @log.last_edit(word, as_of)?.change is some(:set(_, label)) { label } else { none },
+    as_of,
+  )
 }
 
 // Every label, in the order of the corpus. This is a read too, so it's none while partway.

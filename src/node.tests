@@ -244,6 +244,12 @@ test "a follower refuses reads until it has the entry that explains a gap, even 
   expect trio.node(3).read(a) == :served("Y", 5)
 }
 
+test "a follower that's partway serves no read as of any entry" {
+  trio = with_third_partway()
+  expect trio.node(3).read_as_of(a, each(0..=3)) == :partway(5)
+  expect trio.node(3).read_as_of(a, 4) == :unapplied(4)
+}
+
 test "a follower stays partway under a new leader whose own log has no gaps" {
   var trio = with_third_partway()
   trio.elect(2, [1])

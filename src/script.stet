@@ -3,7 +3,7 @@ import ./edits { Edit, Word }
 
 pub type Command =
   | submit(Edit)
-  | read(node: Int, Word)
+  | read(node: Int, Word, entry: Int?)
   | offline(node: Int)
   | isolate(node: Int)
   | online(node: Int)
@@ -46,7 +46,9 @@ fn parse_command(line: Str, highest: Int) -> Command {
     ["join", node] => :submit(:join(parse_node(node, highest)))
     ["retire", node] => :submit(:retire(parse_node(node, highest)))
     ["read", node, sentence, position] =>
-      :read(parse_node(node, highest), parse_word(sentence, position))
+      :read(parse_node(node, highest), parse_word(sentence, position), none)
+    ["read", node, sentence, position, entry] =>
+      :read(parse_node(node, highest), parse_word(sentence, position), parse_number(entry))
     ["offline", node] => :offline(parse_node(node, highest))
     ["isolate", node] => :isolate(parse_node(node, highest))
     ["online", node] => :online(parse_node(node, highest))

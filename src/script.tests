@@ -17,6 +17,17 @@ test "a mistake is reported with its line" {
   expect parse(each("show 0", "read 4 1 1"), 3) fails BadLine { number: 1, problem: :unknown_node }
 }
 
+test "a read's entry is a whole number that fits in 63 bits" {
+  expect parse("read 1 2 3\nread 1 2 3 0", 3)
+    == [:read(1, word(2, 3), none), :read(1, word(2, 3), 0)]
+  expect parse(
+    "read 1 1 1 {each("-1", "+1", "1.0", "x", "9223372036854775808")}",
+    3,
+  ) fails BadLine { number: 1, problem: :bad_number }
+
+  expect parse("read 1 1 1 1 1", 3) fails BadLine { number: 1, problem: :unknown_command }
+}
+
 test "only a join can name a new node, and only the next one" {
   expect parse("join 4\njoin 4\njoin 5\nretire 5", 3).last() == :submit(:retire(5))
   expect parse(

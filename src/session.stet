@@ -11,9 +11,9 @@ pub fn perform(edit cluster: Cluster, command: Command) -> Text {
 
   match command {
     :submit(change) => return submit(edit cluster, change)
-    :read(id, _) | :clean(some(id)) | :interrupt(id, _) if not cluster.is_member(id) =>
+    :read(id, _, _) | :clean(some(id)) | :interrupt(id, _) if not cluster.is_member(id) =>
       return "{explain(:not_member(id))}\n"
-    :read(id, word) => return read_label(cluster, id, word)
+    :read(id, word, entry) => return read_label(cluster, id, word, entry)
     :offline(id) => cluster.set_presence(id, :offline)
     :isolate(id) if cluster.presence(id) == :offline => return is_offline(id)
     :isolate(id) => cluster.set_presence(id, :isolated)
@@ -49,13 +49,16 @@ fn explain(objection: Objection) -> Text {
   }
 }
 
-fn read_label(cluster: Cluster, id: Int, word: Word) -> Text {
-  reading = cluster.read(id, word) else return is_offline(id)
+fn read_label(cluster: Cluster, id: Int, word: Word, entry: Int?) -> Text {
+  reading = cluster.read(id, word, entry) else return is_offline(id)
   asked = "{word.sentence} {word.position}"
   match reading {
     :served(some(label), as_of) => "node {id} reads {asked} as of entry {as_of}: {label}\n"
     :served(none, as_of) => "node {id} reads {asked} as of entry {as_of}: no label\n"
     :partway(until) => "node {id} won't read {asked}: {report.partway(until)}\n"
+    :unapplied(as_of) => "node {id} won't read {asked}: it hasn't applied entry {as_of}\n"
+    :cleaned_away(as_of) =>
+      "node {id} won't read {asked}: cleaning may have discarded its label as of entry {as_of}\n"
   }
 }
 
