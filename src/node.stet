@@ -40,6 +40,7 @@ pub data Append {
   retired: Set<Int>,      // The nodes whose retirements are committed.
   joined: Position,       // The receiver's join entry, or the start of the log for a founder.
   unlabeled: List<Word>,  // The words in the stretch that have no label as of that entry.
+  rewrites: Int,          // This changes whenever the leader rewrites a segment.
 }
 
 // How much a message says that a member has applied.
@@ -67,6 +68,9 @@ data Progress {
   ticks_to_send: Int = 0,
   silent_ticks: Int = 0,
 }
+
+// One leader's log, between one rewrite and the next.
+data Source { term: Int, rewrites: Int }
 
 type Role = follower | candidate(backers: Set<Int>) | leader(followers: Map<Int, Progress>)
 
@@ -100,6 +104,8 @@ pub type Node {
   progress_at_last_pass: Int = 0,
   entries_at_last_pass: Int = 0,
   ticks_since_last_pass: Int = 0,
+  rewrites: Int = 0,
+  copied_from: Source? = none,  // Where a newcomer's copy came from, if that was all one source.
 
   // Every entry that the node has applied, including those that it has since discarded.
   uncleaned: ProofOnly<List<Entry>> = proof_only([]),
@@ -358,7 +364,7 @@ pub fn Node.receive(edit self, message: Message) -> Message? {
       from: @id,
       to: message.from,
       term: message.term,
-      body: @answer(append),
+      body: @answer(append, message.term),
     }
     :accepted(through, applied) => @note_accepted(message.from, through, applied)
     :refused(last) => @note_refused(message.from, last)
@@ -395,6 +401,7 @@ pub spec fn Node.writes_left(self) -> Int {
 pub fn Node.continue_cleaning(edit self) {
   claim if (old self).is_cleaning() { 0 <= @writes_left() < (old self).writes_left() }
 
+  if @log.draft is not none { @rewrites += 1 }
   if edit @pass is some(pass) and not pass.step(edit @log) {
     @pass = none
     @entries_at_last_pass = @log.entry_count()
@@ -534,16 +541,16 @@ fn Node.tell_term(self, to: Int) -> Message? {
 
 // Following
 
-fn Node.answer(edit self, append: Append) -> Body {
+fn Node.answer(edit self, append: Append, term: Int) -> Body {
   claim @role is :follower and @all_applied <= max(old @all_applied, append.all_applied)
   claim result is :refused(_) or result == :accepted(append.stretch.through, @log.applied)
 
-  if not @log.has(append.joined) { @copy_as_newcomer(append) }
+  if not @log.has(append.joined) { @copy_as_newcomer(append, term) }
   @follow(append)
 }
 
 // A newcomer is partway from the first, as it may be sent a label that outlasted its deletion.
-fn Node.copy_as_newcomer(edit self, append: Append) {
+fn Node.copy_as_newcomer(edit self, append: Append, term: Int) {
   claim old @log.applied == 0 and @log.applied == 0 and @all_applied == old @all_applied
 
   if @log.applied > 0 { panic("a newcomer applies nothing before it has its join") }
@@ -551,8 +558,17 @@ fn Node.copy_as_newcomer(edit self, append: Append) {
   latest_change = @log.position(@voters.changed_at)
   @joining.aim_at(append.joined, edit @log)
   @log.raise_horizon(append.stretch.horizon)
+  source = Source { term, rewrites: append.rewrites }
+  @copied_from = if @log.last == 0 or @copied_from == source { source } else { none }
   if @log.accept(append.stretch) { @joining.note(append.unlabeled, edit @log) }
   if not @log.has(latest_change) { @voters = voters_of(@log, @members) }
+}
+
+// A copy that's pieced together from several sources may have a label from one, and a gap for its
+// deletion from another. If the word is edited again before the join, the label isn't dropped, so
+// the copy is only exact from the join on. That becomes the horizon, once it's committed.
+fn Node.has_doubtful_copy(self) -> Bool {
+  @log.applied == 0 and @copied_from is none and 0 < @log.horizon < @joining.entry.number
 }
 
 fn Node.follow(edit self, append: Append) -> Body {
@@ -609,6 +625,7 @@ fn Node.apply_through(edit self, committed: Int) {
   claim assumes_nothing(old self, self)
 
   if committed <= @log.applied { return }
+  if @has_doubtful_copy() { @log.raise_horizon(@joining.entry.number) }
   changed_at = @members.changed_at
   for at, entry in @log.entries(@log.applied, committed) {
     invariant every word: Word {
@@ -711,11 +728,15 @@ fn Node.replicate(edit self) -> List<Message> {
   }
 
   var messages = List<Message>()
+  is_doubtful = @has_doubtful_copy()
   :leader(followers) = edit @role else return messages
   @all_applied = max(@all_applied, applied_by_all(@log.applied, followers))
   for member, edit progress in followers {
     // An earlier leader may have retired this node already, and freed deletions that it lacks.
     if not @voters.has(member) and @log.term_at(@voters.changed_at) != @term { continue }
+
+    // Another newcomer can't copy this log until its horizon says how far it's to be trusted.
+    if is_doubtful and progress.sent_after < progress.joined { continue }
 
     progress.silent_ticks += 1
     progress.ticks_to_send -= 1
@@ -732,6 +753,7 @@ fn Node.replicate(edit self) -> List<Message> {
       retired: @members.retired,
       joined: @log.position(progress.joined),
       unlabeled,
+      rewrites: @rewrites,
     }
 
     messages.push(Message { from: @id, to: member, term: @term, body: :append(append) })

@@ -381,7 +381,10 @@ test "a node that has stood for election never goes back to an earlier term's le
   expect trio.node(2).log.last == 2
 }
 
-fn Trio.add_newcomer(edit self) { @nodes.push(Node(4, @node(1).config, random.new(4))) }
+fn Trio.add_newcomer(edit self) {
+  id = @nodes.size + 1
+  @nodes.push(Node(id, @node(1).config, random.new(id)))
+}
 
 // Node 4 has joined at entry 6, and has copied the label at entry 2, but not its deletion at 5.
 fn with_fourth_copying(deletion: Edit) -> Trio {
@@ -450,4 +453,86 @@ test "a new leader sends nothing to a node that an earlier one may have retired"
   trio.heartbeat(1, [2])
   trio.elect(2, [1])
   expect trio.node(2).members.has(3) and trio.node(2).replicate().map(sent => sent.to) == [1]
+}
+
+// Word a is labeled at entry 2, and deleted at 3. Node 2 has discarded both, and node 1 neither.
+fn with_second_cleaned(last: Edit) -> Trio {
+  var trio = Trio()
+  if last is :join(_) { trio.add_newcomer() }
+  changes: List<Edit> = [:set(a, "X"), :delete(a)]
+  for change in changes { trio.write(1, change, [2, 3]) }
+  if last is :join(_) { trio.change(1, last, [2, 3]) } else { trio.write(1, last, [2, 3]) }
+  trio.clean(2)
+  expect trio.numbers(2) == [4]
+  trio
+}
+
+// Has node 1 label word a again at entry 5, and send a newcomer just the first two entries.
+fn Trio.relabel_and_join(edit self, reached: [Int]) {
+  @write(1, :set(a, "Y"), [2, 3])
+  @add_newcomer()
+  id = @nodes.size
+  @change(1, :join(id), reached)
+  while @node(id).log.last < 2 { @heartbeat(1, [id]) }
+}
+
+test "a label whose deletion a newcomer was never sent isn't read as of a later entry" {
+  var trio = with_second_cleaned(:set(b, "X"))
+  trio.relabel_and_join([2, 3])
+  trio.elect(2, [1, 3])
+  restarts = each(true, false)
+  for _ in 0..20 {
+    trio.heartbeat(2, [1, 3, 4])
+    if restarts { trio.node(4).restart() }
+  }
+
+  expect trio.numbers(4) == [1, 2, 4, 5, 6, 7]
+  expect trio.node(4).read_as_of(a, 4) == :cleaned_away(4)
+  expect trio.node(4).read_as_of(a, 6) == :served("Y", 6)
+}
+
+test "nor is it if the leader cleaned while the join was undecided" {
+  var trio = with_second_cleaned(:set(b, "X"))
+  expect trio.node(1).propose(:set(a, "Y")) is not none
+  trio.add_newcomer()
+  trio.change(1, :join(4), [])
+  while trio.node(4).log.last < 2 { trio.heartbeat(1, [4]) }
+  trio.clean(1)
+  trio.replicate(1, [2, 3, 4])
+  expect trio.numbers(4) == [1, 2, 4, 5, 6]
+  expect trio.node(4).read_as_of(a, 4) == :cleaned_away(4)
+}
+
+test "a newcomer that copies one log as it stands has that log's horizon, whoever leads" {
+  var trio = with_second_cleaned(:set(b, "X"))
+  trio.clean(1)
+  trio.write(1, :set(a, "Y"), [2, 3])
+  trio.add_newcomer()
+  trio.change(1, :join(4), [2, 3])
+  leader = each(1, 2)
+  if leader == 2 { trio.elect(2, [1, 3]) }
+  trio.replicate(leader, [1, 2, 3, 4])
+  trio.node(4).restart()
+  expect trio.node(4).read_as_of(a, 4) == :served(none, 4)
+}
+
+test "a newcomer that leads doesn't have an earlier one serve a label that outlasted its deletion" {
+  var trio = with_second_cleaned(:join(4))
+  has_applied = each(true, false)  // Whether node 5 has applied its join when it's elected.
+  trio.relabel_and_join(if has_applied { [2, 3] } else { [2] })
+  trio.elect(2, [1, 3])
+  while trio.node(5).log.last < 7 {
+    trio.heartbeat(2, if has_applied { [1, 3, 5] } else { [5] })
+  }
+
+  trio.elect(5, [1, 2, 3])
+  expect trio.node(5).is_leader() and (trio.node(5).log.applied > 0) == has_applied
+
+  for now in 0..40 {
+    trio.heartbeat(5, if now < 20 { [4] } else { [1, 2, 3, 4] })
+    expect trio.node(4).read(a) is not :served(some("X"), _)
+  }
+
+  expect trio.node(4).read_as_of(a, 4) == :cleaned_away(4)
+  expect trio.node(4).read(a) == :served("Y", 8)
 }
