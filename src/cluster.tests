@@ -1,5 +1,5 @@
 import ./edits { Entry }
-import ./model { labels_of, members_of, word }
+import ./model { label_as_of, labels_of, members_of, word }
 
 const a = word(1, 1)
 
@@ -257,6 +257,16 @@ fn expect_rules(cluster: Cluster, confirmed: [Entry]) {
   }
 }
 
+// Asks a node about a word as of some entry, which it may not have applied.
+fn expect_read(node: Node, full: [Entry], target: Word, as_of: Int) {
+  match node.read_as_of(target, as_of) {
+    :served(label, _) => expect label == label_as_of(full, target, as_of)
+    :partway(_) => expect node.log.is_partway()
+    :unapplied(_) => expect as_of > node.log.applied
+    :cleaned_away(_) => expect as_of < node.log.horizon
+  }
+}
+
 fn random_edit(edit rng: random.Rng, label: Int, sentences: Int) -> Edit {
   target = word(rng.between(1, sentences), rng.between(1, 3))
   match rng.below(10) {
@@ -305,6 +315,7 @@ fn run_storm(seed: Int, changes_members: Bool = false) -> Storm {
   // In a larger corpus, a label that came back on a newcomer isn't overridden before it's seen.
   sentences = if changes_members { rng.between(1, 12) } else { 3 }
   if changes_members { _ = cluster.add_node() }
+  var reader = random.stream(seed, -1)
   for now in 0..1000 {
     if changes_members and rng.chance(0.03) { offer_random_changes(edit cluster, edit rng) }
 
@@ -339,6 +350,13 @@ fn run_storm(seed: Int, changes_members: Bool = false) -> Storm {
 
     waiting.retain(((position, _)) => cluster.history.outcome(position) == :undecided)
     expect_rules(cluster, confirmed)
+    for node in cluster.nodes {
+      target = word(reader.between(1, sentences), reader.between(1, 3))
+      as_of =
+        reader.between(max(node.log.horizon - 10, 0), max(node.log.horizon, node.log.applied) + 1)
+      expect_read(node, cluster.history.entries, target, as_of)
+    }
+
     partway_count += cluster.nodes.count(node => node.log.is_partway())
   }
 

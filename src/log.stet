@@ -162,6 +162,38 @@ pub fn Log.last_edit(self, word: Word, through: Int) -> read Entry? {
   none
 }
 
+// Whether the entries stored up to `as_of` are sure to give a word the label that it had then. The
+// log has to reach its horizon.
+pub fn Log.settles(self, word: Word, as_of: Int) -> Bool {
+  claim if as_of >= @horizon { result }
+
+  if as_of >= @horizon { return true }
+  latest = @last_edit(word, as_of)
+  if not @may_lack_edits(latest?.number else 0, as_of) { return true }
+
+  // Otherwise the word mustn't have changed from then until the horizon, where its label is known.
+  // A label that's still there was never replaced, but a gap may hide both a label and its
+  // deletion.
+  @last_edit(word, @horizon)?.number == latest?.number
+    and (latest?.change is some(:set(_, _)) or not @may_lack_edits(as_of, @horizon))
+}
+
+// Whether there's a gap above `after` and up to `through`. One for a term's first entry doesn't
+// count, as that's never an edit.
+fn Log.may_lack_edits(self, after: Int, through: Int) -> Bool {
+  harmless = @terms.count(start => {
+    after < start.first <= through and @count_stored(start.first - 1, start.first) == 0
+  })
+
+  @count_stored(after, through) + harmless < through - after
+}
+
+fn Log.count_stored(self, after: Int, through: Int) -> Int {
+  later = @segments[@segments.partition_point(earlier => earlier.end <= after)..]
+  later.first_items(later.partition_point(earlier => earlier.end < through) + 1)
+    .sum(segment => segment.entries.count(entry => after < entry.number <= through))
+}
+
 // Whether two logs have the same entries, gaps and terms as far as `through`.
 spec fn agree_up_to(a: Log, b: Log, through: Int) -> Bool {
   between(a.stored(), 0, through) == between(b.stored(), 0, through)

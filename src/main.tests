@@ -838,6 +838,29 @@ test "a negative entry is a bad script" with scenarios {
   })
 }
 
+test "below its horizon, a node answers whenever what's left settles the label" with scenarios {
+  commands = """
+    set 1 1 DET; set 1 2 ADJ; set 1 2 NOUN; set 1 1 PRON; set 1 3 VERB; set 1 4 X; delete 1 4;
+    set 1 3 AUX; settle; clean 1; show 1; read 1 9 9 1; read 1 1 2 3; read 1 1 2 4; read 1 1 1 4;
+    read 1 1 1 8; read 1 1 4 7; read 1 1 4 8; read 1 1 3 8
+    """
+  with_tool(() => {
+    expect transcript("run --segment-size 1", commands.replace(";", "\n")).lines()[10..] == [
+      "  4-4: 4 set 1 2 NOUN",
+      "  5-5: 5 set 1 1 PRON",
+      "  9-9: 9 set 1 3 AUX",
+      "node 1 reads 9 9 as of entry 1: no label",
+      "node 1 won't read 1 2: cleaning may have discarded its label as of entry 3",
+      "node 1 reads 1 2 as of entry 4: NOUN",
+      "node 1 won't read 1 1: cleaning may have discarded its label as of entry 4",
+      "node 1 reads 1 1 as of entry 8: PRON",
+      "node 1 won't read 1 4: cleaning may have discarded its label as of entry 7",
+      "node 1 reads 1 4 as of entry 8: no label",
+      "node 1 won't read 1 3: cleaning may have discarded its label as of entry 8",
+    ]
+  })
+}
+
 test "a node refuses to give a label that it has discarded, though another still can"
     with scenarios {
   script = "set 1 1 DET\nset 1 1 PRON\nsettle\nclean 1\nread 1 1 1 2\nread 2 1 1 2\nread 1 1 1 0"

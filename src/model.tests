@@ -46,6 +46,12 @@ pub fn labels_of(entries: [Entry]) -> List<(Word, Text)> {
   labels.sorted_by(((each_word, _)) => (each_word.sentence, each_word.position))
 }
 
+// A word's label, going by the entries up to and including this one.
+pub fn label_as_of(entries: [Entry], target: Word, as_of: Int) -> Text? {
+  labels = labels_of(entries.filter(entry => entry.number <= as_of))
+  (try labels.first_where(((other, _)) => other == target)).1
+}
+
 // The members that these entries leave, in order of number.
 pub fn members_of(founders: Int, entries: [Entry]) -> List<Int> {
   var members = List.filled_by(founders, at => at + 1)

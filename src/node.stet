@@ -288,7 +288,7 @@ pub fn Node.read_as_of(self, word: Word, as_of: Int) -> Reading {
 
   if as_of > @log.applied { return :unapplied(as_of) }
   if @log.is_partway() { return :partway(@log.horizon) }
-  if 0 < as_of < @log.horizon { return :cleaned_away(as_of) }
+  if not @log.settles(word, as_of) { return :cleaned_away(as_of) }
   :served(
     if @log.last_edit(word, as_of)?.change is some(:set(_, label)) { label } else { none },
     as_of,

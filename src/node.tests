@@ -1,4 +1,4 @@
-import ./model { word }
+import ./model { label_as_of, numbered, word }
 
 const a = word(1, 1)
 
@@ -278,6 +278,58 @@ test "a pass that starts over doesn't install the last one's draft" {
   expect trio.node(1).log.draft is not none
   trio.node(1).start_cleaning()
   expect trio.node(1).log.draft is none
+}
+
+// Reads as of each entry, and then tries every way to go on with this many more edits.
+fn expect_exact_reads(node: Node, changes: [Edit], edits_left: Int) {
+  full = numbered(changes)
+  for target in [a, b] {
+    for as_of in 0..=full.size {
+      reading = node.read_as_of(target, as_of)
+      if reading == :cleaned_away(as_of) {
+        expect 1 < as_of < node.log.horizon
+      } else {
+        expect reading == :served(label_as_of(full, target, as_of), as_of)
+      }
+    }
+  }
+
+  if edits_left == 0 { return }
+  choices: List<Edit> = [:set(a, "A{edits_left}"), :set(b, "B{edits_left}"), :delete(a), :reset(1)]
+  for change in choices {
+    for cleans in [false, true] {
+      var next = node
+      expect next.propose(change) is not none
+      _ = next.tick()
+      if cleans { next.start_cleaning() }
+      while next.is_cleaning() { next.continue_cleaning() }
+      expect_exact_reads(next, changes + [change], edits_left - 1)
+    }
+  }
+}
+
+test "a read as of any entry is right, however a short log was cleaned" {
+  set_time_limit(120s)
+  segment_size = each(1, 2, 3)
+  config = Config { members: 1, segment_size, batch_size: 1, sparse_percent: each(0, 60, 100) }
+  var node = Node(1, config, random.new(1))
+  _ = node.tick()
+  expect_exact_reads(node, [:begin_term], edits_left: 5)
+}
+
+test "a gap doesn't keep a node from reading a word that was edited after it" {
+  var trio = Trio()
+  changes: List<Edit> = [
+    :set(a, "W"),
+    :set(a, "X"),
+    :set(b, "X"),
+    :set(a, "Y"),
+    :set(word(2, 1), "X"),
+  ]
+  trio.node(1).config.sparse_percent = 100
+  for change in changes { trio.write(1, change, [2, 3]) }
+  trio.clean(1)
+  expect trio.numbers(1) == [3, 4, 5, 6] and trio.node(1).read_as_of(a, 4) == :served("X", 4)
 }
 
 // Changes of members

@@ -23,7 +23,7 @@ fn random_script(edit rng: random.Rng, members: Int) -> List<Command> {
       2 => :interrupt(id, rng.below(4))
       3 => :clean(none)
       4 => :wait(rng.below(100))
-      5 => :read(id, word(1, 1), none)
+      5 => :read(id, word(1, 1), if round % 2 == 0 { none } else { round / 4 })
       else => :settle
     })
   }
