@@ -9,6 +9,9 @@ import ./script { Command }
 pub fn perform(edit cluster: Cluster, command: Command) -> Text {
   claim terminates
 
+  // A read changes nothing on any node, and lets no time pass.
+  claim if command is :read(_, _, _) { identical(cluster, old cluster) }
+
   match command {
     :submit(change) => return submit(edit cluster, change)
     :read(id, _, _) | :clean(some(id)) | :interrupt(id, _) if not cluster.is_member(id) =>
