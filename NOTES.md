@@ -18,7 +18,7 @@
 ## Other rules
 - A whole-sentence reset counts as a deletion, and a deletion is kept even if a later entry overrides it.
 - A stretch with gaps ends at the sender's *horizon*: the entry that had been applied when its log was last cleaned.
-- If a newcomer's copy has gaps, and its leader changed or rewrote a segment while it copied, or it restarted before applying any of it, its horizon becomes its join entry. Should it be elected before it knows that its join is committed, it lets no other newcomer copy its log until then.
+- A newcomer's horizon becomes its join entry if its copy could hold a label whose deletion it was never sent. That's when its leader changed or rewrote a segment while it copied, or it restarted before applying any of it, and a label that it has at its horizon is edited again before the join. Should such a node be elected before it knows that its join is committed, it lets no other newcomer copy its log until then.
 - A read that names no entry is answered as of the last one that the node has applied, which may be an old one if it lags or is cut off.
 - A node that isn't partway answers for entry 0, and for each entry that it has applied from its horizon on. For an earlier one, it refuses only if a gap lies between that entry and the word's last stored edit before it, and the word may have been edited again by the horizon. A new leader's first entry is known to be no edit, even once it's discarded.
 - A leader writes a retirement to its log just as it does a join, without waiting to hear from other members.

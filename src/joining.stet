@@ -84,6 +84,14 @@ pub fn Joining.note(edit self, unlabeled: [Word], edit log: Log) {
   @unlabeled = Set()
 }
 
+// Whether a label that a finished copy has at its horizon is edited again before the join. If its
+// deletion never came, that label wasn't dropped with the others.
+pub fn Joining.may_hide_stale_label(self, log: Log) -> Bool {
+  if not (0 < log.horizon < @entry.number) { return false }
+  labels = replay(log.entries(0, log.horizon))
+  log.entries(log.horizon, @entry.number).any(entry => labels.are_touched_by(entry.change))
+}
+
 proof fn after_discarding(entries: [Entry], words: Set<Word>, through: Int, word: Word) {
   claim label_after(between(without_labels(entries, words, through), 0, through), word)
     == if words.has(word) { none } else { label_after(between(entries, 0, through), word) }

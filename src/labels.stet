@@ -15,6 +15,15 @@ pub fn Labels.get(self, word: Word) -> Text? {
   try sentence.get(word.position)
 }
 
+// Whether an edit would replace or remove one of these labels.
+pub fn Labels.are_touched_by(self, change: Edit) -> Bool {
+  match change {
+    :set(word, _) | :delete(word) => @get(word) is not none
+    :reset(sentence) => @by_sentence.has(sentence)
+    :begin_term | :join(_) | :retire(_) => false
+  }
+}
+
 pub fn Labels.apply(edit self, change: Edit) {
   claim every word: Word {
     @get(word) == if touches(change, word) { label_left(change) } else { (old self).get(word) }

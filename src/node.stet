@@ -565,10 +565,10 @@ fn Node.copy_as_newcomer(edit self, append: Append, term: Int) {
 }
 
 // A copy that's pieced together from several sources may have a label from one, and a gap for its
-// deletion from another. If the word is edited again before the join, the label isn't dropped, so
-// the copy is only exact from the join on. That becomes the horizon, once it's committed.
+// deletion from another. Then it's only exact from the join on, which becomes the horizon once it's
+// committed.
 fn Node.has_doubtful_copy(self) -> Bool {
-  @log.applied == 0 and @copied_from is none and 0 < @log.horizon < @joining.entry.number
+  @log.applied == 0 and @copied_from is none and @joining.may_hide_stale_label(@log)
 }
 
 fn Node.follow(edit self, append: Append) -> Body {

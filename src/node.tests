@@ -519,9 +519,9 @@ fn with_second_cleaned(last: Edit) -> Trio {
   trio
 }
 
-// Has node 1 label word a again at entry 5, and send a newcomer just the first two entries.
-fn Trio.relabel_and_join(edit self, reached: [Int]) {
-  @write(1, :set(a, "Y"), [2, 3])
+// Has node 1 make an edit at entry 5, and send a newcomer just the first two entries.
+fn Trio.edit_and_join(edit self, change: Edit, reached: [Int]) {
+  @write(1, change, [2, 3])
   @add_newcomer()
   id = @nodes.size
   @change(1, :join(id), reached)
@@ -529,8 +529,9 @@ fn Trio.relabel_and_join(edit self, reached: [Int]) {
 }
 
 test "a label whose deletion a newcomer was never sent isn't read as of a later entry" {
-  var trio = with_second_cleaned(:set(b, "X"))
-  trio.relabel_and_join([2, 3])
+  var trio = with_second_cleaned(:set(word(2, 1), "X"))
+  change: Edit = each(:set(a, "Y"), :delete(a), :reset(1))
+  trio.edit_and_join(change, [2, 3])
   trio.elect(2, [1, 3])
   restarts = each(true, false)
   for _ in 0..20 {
@@ -540,7 +541,15 @@ test "a label whose deletion a newcomer was never sent isn't read as of a later 
 
   expect trio.numbers(4) == [1, 2, 4, 5, 6, 7]
   expect trio.node(4).read_as_of(a, 4) == :cleaned_away(4)
-  expect trio.node(4).read_as_of(a, 6) == :served("Y", 6)
+  expect trio.node(4).read_as_of(a, 6) == :served(if change is :set(_, _) { "Y" } else { none }, 6)
+}
+
+test "a copy from two logs keeps its horizon if none of its labels is edited before the join" {
+  var trio = with_second_cleaned(:set(b, "X"))
+  trio.edit_and_join(each(:set(word(1, 3), "Y"), :delete(word(1, 3)), :reset(2)), [2, 3])
+  trio.elect(2, [1, 3])
+  trio.replicate(2, [1, 3, 4])
+  expect trio.node(4).log.horizon == 4 and trio.node(4).read_as_of(a, 4) == :served(none, 4)
 }
 
 test "nor is it if the leader cleaned while the join was undecided" {
@@ -571,7 +580,7 @@ test "a newcomer that copies one log as it stands has that log's horizon, whoeve
 test "a newcomer that leads doesn't have an earlier one serve a label that outlasted its deletion" {
   var trio = with_second_cleaned(:join(4))
   has_applied = each(true, false)  // Whether node 5 has applied its join when it's elected.
-  trio.relabel_and_join(if has_applied { [2, 3] } else { [2] })
+  trio.edit_and_join(:set(a, "Y"), if has_applied { [2, 3] } else { [2] })
   trio.elect(2, [1, 3])
   while trio.node(5).log.last < 7 {
     trio.heartbeat(2, if has_applied { [1, 3, 5] } else { [5] })
