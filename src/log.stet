@@ -1,5 +1,7 @@
 // A node's log, as it is on disk. Each method that changes it stands for one atomic write.
-import ./edits { Edit, Entry, Word, between, is_in_order, label_after, label_left, same_entries }
+import ./edits {
+  Edit, Entry, Word, between, is_in_order, label_after, label_left, same_entries, touches,
+}
 
 part proofs/log
 
@@ -153,12 +155,23 @@ pub fn Log.last_edit(self, word: Word, through: Int) -> read Entry? {
     == if result is some(entry) { label_left(entry.change) } else { none }
 
   reached = @segments.partition_point(earlier => earlier.end < through)
-  for segment in reverse @segments.first_items(reached + 1) {
-    for entry in reverse segment.entries {
-      if entry.number <= through and entry.change.affects(word) { return entry }
+  for at in reverse 0..min(reached + 1, @segments.size) {
+    invariant every done in at..@segments.size {
+      leave_alone(@segments[done].entries, word, through)
+    }
+
+    entries = @segments[at].entries
+    for next, entry in reverse entries {
+      invariant leave_alone(entries[next..], word, through)
+
+      if entry.number <= through and entry.change.affects(word) {
+        proof last_edit_decides(@segments, at, next, word, through)
+        return entry
+      }
     }
   }
 
+  proof no_edit_no_label(@segments, word, through)
   none
 }
 

@@ -89,3 +89,47 @@ proof fn joined_without_labels(was: [Segment], now: [Segment], words: Set<Word>,
     joined_without_labels(was[..was.size - 1], now[..now.size - 1], words, through)
   }
 }
+
+spec fn leave_alone(entries: [Entry], word: Word, through: Int) -> Bool {
+  every entry in entries { entry.number > through or not touches(entry.change, word) }
+}
+
+proof fn later_entries_are_ignored(earlier: [Entry], later: [Entry], word: Word, through: Int) {
+  require leave_alone(later, word, through)
+  claim label_after(between(earlier + later, 0, through), word)
+    == label_after(between(earlier, 0, through), word)
+  decreases later.size
+
+  if later.size > 0 {
+    later_entries_are_ignored(earlier, later[..later.size - 1], word, through)
+  }
+}
+
+proof fn no_edit_no_label(segments: [Segment], word: Word, through: Int) {
+  require every segment in segments { leave_alone(segment.entries, word, through) }
+  claim label_after(between(joined(segments), 0, through), word) is none
+
+  joined_has(segments)
+  later_entries_are_ignored([], joined(segments), word, through)
+}
+
+proof fn last_edit_decides(segments: [Segment], at: Int, next: Int, word: Word, through: Int) {
+  require 0 <= at < segments.size, 0 <= next < segments[at].entries.size
+
+  spec entries = segments[at].entries
+
+  require 0 < entries[next].number <= through, touches(entries[next].change, word)
+  require leave_alone(entries[next + 1..], word, through)
+  require every later in at + 1..segments.size {
+    leave_alone(segments[later].entries, word, through)
+  }
+
+  claim label_after(between(joined(segments), 0, through), word) == label_left(entries[next].change)
+
+  joined_around(segments, at)
+  joined_has(segments[at + 1..])
+  earlier = joined(segments[..at]) + entries[..next] + [entries[next]]
+  later = entries[next + 1..] + joined(segments[at + 1..])
+  prove joined(segments) == earlier + later
+  later_entries_are_ignored(earlier, later, word, through)
+}
