@@ -15,3 +15,16 @@ grep -q '^Labels of nodes 1, 2, 3 as of' out
 "$PROGRAM" random --edits 200000 --sentences 375 --loss 5 --repeats 5 --replacements 20 > out
 grep -q '^Members: 20 joined, 20 retired.$' out
 grep -Eq '^Labels of nodes [0-9]+, [0-9]+, 23 as of' out
+
+# Reads as of each 100th of 100,000 edits on 1,000 words, before and after cleaning. Of those, a
+# cleaned log only settles the last ten.
+awk 'BEGIN {
+  for (n = 2; n <= 100001; n++) print "set 1", n % 1000, "L" n
+  print "settle"
+  for (pass = 0; pass < 2; pass++) {
+    for (n = 100; n <= 100000; n += 100) print "read 2 1", n % 1000, n
+    print "clean"
+  }
+}' | "$PROGRAM" run > out
+test "$(grep -Ec 'as of entry ([0-9]+): L\1$' out)" = 1010
+test "$(grep -c 'cleaning may have discarded' out)" = 990
