@@ -39,7 +39,7 @@ output that can't be written, and 102 if memory runs out, as it does with millio
 | `set SENTENCE WORD LABEL`, `delete SENTENCE WORD`, `reset SENTENCE` | Submits an edit, and waits until it's committed. Sentences and words are numbers, and a label has no spaces. |
 | `retire NODE` | Submits a member's retirement, whether it's online or not. It keeps its disk, and can't join again. |
 | `join NODE` | Submits a node's join. The number one above the highest so far starts a new node, with an empty disk. |
-| `read NODE SENTENCE WORD` | Asks one node for a label. |
+| `read NODE SENTENCE WORD [ENTRY]` | Asks one node for a label, as of that entry, or else as of the last that the node has applied. |
 | `offline NODE` | Cuts a node's power, so it keeps only its disk. Nodes are numbered from 1. |
 | `isolate NODE` | Cuts its network, and leaves it running. An offline node stays offline. |
 | `online NODE` | Undoes either. |
@@ -54,6 +54,14 @@ A join or a retirement is answered like an edit, but keeps waiting while a newco
 It's refused if an earlier one stays undecided, or if it makes no sense, such as retiring the last
 member. A node that isn't a member is left out of the report, and can't be read or cleaned.
 
+A read never waits. A node refuses one if it hasn't applied the entry, or if it's partway through a
+stretch with gaps. No history is kept for reads, so it also refuses if cleaning may have discarded
+the answer, though a replica that has cleaned less may still have it:
+
+    node 2 reads 1 3 as of entry 7: NOUN
+    node 3 won't read 1 3: it hasn't applied entry 7
+    node 1 won't read 1 3: cleaning may have discarded its label as of entry 7
+
 ## How it works
 
 - **What goes** (src/obsolete.stet). A label goes once a later committed entry touches its word. A
@@ -63,12 +71,16 @@ member. A node that isn't a member is left out of the report, and can't be read 
   compared even inside a gap. It also has a *horizon*: each gap is explained by some entry up to
   there. A follower that's sent a gap saves the sender's horizon, and refuses reads until it has
   applied that far.
+- **Earlier entries** (`Log.settles`). A read as of an entry searches the log backward for the
+  word's last edit. From the horizon on, that's exact. Before it, the node answers only if no gap
+  could hide a different label.
 - **Members** (src/members.stet) change one at a time, by entries that are never discarded. A change
   counts toward majorities as soon as it's in a log, but frees deletions only once it's committed.
   A retired node may go on standing for election, and is ignored.
 - **Newcomers** (src/joining.stet) copy the log like any follower, but deletions from before their
   join may go meanwhile. So the leader marks each label that it sends whose word ends up with none,
-  and the newcomer drops those whose deletions never arrive, before it applies anything.
+  and the newcomer drops those whose deletions never arrive, before it applies anything. If a
+  label may have outlasted its deletion until a later edit, the newcomer's join becomes its horizon.
 - **Nodes** (src/node.stet) only take ticks and messages, and return messages. src/cluster.stet runs
   them on the simulated network, with their disks in memory.
 
@@ -87,9 +99,13 @@ disk to be atomic, as it is in the simulator.
   doesn't raise the mark past its own record of that member.
 - **Newcomers.** A newcomer that finishes its copy is left with no label, as of its join, for any
   word that it has noted as marked, and drops nothing else. That this is enough is only tested.
-- **Reads.** A node refuses reads exactly while it has applied less than its horizon, and otherwise
-  serves exactly those labels. Its horizon never falls. Cleaning raises it to all that's applied, and
-  a node that's sent a gap where it lacked an entry takes on the sender's.
+- **Reads.** A node refuses reads that name no entry exactly while it has applied less than its
+  horizon, and otherwise serves exactly those labels. Its horizon never falls. Cleaning raises it to
+  all that's applied, and a node that's sent a gap where it lacked an entry takes on the sender's.
+  No read changes a node or lets time pass.
+- **Reads as of an entry.** A node refuses if it hasn't applied the entry, or is partway. It answers
+  for each applied entry from its horizon on, and any answer is what its stored entries up to that
+  one give. That this is the full log's label is checked on every read.
 - **Entries stay as they are.** A node never changes an applied entry, fills a gap among them or
   lowers how far it has applied. It never discards a join or a retirement that it has applied. A
   pass that finishes has removed all that it planned to.
@@ -122,6 +138,8 @@ disk to be atomic, as it is in the simulator.
 - That a retired node doesn't depose a working leader. A member that has been cut off still can.
 - That a follower which was sent gaps has the full log's labels once it reaches the horizon. The
   proofs stop at the entries that it has applied itself.
+- That a node with gaps answers as of an earlier entry only when it has the full log's label, and
+  which of the entries before its horizon it answers for.
 - That a leader is elected, that nodes catch up, and that `settle` waits for them.
 - That the all-applied mark rises, that nodes start cleaning by themselves, and that a plan frees the
   space of the sparse segments.
@@ -129,5 +147,7 @@ disk to be atomic, as it is in the simulator.
 
 Besides cases written by hand, 200 random storms of crashes, isolation, lost and repeated messages
 and interrupted cleaning are compared with a plain model after every tick, and so are 200 more in
-which members join and retire. A million edits take about 6 seconds on a small corpus, and about 20
-on one of a million words.
+which members join and retire. Reads as of each entry are compared with it for every run of five
+edits on two words, cleaned at any points. A million edits take about 6 seconds on a small corpus,
+and about 20 on one of a million words. A read as of an entry has no index, so it takes up to about
+35 ms if a million entries are stored.
