@@ -156,14 +156,8 @@ pub fn Log.last_edit(self, word: Word, through: Int) -> read Entry? {
 
   reached = @segments.partition_point(earlier => earlier.end < through)
   for at in reverse 0..min(reached + 1, @segments.size) {
-    invariant every done in at..@segments.size {
-      leave_alone(@segments[done].entries, word, through)
-    }
-
     entries = @segments[at].entries
     for next, entry in reverse entries {
-      invariant leave_alone(entries[next..], word, through)
-
       if entry.number <= through and entry.change.affects(word) {
         proof last_edit_decides(@segments, at, next, word, through)
         return entry

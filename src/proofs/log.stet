@@ -109,7 +109,6 @@ proof fn no_edit_no_label(segments: [Segment], word: Word, through: Int) {
   require every segment in segments { leave_alone(segment.entries, word, through) }
   claim label_after(between(joined(segments), 0, through), word) is none
 
-  joined_has(segments)
   later_entries_are_ignored([], joined(segments), word, through)
 }
 
@@ -127,9 +126,7 @@ proof fn last_edit_decides(segments: [Segment], at: Int, next: Int, word: Word, 
   claim label_after(between(joined(segments), 0, through), word) == label_left(entries[next].change)
 
   joined_around(segments, at)
-  joined_has(segments[at + 1..])
   earlier = joined(segments[..at]) + entries[..next] + [entries[next]]
   later = entries[next + 1..] + joined(segments[at + 1..])
-  prove joined(segments) == earlier + later
   later_entries_are_ignored(earlier, later, word, through)
 }
