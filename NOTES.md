@@ -3,6 +3,7 @@
 ## Open questions about the spec
 - **What does a read say of an entry whose history was cleaned away?** The ticket has a node answer for any entry that it has applied, and store no more than today. But a cleaned log may lack the label that a word had then, and going by what's left would give labels that the corpus never had (rules 1 and 3). So a node answers whenever its log settles the label, and otherwise refuses: `node 2 won't read 1 3: cleaning may have discarded its label as of entry 7`. Two replicas never give different labels for an entry, but one may refuse where the other answers.
 - **Does a follower that's partway answer for an earlier entry?** The ticket doesn't say, and the spec says that it serves no reads. So it refuses, even at entry 0. If it hasn't applied the entry either, it gives the ticket's refusal.
+- **May a read that names no entry be refused for longer than before?** The ticket says that it answers as it does today. But a newcomer that led could pass on a label that had outlasted its deletion, against rule 7. The rule is kept: such a newcomer's horizon becomes its join (see below), and a follower that it sends gaps refuses reads until then.
 
 ## Rules that must always hold
 1. Replaying a cleaned log gives exactly the labels that the full log would give, wherever cleaning was interrupted.
