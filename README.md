@@ -97,25 +97,28 @@ disk to be atomic, as it is in the simulator.
   has really applied, until some node has applied its retirement. That holds through any crashes,
   elections, and lost, late or repeated messages. For a newcomer, it's only proved that a leader
   doesn't raise the mark past its own record of that member.
-- **Newcomers.** A newcomer that finishes its copy is left with no label, as of its join, for any
-  word that it has noted as marked, and drops nothing else. That this is enough is only tested.
-- **Reads.** A node refuses reads that name no entry exactly while it has applied less than its
-  horizon, and otherwise serves exactly those labels. Its horizon never falls. Cleaning raises it to
-  all that's applied, and a node that's sent a gap where it lacked an entry takes on the sender's.
-  No read changes a node or lets time pass.
+- **Newcomers.** When a newcomer finishes its copy, it drops the labels of words that a leader said
+  had none at its join, and no others. That it learns of every such word, and that this is enough,
+  are only tested.
+- **Reads.** A node serves no read while it's partway, which is while it has applied less than its
+  horizon. If a read names no entry, any answer is the label given by all that the node has applied.
+  That it always answers when it isn't partway is only tested. No read changes a node or lets time
+  pass.
 - **Reads as of an entry.** A node refuses if it hasn't applied the entry, or is partway. It answers
   for each applied entry from its horizon on, and any answer is what its stored entries up to that
   one give. That this is the full log's label is checked on every read.
+- **Horizons.** A node's horizon never falls. Discarding an applied entry raises it to all that's
+  applied, and a node that's sent a gap where it lacked an entry takes on the sender's.
 - **Entries stay as they are.** A node never changes an applied entry, fills a gap among them or
   lowers how far it has applied. It never discards a join or a retirement that it has applied. A
   pass that finishes has removed all that it planned to.
 - **Catching up.** A leader's stretch has every entry that it stores in that range, and its horizon.
   A log accepts a stretch exactly if their terms agree where it begins. It then has just what was
   sent at each number that it lacked, and a stretch with no news changes nothing.
-- **Parts of Raft.** A node votes for one candidate in a term, even across a restart. A message from
-  an earlier term changes nothing but who it has heard is retired, unless it's from a leader, and
-  says that the candidate which drew the node into its term is retired. A leader only commits up to
-  an entry of its own term that, by its records, a majority of the members as of that entry has.
+- **Parts of Raft.** A node votes for one candidate in a term, even across a restart. A leader only
+  commits up to an entry of its own term that, by its records, a majority of the members as of that
+  entry has. From an earlier term's message, a node only learns who is retired. The exception is
+  that it may follow an earlier leader, if a retired candidate drew it into its present term.
 - **No endless waits.** Each pass of cleaning, each command of a script and each random run comes to
   an end, on any network. That doesn't say how soon, or that the nodes have caught up by then.
 
@@ -140,10 +143,12 @@ disk to be atomic, as it is in the simulator.
   proofs stop at the entries that it has applied itself.
 - That a node with gaps answers as of an earlier entry only when it has the full log's label, and
   which of the entries before its horizon it answers for.
-- That a leader is elected, that nodes catch up, and that `settle` waits for them.
+- That a leader is elected, that nodes catch up, and that `settle` waits for them. A majority with
+  two newcomers in it can stall until another member is back (see REVIEWS.md).
 - That the all-applied mark rises, that nodes start cleaning by themselves, and that a plan frees the
   space of the sparse segments.
-- Scripts, options and the report, and that each fault that a run reports has really happened.
+- Scripts, options and the report. That includes putting a read to the node, word and entry that it
+  names, and that each fault that a run reports has really happened.
 
 Besides cases written by hand, 200 random storms of crashes, isolation, lost and repeated messages
 and interrupted cleaning are compared with a plain model after every tick, and so are 200 more in
