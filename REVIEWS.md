@@ -70,3 +70,94 @@ That stalls in the same way, and takes 178 s. The old program takes 2.4 s, and n
 Two slips, made in a copy, left the claims of the changed function proved. `Node.read` may refuse
 reads as `cleaned_away` though the node isn't partway, and `Cluster.read` may ask about a different
 entry from the one that it was given. The program does neither. README.md now calls both only tested.
+
+## 2027-01-08, second review, at 24a6819
+
+Three bugs, all around changes of members, and none of them the stall above. I found no wrong label,
+lost edit or panic. As above, `;` separates a script's lines.
+
+### What I tried
+- By hand: leaders that are isolated while the members change, retired nodes that are left running,
+  and a join that's lost and submitted again on a long log. These gave the three bugs.
+- 70,000 random scripts in which most retired nodes were switched off, and only the members came
+  back. No read differed from the full log. Where they settled, the table's entries and bytes agreed
+  with `show`, and a further `clean` freed nothing, after `--auto-clean` too. Those that didn't
+  settle are gap 1.
+- 37,000 more that ended with a bare majority online, and no undecided change. One hit bug 1.
+- Labels with control characters and Unicode spaces. A script that's a link, a folder, cut short or
+  the program's own output. Closed input, and a full disk for the output.
+- `random` with up to 2,000 nodes, 55% loss, batches of a million, and thousands of faults or
+  replacements.
+
+### Bug 1: after an isolated leader returns, no leader is ever elected, even with every member back
+Run `run` on:
+
+    set 1 1 A; isolate 1; delete 1 1
+    join 4; retire 2; offline 2; join 5; retire 3; offline 3; retire 5
+    offline 4; offline 5; online 4; online 5; online 1
+    set 1 2 B; settle; read 1 1 1
+
+**The right answer** is that `set 1 2 B` is confirmed, and node 1 reads `no label`. The members are
+1, 4 and 5, since `retire 5` is undecided. All three are online, and no message is lost. By rule 6 in
+NOTES.md, they then all reach the same labels. They do, with `offline 1` in place of `isolate 1`.
+
+**The program printed** this, and its report has three followers and no leader:
+
+    refused, as there's no leader: set 1 2 B
+    the cluster didn't settle
+    node 1 reads 1 1 as of entry 2: A
+
+The edit is refused with each seed from 1 to 100, even after `wait 100000`. Restarting node 1 ends
+the stall. A majority is stuck in the same way with every change confirmed. Here two of the three
+members are online, and the last edit is refused with the default seed, and 55 of those 100:
+
+    set 1 1 A; isolate 1; set 1 1 B; join 4; retire 3; settle
+    offline 3; offline 2; online 1; set 1 1 C
+
+The old leader can do this even once it's retired. With `--nodes 5`, three of the five members are
+online here, and the last edit is refused with the default seed, and 59 of the 100. With `offline 1`
+before that edit, it's confirmed with them all.
+
+    set 1 1 A; settle; isolate 1; offline 5; retire 1; join 6; retire 2; offline 2; join 7; settle
+    offline 3; offline 4; online 1; online 5; set 1 1 B
+
+### Bug 2: a retired node deposes a working leader
+Run `run --batch-size 1 --seed 3` on:
+
+    set 1 1 A; set 1 2 A; set 1 3 A; join 4; isolate 4; retire 3; wait 500
+    show 4; online 4; wait 200; set 1 1 B; show 1
+
+**The right answer** is `entry 7: set 1 1 B`, with no election, by rule 8. Node 1 leads, and is in
+touch with node 2 throughout. README.md allows that a member which has been cut off can depose a
+leader, but node 4 has an empty log, and doesn't by itself: with `offline 3` after `retire 3`, there's
+no election with any seed from 1 to 100.
+
+**The program printed** `entry 8: set 1 1 B`, and `show 1` has `7 new leader`. The edit's number
+moves with 29 of those seeds. The cluster carries on afterward.
+
+### Bug 3: a join stops waiting while its newcomer is catching up
+Run `run --seed 3` on the 20,000 lines that this prints, followed by the script:
+
+    awk 'BEGIN { for (i = 0; i < 20000; i++) print "set", int(i/20), i % 20, "NOUN" }'
+
+    settle; offline 2; offline 3; join 4
+    isolate 1; online 2; online 3; join 4; show 4; wait 100; show 4
+
+**The right answer** to the second `join 4` is `entry 20003: join 4`. The first is rightly
+unconfirmed, and is lost. README.md says that a join "keeps waiting while a newcomer is catching up",
+and node 4 is copying the log at full speed. After a `settle`, the join is committed at that entry.
+
+**The program printed** `not confirmed, but may still take effect: join 4` again, and then
+`node 4 has applied 0 of 7904` and `0 of 8304`. That's so with 10 of the seeds from 1 to 20.
+
+### Gaps for the owner to decide
+1. **A sole member is stuck if its newcomer goes offline before the join is committed.** Every member
+   is then online, but the cluster doesn't settle, as a majority needs the newcomer. That's usual in
+   Raft, but rule 6 doesn't make the exception. 2,421 of the 70,000 scripts ended so.
+2. **Large random runs take minutes.** NOTES.md says that two thousand nodes work, and
+   `random --nodes 2000` does, in 445 s. 500 nodes take 44 s, and 200 take 10.
+   `random --edits 200000 --sentences 50000` takes 4 s, but 95 s with `--faults 3000`. These were
+   timed while other runs shared the machine.
+3. **Many nodes may not settle at less than NOTES.md's 60% loss.** `random --nodes 50 --loss 50
+   --seed 4` says that it didn't, with three nodes an entry or two behind. The other seeds from 1 to
+   10 settle.
