@@ -1,9 +1,7 @@
 # Notes
 
 ## Open questions about the spec
-- **What does a read say of an entry whose history was cleaned away?** The ticket has a node answer for any entry that it has applied, and store no more than today. But a cleaned log may lack the label that a word had then, and going by what's left would give labels that the corpus never had (rules 1 and 3). So a node answers whenever its log settles the label, and otherwise refuses: `node 2 won't read 1 3: cleaning may have discarded its label as of entry 7`. Two replicas never give different labels for an entry, but one may refuse where the other answers.
-- **Does a follower that's partway answer for an earlier entry?** The ticket doesn't say, and the spec says that it serves no reads. So it refuses, even at entry 0. If it hasn't applied the entry either, it gives the ticket's refusal.
-- **May a read that names no entry be refused for longer than before?** The ticket says that it answers as it does today. But a newcomer that led could pass on a label that had outlasted its deletion, against rule 7. The rule is kept: such a newcomer's horizon becomes its join (see below), and a follower that it sends gaps refuses reads until then.
+None. The owner has settled the three about reads, as the rules below have them.
 
 ## Rules that must always hold
 1. Replaying a cleaned log gives exactly the labels that the full log would give, wherever cleaning was interrupted.
@@ -11,7 +9,7 @@
 3. A follower serves no reads while it's partway through a stretch with gaps, so I never see labels that the corpus never had.
 4. An entry keeps its number and its contents through every rewrite. A join or a retirement is never discarded.
 5. Through any changes of members and any faults, an edit that was confirmed is never lost, and members agree on which edit has each number.
-6. Once every member is back and connected, they all reach the same labels, and cleaning frees the space of sparse segments.
+6. Once every member is back and connected, they all reach the same labels, and cleaning frees the space of sparse segments. The owner accepts one exception: an undecided join can leave no majority while its newcomer is away, even with every member online.
 7. A newcomer serves exactly the full log's labels, even if, while it catches up, it restarts, others clean, or a leader whose log was cleaned differently takes over.
 8. A retired node doesn't depose a working leader, even if it's unaware that it was retired.
 9. A read that's served has the full log's label as of the entry that it names. A read changes nothing on any node, lets no time pass, and has nothing stored or kept from cleaning for its sake.
@@ -19,16 +17,16 @@
 ## Other rules
 - A whole-sentence reset counts as a deletion, and a deletion is kept even if a later entry overrides it.
 - A stretch with gaps ends at the sender's *horizon*: the entry that had been applied when its log was last cleaned.
-- A newcomer's horizon becomes its join entry if its copy could hold a label whose deletion it was never sent. That's when its leader changed or rewrote a segment while it copied, or it restarted before applying any of it, and a label that it has at its horizon is edited again before the join. Should such a node be elected before it knows that its join is committed, it lets no other newcomer copy its log until then.
+- A newcomer's horizon becomes its join entry if its copy could hold a label whose deletion it was never sent. That's when its leader changed or rewrote a segment while it copied, or it restarted before applying any of it, and a label that it has at its horizon is edited again before the join. A follower that it sends gaps then refuses reads until that entry, even those that name none. Should such a node be elected before it knows that its join is committed, it lets no other newcomer copy its log until then.
 - A read that names no entry is answered as of the last one that the node has applied, which may be an old one if it lags or is cut off.
-- A node that isn't partway answers for entry 0, and for each entry that it has applied from its horizon on. For an earlier one, it refuses only if a gap lies between that entry and the word's last stored edit before it, and the word may have been edited again by the horizon. A new leader's first entry is known to be no edit, even once it's discarded.
+- A node that isn't partway answers for entry 0, and for each entry that it has applied from its horizon on. For an earlier one, it refuses only if a gap lies between that entry and the word's last stored edit before it, and the word may have been edited again by the horizon. A new leader's first entry is known to be no edit, even once it's discarded. Two replicas never give different labels for an entry, but one may refuse where the other answers.
 - A leader writes a retirement to its log just as it does a join, without waiting to hear from other members.
 - `--nodes` has no limit. Two thousand work, but millions run out of memory.
 - The timeouts don't adapt to loss. From about 60% loss, the cluster may not settle, and the run says so.
 - On a network that loses nothing, node 1 is normally the first leader.
 - Each new leader writes an entry that changes no label, so the first edit is entry 2. Cleaning discards it like any obsolete entry.
 - A segment covers a fixed range of numbers, and is only rewritten once the node has applied that whole range. An empty one is removed, and small ones aren't merged.
-- Any node refuses reads while it's partway, even a new leader or one that has restarted. The report shows no labels for it.
+- Any node refuses reads while it's partway, even a new leader or one that has restarted, and even as of entry 0. If it hasn't applied the entry that's named, it gives that as the reason. The report shows no labels for it.
 - A node that restarts forgets what the others have applied, and keeps its deletions until a leader tells it again.
 - In a script, nodes only clean when they're told to, unless `--auto-clean` is given. In a random run they clean by themselves, and once more at the end.
 - A node that cleans by itself waits longer between passes as its log grows, but gets to every sparse segment even if the edits stop.
