@@ -872,3 +872,147 @@ test "a node refuses to give a label that it has discarded, though another still
     ]
   })
 }
+
+// Faults around changes of members
+
+test "a leader that was isolated votes for a newcomer that it has never heard of" with scenarios {
+  expect_output(
+    "run",
+    script: """
+      set 1 1 A
+      settle
+      offline 3
+      isolate 1
+      wait 200
+      online 3
+      delete 1 1
+      join 4
+      settle
+      retire 3
+      offline 3
+      settle
+      offline 2
+      wait 200
+      online 1
+      set 1 2 B
+      settle
+      read 1 1 1
+      """,
+    output: """
+      entry 2: set 1 1 A
+      entry 4: delete 1 1
+      entry 5: join 4
+      entry 6: retire 3
+      entry 8: set 1 2 B
+      node 1 reads 1 1 as of entry 8: no label
+      The full log would have 8 entries, 154 bytes.
+      node  state     applied  entries  deletions  bytes  saved
+      1     follower        8        8          1    154      0  (0%)
+      2     offline         6        6          1    111      0  (0%)
+      4     leader          8        8          1    154      0  (0%)
+      Labels of nodes 1, 4 as of entry 8:
+        sentence 1: 2=B
+      Labels of node 2 as of entry 6:
+        none
+      """,
+  )
+}
+
+test "it does so while a retirement is undecided, too" with scenarios {
+  expect_output(
+    "run",
+    script: """
+      set 1 1 A
+      settle
+      offline 3
+      isolate 1
+      wait 200
+      online 3
+      delete 1 1
+      join 4
+      settle
+      retire 3
+      offline 3
+      settle
+      retire 2
+      offline 2
+      wait 200
+      online 1
+      set 1 2 B
+      settle
+      read 1 1 1
+      """,
+    output: """
+      entry 2: set 1 1 A
+      entry 4: delete 1 1
+      entry 5: join 4
+      entry 6: retire 3
+      not confirmed, but may still take effect: retire 2
+      entry 9: set 1 2 B
+      node 1 reads 1 1 as of entry 9: no label
+      The full log would have 9 entries, 171 bytes.
+      node  state     applied  entries  deletions  bytes  saved
+      1     follower        9        9          1    171      0  (0%)
+      4     leader          9        9          1    171      0  (0%)
+      Labels of nodes 1, 4 as of entry 9:
+        sentence 1: 2=B
+      """,
+  )
+}
+
+test "a retired leader that's back doesn't keep its follower from voting" with scenarios {
+  expect_output(
+    "run --nodes 5",
+    script: """
+      set 1 1 A
+      settle
+      offline 5
+      offline 4
+      offline 3
+      isolate 1
+      wait 200
+      online 3
+      online 4
+      retire 1
+      join 6
+      settle
+      retire 3
+      offline 3
+      join 7
+      settle
+      offline 7
+      set 1 2 A
+      settle
+      offline 2
+      offline 4
+      wait 200
+      online 1
+      online 5
+      online 7
+      set 1 1 B
+      settle
+      read 5 1 1
+      """,
+    output: """
+      entry 2: set 1 1 A
+      entry 4: retire 1
+      entry 5: join 6
+      entry 6: retire 3
+      entry 7: join 7
+      entry 8: set 1 2 A
+      entry 10: set 1 1 B
+      node 5 reads 1 1 as of entry 10: B
+      The full log would have 10 entries, 197 bytes.
+      node  state     applied  entries  deletions  bytes  saved
+      2     offline         8        8          0    154      0  (0%)
+      4     offline         8        8          0    154      0  (0%)
+      5     follower       10       10          0    197      0  (0%)
+      6     leader         10       10          0    197      0  (0%)
+      7     follower       10       10          0    197      0  (0%)
+      Labels of nodes 2, 4 as of entry 8:
+        sentence 1: 1=A 2=A
+      Labels of nodes 5, 6, 7 as of entry 10:
+        sentence 1: 1=B 2=A
+      """,
+  )
+}
