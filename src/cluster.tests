@@ -390,3 +390,112 @@ test "the rules hold in a storm from any seed" (seed: Int) {
   _ = run_storm(seed)
   _ = run_storm(seed, changes_members: true)
 }
+
+// Recovery, whatever came before
+
+fn Cluster.wait(edit self, ticks: Int) {
+  for _ in 0..ticks { @tick() }
+}
+
+// Keeps offering a change, and stops as soon as it's committed, before most nodes know that.
+fn Cluster.try_change(edit self, change: Edit, ticks: Int) {
+  if change == :join(@nodes.size + 1) { _ = @add_node() }
+  for _ in 0..ticks {
+    if @history.members.objection(change) is not none { return }
+    _ = @offer_change(change)
+    @tick()
+  }
+}
+
+// The members, and what they'd be under each change that's undecided.
+fn Cluster.possible_members(self) -> List<List<Int>> {
+  var possible: List<List<Int>> = [@members()]
+  for node in @nodes {
+    for entry in node.log.entries(@history.entries.size, node.log.last).filter(is_change) {
+      if @history.outcome(node.log.position(entry.number)) == :undecided {
+        possible.push(members_of(@founders, @history.entries + [entry]))
+      }
+    }
+  }
+
+  possible
+}
+
+// Leaves just enough members online to be a majority, with and without any undecided change. Each
+// other node may be online or not.
+fn Cluster.keep_bare_majority(edit self, edit rng: random.Rng) {
+  // A change that a leader hasn't written yet is in no log, so it's dropped.
+  for edit node in @nodes {
+    if node.has_undecided_change() and node.voters.changed_at <= node.log.applied { node.restart() }
+  }
+
+  possible = @possible_members()
+  var ids = @nodes.map(node => node.id), online = Set.of(ids)
+  rng.shuffle(edit ids)
+  if rng.chance(0.5) { ids.sort_by(id => -@node(id).log.applied) }  // Those that lag most stay.
+  for id in ids {
+    if not possible.any(members => members.has(id)) and rng.chance(0.7) { continue }
+    _ = online.swap_remove(id)
+    if possible.any(members => 2 * members.count(member => online.has(member)) <= members.size) {
+      online.add(id)
+    }
+  }
+
+  for id in ids {
+    if online.has(id) {
+      @set_presence(id, :online)
+    } else if @presence(id) == :online {
+      @set_presence(id, if rng.chance(0.5) { :isolated } else { :offline })
+    }
+  }
+}
+
+// Unlike in a storm, nodes stay away for long, so they miss elections and changes of members.
+fn with_random_past(edit rng: random.Rng) -> Cluster {
+  config = Config { members: rng.between(2, 5), segment_size: 1, batch_size: rng.between(1, 2) }
+  var cluster = Cluster(config, Weather {}, rng.below(1000))
+  for step in 0..rng.between(5, 30) {
+    members = cluster.members()
+    id = members[rng.below(members.size)]
+    ticks = if rng.chance(0.8) { 150 } else { rng.below(30) }
+    match rng.below(12) {
+      0..=2 => {
+        for _ in 0..2 { _ = cluster.offer(random_edit(edit rng, step, sentences: 1)) }
+        cluster.wait(ticks / 10)
+        for member in members {
+          if rng.chance(0.5) { cluster.clean(member) }
+        }
+      }
+      3..=5 => {
+        newest = cluster.nodes.size
+        is_repeat = cluster.history.members.objection(:join(newest)) is none and rng.chance(0.5)
+        newcomer = if is_repeat { newest } else { newest + 1 }
+        cluster.try_change(:join(newcomer), ticks)
+        cluster.set_presence(newcomer, Presence.all[rng.below(3)])
+      }
+      6 | 7 => cluster.try_change(:retire(id), ticks)
+      8 => cluster.set_presence(cluster.leader() else id, :isolated)
+      9 => cluster.set_presence(id, Presence.all[rng.below(3)])
+      else => {
+        cluster.keep_bare_majority(edit rng)
+        cluster.wait(rng.below(100))
+      }
+    }
+  }
+
+  cluster
+}
+
+fn expect_recovery(seed: Int) {
+  var rng = random.new(seed), cluster = with_random_past(edit rng)
+  cluster.keep_bare_majority(edit rng)
+  expect cluster.submit(:set(a, "X")) is :confirmed(_) and cluster.settle()
+  expect_rules(cluster, [])
+}
+
+test "a bare majority elects a leader and confirms an edit, whatever came before" {
+  set_time_limit(120s)
+  expect_recovery(each(0..1000))
+}
+
+test "so it does after a past from any seed" (seed: Int) { expect_recovery(seed) }
