@@ -13,6 +13,7 @@ None. The owner has settled the three about reads, as the rules below have them.
 7. A newcomer serves exactly the full log's labels, even if, while it catches up, it restarts, others clean, or a leader whose log was cleaned differently takes over.
 8. A retired node doesn't depose a working leader, even if it's unaware that it was retired.
 9. A read that's served has the full log's label as of the entry that it names. A read changes nothing on any node, lets no time pass, and has nothing stored or kept from cleaning for its sake.
+10. Nodes that stay online and connected, and are a majority both with and without any undecided change, elect a leader and confirm my edits, whatever came before.
 
 ## Other rules
 - A whole-sentence reset counts as a deletion, and a deletion is kept even if a later entry overrides it.
@@ -30,6 +31,7 @@ None. The owner has settled the three about reads, as the rules below have them.
 - A node that restarts forgets what the others have applied, and keeps its deletions until a leader tells it again.
 - In a script, nodes only clean when they're told to, unless `--auto-clean` is given. In a random run they clean by themselves, and once more at the end.
 - A node that cleans by itself waits longer between passes as its log grows, but gets to every sparse segment even if the edits stop.
+- A leader that has lost touch with its majority goes on taking edits. But it and its followers will then vote for a candidate that they don't know to be a member.
 - Once a later leader has committed an entry, the simulator no longer treats the earlier one as a leader, even if that one hasn't heard. The report calls every other online node a follower.
 - A script's edit that a deposed leader lost is submitted again. A random run doesn't retry, so it may commit fewer edits than it offers.
 - A random run has as many rounds as `--faults`, but at most one for each edit. The report only counts the faults that happened: there may be no follower or leader to take away, and a node may not be caught cleaning before another is chosen.

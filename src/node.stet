@@ -12,7 +12,8 @@ import ./obsolete { Percent, same_after_appending }
 const heartbeat_ticks = 5
 const min_election_ticks = 30
 
-// A follower that's been silent for longer is only sent one entry at a time, until it answers.
+// A follower that's been silent for longer is out of touch. It's only sent one entry at a time,
+// until it answers.
 const max_silent_ticks = 30
 
 pub data Config {
@@ -37,6 +38,7 @@ pub data Append {
   stretch: Stretch,
   applied: Int,
   all_applied: Int,
+  leaderless_ticks: Int,  // How long the sender has been out of touch with a majority.
   retired: Set<Int>,      // The nodes whose retirements are committed.
   joined: Position,       // The receiver's join entry, or the start of the log for a founder.
   unlabeled: List<Word>,  // The words in the stretch that have no label as of that entry.
@@ -97,7 +99,7 @@ pub type Node {
   role: Role = :follower,
   held: Edit? = none,  // A change of members that this leader has taken, but not yet written.
   ticks_to_election: Int = 0,
-  leaderless_ticks: Int = 0,
+  leaderless_ticks: Int = 0,  // Since it last knew of a leader that had a majority.
   // Every member is known to have applied this much and have it on disk, or to have joined since.
   pub readonly all_applied: Int = 0,
   pass: Pass? = none,
@@ -317,7 +319,7 @@ pub fn Node.tick(edit self) -> List<Message> {
   @continue_cleaning()
 
   @write_held_change()
-  @leaderless_ticks = if @is_leader() { 0 } else { @leaderless_ticks + 1 }
+  @leaderless_ticks = if @leads_majority() { 0 } else { @leaderless_ticks + 1 }
   if @is_leader() { return @replicate() }
   if not @may_stand() { return [] }
   @ticks_to_election -= 1
@@ -502,8 +504,15 @@ fn Node.count_vote(edit self, voter: Int) {
 // No leader writes to a node that was retired, or whose join was lost, so it may never find out. It
 // stands for election again and again, in ever later terms.
 
-fn Node.has_lost_leader(self) -> Bool {
-  not @is_leader() and @leaderless_ticks > @max_election_ticks()
+// A leader that was cut off may take the present members for outsiders, and so may its followers.
+// They'd never hear that it was replaced, so it only counts while it's in touch with a majority.
+fn Node.has_lost_leader(self) -> Bool { @leaderless_ticks > @max_election_ticks() }
+
+fn Node.leads_majority(self) -> Bool {
+  :leader(followers) = @role else return false
+  own = if @voters.has(@id) { 1 } else { 0 }
+  others = followers.count((id, progress) => @voters.has(id) and progress.is_in_touch())
+  2 * (own + others) > @voters.size
 }
 
 // A candidate that may be an outsider only gets a hearing if it could be needed, and could win.
@@ -600,7 +609,7 @@ fn Node.follow(edit self, append: Append) -> Body {
   }
 
   @role = :follower
-  @leaderless_ticks = 0
+  @leaderless_ticks = append.leaderless_ticks
   @postpone_election()
   latest_change = @log.position(@voters.changed_at)
   if not @log.accept(append.stretch) { return :refused(@log.last_within(append.stretch.after)) }
@@ -743,13 +752,14 @@ fn Node.replicate(edit self) -> List<Message> {
     if progress.ticks_to_send > 0 { continue }
 
     progress.ticks_to_send = heartbeat_ticks
-    limit = if progress.silent_ticks > max_silent_ticks { 1 } else { @config.batch_size }
+    limit = if progress.is_in_touch() { @config.batch_size } else { 1 }
     stretch = @log.stretch(progress.sent_after, limit)
     unlabeled = progress.unlabeled_in(stretch, @log)
     append = Append {
       stretch,
       applied: @log.applied,
       all_applied: @all_applied,
+      leaderless_ticks: @leaderless_ticks,
       retired: @members.retired,
       joined: @log.position(progress.joined),
       unlabeled,
@@ -761,6 +771,8 @@ fn Node.replicate(edit self) -> List<Message> {
 
   messages
 }
+
+fn Progress.is_in_touch(self) -> Bool { @silent_ticks <= max_silent_ticks }
 
 fn Progress.unlabeled_in(edit self, stretch: Stretch, log: Log) -> List<Word> {
   if stretch.after.number >= @joined {
