@@ -1016,3 +1016,60 @@ test "a retired leader that's back doesn't keep its follower from voting" with s
       """,
   )
 }
+
+test "a majority with two newcomers in it goes on committing" with scenarios {
+  expect_output(
+    "run --segment-size 1 --seed 3",
+    script: """
+      set 1 1 A
+      set 1 1 B
+      settle
+      clean
+      set 1 1 C
+      join 4
+      offline 4
+      offline 3
+      join 5
+      offline 1
+      offline 2
+      offline 5
+      wait 10
+      online 5
+      wait 200
+      online 2
+      online 4
+      set 1 1 D
+      settle
+      read 4 1 1
+      offline 2
+      offline 4
+      offline 5
+      """,
+    output: """
+      entry 2: set 1 1 A
+      entry 3: set 1 1 B
+      node 1 cleaned: discarded 2 of 3 entries
+      node 2 cleaned: discarded 2 of 3 entries
+      node 3 cleaned: discarded 2 of 3 entries
+      entry 4: set 1 1 C
+      entry 5: join 4
+      entry 6: join 5
+      entry 8: set 1 1 D
+      node 4 reads 1 1 as of entry 8: D
+      the cluster didn't settle
+      The full log would have 8 entries, 188 bytes.
+      node  state    applied  entries  deletions  bytes  saved
+      1     offline        6        4          0    102     43  (29%)
+      2     offline        8        6          0    145     43  (22%)
+      3     offline        4        2          0     68     43  (38%)
+      4     offline        8        6          0    145     43  (22%)
+      5     offline        8        6          0    145     43  (22%)
+      Labels of node 1 as of entry 6:
+        sentence 1: 1=C
+      Labels of nodes 2, 4, 5 as of entry 8:
+        sentence 1: 1=D
+      Labels of node 3 as of entry 4:
+        sentence 1: 1=C
+      """,
+  )
+}

@@ -28,3 +28,12 @@ awk 'BEGIN {
 }' | "$PROGRAM" run > out
 test "$(grep -Ec 'as of entry ([0-9]+): L\1$' out)" = 1010
 test "$(grep -c 'cleaning may have discarded' out)" = 990
+
+# A newcomer that has applied nothing is elected, and another copies 200,000 labels from it.
+{
+  awk 'BEGIN { for (n = 0; n < 200000; n++) print "set", int(n / 20) + 2, n % 20, "NOUN" }'
+  echo 'set 1 1 A; set 1 1 B; settle; clean; set 1 1 C; join 4; offline 4; offline 3; join 5
+    offline 1; offline 2; offline 5; wait 10; online 5; wait 200; online 2; online 4
+    set 1 1 D; settle; read 4 1 1' | tr ';' '\n'
+} | "$PROGRAM" run --segment-size 1 --seed 1 > out
+grep -q '^node 4 reads 1 1 as of entry 200008: D$' out
