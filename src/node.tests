@@ -1,3 +1,4 @@
+import ./history { History }
 import ./model { label_as_of, numbered, word }
 
 const a = word(1, 1)
@@ -596,4 +597,75 @@ test "a newcomer that leads doesn't have an earlier one serve a label that outla
 
   expect trio.node(4).read_as_of(a, 4) == :cleaned_away(4)
   expect trio.node(4).read(a) == :served("Y", 8)
+}
+
+fn Trio.write_at_random(edit self, edit rng: random.Rng, count: Int, reached: [Int]) {
+  for _ in 0..count {
+    label = "L{@node(1).log.last + 1}"
+    choices: List<Edit> = [:set(a, label), :set(a, label), :set(b, label), :delete(a), :reset(1)]
+    @write(1, choices[rng.below(choices.size)], reached)
+    if rng.chance(0.3) { @clean(2) }
+  }
+}
+
+// Has a leader send stretches, and compares every read of the newcomers with the full log.
+fn Trio.replicate_and_read(edit self, id: Int, reached: [Int], rounds: Int, edit full: History) {
+  for _ in 0..rounds {
+    @heartbeat(id, reached)
+    full.record(@node(id).log)
+    for node in @nodes[3..] {
+      for as_of in 0..=node.log.applied {
+        for target in [a, b] {
+          if node.read_as_of(target, as_of) is :served(label, _) {
+            expect label == label_as_of(full.entries, target, as_of)
+          }
+        }
+      }
+    }
+  }
+}
+
+// Node 4 has joined, but copied nothing. Node 5 has copied as far as its own join, which is
+// undecided. Meanwhile its leader cleaned, or gave way to one that had.
+fn with_two_newcomers(edit rng: random.Rng, edit full: History) -> Trio {
+  var trio = Trio()
+  for edit node in trio.nodes { node.config.sparse_percent = 0 }
+  for id in [4, 5] {
+    trio.write_at_random(edit rng, if id == 4 { 5 } else { rng.below(3) }, [2, 3])
+    if id == 5 { trio.write_at_random(edit rng, rng.below(3), []) }
+    trio.add_newcomer()
+    trio.change(1, :join(id), if id == 4 { [2, 3] } else { [] })
+    full.record(trio.node(1).log)
+  }
+
+  trio.replicate_and_read(1, [5], rng.below(9), edit full)
+  if rng.chance(0.5) {
+    trio.clean(1)
+    trio.replicate(1, [5])
+  } else {
+    trio.replicate_and_read(1, [2], 10, edit full)
+    trio.elect(2, [1, 3])
+    trio.replicate_and_read(2, [5], 20, edit full)
+  }
+
+  if rng.chance(0.3) { trio.node(5).restart() }
+  for edit node in trio.nodes { node.leaderless_ticks = 100 }
+  trio
+}
+
+test "a newcomer that leads brings another up to date, and leaves it no wrong label if it fails" {
+  set_time_limit(120s)
+  var rng = random.new(each(0..1000)), full = History(3)
+  var trio = with_two_newcomers(edit rng, edit full)
+  trio.elect(5, [2, 3, 4])
+  expect trio.node(5).is_leader()
+  trio.replicate_and_read(5, [4], rng.below(12), edit full)
+
+  // Node 2 may lack the join, and the edits just before it. Either leader needs node 4 to commit.
+  (leader, reached) = if rng.chance(0.5) { (5, [2, 4]) } else { (2, [3, 4]) }
+  if leader == 2 { trio.elect(2, [3, 4]) }
+  if not trio.node(leader).is_leader() { return }  // Node 4 has got further, and wouldn't vote.
+  trio.replicate_and_read(leader, reached, 30, edit full)
+  last = trio.node(leader).log.last
+  expect full.entries.size == last and trio.node(4).read_all() == full.labels(last)
 }
