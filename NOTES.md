@@ -1,7 +1,9 @@
 # Notes
 
 ## Open questions about the spec
-None. The owner has settled the three about reads, as the rules below have them.
+- **Should an edit keep waiting while a node that its majority needs is catching up?** Rule 10 has a majority confirm my edits, and it does commit them. But only a join or a retirement waits for more than 2,000 ticks, and no ticket has changed that. So if a newcomer first has to copy some 8,000 entries or more, the script says `not confirmed, but may still take effect`, and the edit is committed once the copy is done.
+
+The owner has settled the three questions about reads, as the rules below have them.
 
 ## Rules that must always hold
 1. Replaying a cleaned log gives exactly the labels that the full log would give, wherever cleaning was interrupted.
@@ -18,7 +20,8 @@ None. The owner has settled the three about reads, as the rules below have them.
 ## Other rules
 - A whole-sentence reset counts as a deletion, and a deletion is kept even if a later entry overrides it.
 - A stretch with gaps ends at the sender's *horizon*: the entry that had been applied when its log was last cleaned.
-- A newcomer's horizon becomes its join entry if its copy could hold a label whose deletion it was never sent. That's when its leader changed or rewrote a segment while it copied, or it restarted before applying any of it, and a label that it has at its horizon is edited again before the join. A follower that it sends gaps then refuses reads until that entry, even those that name none. Should such a node be elected before it knows that its join is committed, it lets no other newcomer copy its log until then.
+- A newcomer's horizon becomes its join entry if its copy could hold a label whose deletion it was never sent. That's when its leader changed or rewrote a segment while it copied, or it restarted before applying any of it, and a label that it has at its horizon is edited again before the join. A follower that it sends gaps then refuses reads until that entry, even those that name none.
+- If such a newcomer is elected before it has applied anything, an earlier one can still copy its log. Its horizon then rises to the previous join at once.
 - A read that names no entry is answered as of the last one that the node has applied, which may be an old one if it lags or is cut off.
 - A node that isn't partway answers for entry 0, and for each entry that it has applied from its horizon on. For an earlier one, it refuses only if a gap lies between that entry and the word's last stored edit before it, and the word may have been edited again by the horizon. A new leader's first entry is known to be no edit, even once it's discarded. Two replicas never give different labels for an entry, but one may refuse where the other answers.
 - A leader writes a retirement to its log just as it does a join, without waiting to hear from other members.

@@ -81,6 +81,8 @@ the answer, though a replica that has cleaned less may still have it:
   join may go meanwhile. So the leader marks each label that it sends whose word ends up with none,
   and the newcomer drops those whose deletions never arrive, before it applies anything. If a
   label may have outlasted its deletion until a later edit, the newcomer's join becomes its horizon.
+  While an earlier newcomer is still copying, labels are marked as of the previous join too. So the
+  later one can lead, and be copied from, before it knows whether its own join is committed.
 - **Nodes** (src/node.stet) only take ticks and messages, and return messages. src/cluster.stet runs
   them on the simulated network, with their disks in memory.
 
@@ -98,8 +100,9 @@ disk to be atomic, as it is in the simulator.
   elections, and lost, late or repeated messages. For a newcomer, it's only proved that a leader
   doesn't raise the mark past its own record of that member.
 - **Newcomers.** When a newcomer finishes its copy, it drops the labels of words that a leader said
-  had none at its join, and no others. That it learns of every such word, and that this is enough,
-  are only tested.
+  had none at its join. The only others that it may drop are those said to be gone by the previous
+  join. That it does drop those, that it learns of every such word, and that this is enough, are
+  only tested.
 - **Reads.** A node serves no read while it's partway, which is while it has applied less than its
   horizon. If a read names no entry, any answer is the label given by all that the node has applied.
   That it always answers when it isn't partway is only tested. No read changes a node or lets time
@@ -143,8 +146,8 @@ disk to be atomic, as it is in the simulator.
   proofs stop at the entries that it has applied itself.
 - That a node with gaps answers as of an earlier entry only when it has the full log's label, and
   which of the entries before its horizon it answers for.
-- That a leader is elected, that nodes catch up, and that `settle` waits for them. A majority with
-  two newcomers in it can stall until another member is back (see REVIEWS.md).
+- That a connected majority elects a leader and confirms edits, that nodes catch up, and that
+  `settle`, a join and a retirement wait for them.
 - That the all-applied mark rises, that nodes start cleaning by themselves, and that a plan frees the
   space of the sparse segments.
 - Scripts, options and the report. That includes putting a read to the node, word and entry that it
@@ -152,7 +155,8 @@ disk to be atomic, as it is in the simulator.
 
 Besides cases written by hand, 200 random storms of crashes, isolation, lost and repeated messages
 and interrupted cleaning are compared with a plain model after every tick, and so are 200 more in
-which members join and retire. Reads as of each entry are compared with it for every run of five
+which members join and retire. A bare majority has to confirm an edit after each of 1,000 random
+pasts with long absences. Reads as of each entry are compared with the model for every run of five
 edits on two words, cleaned at any points. A million edits take about 6 seconds on a small corpus,
 and about 20 on one of a million words. A read as of an entry has no index, so it takes up to about
 35 ms if a million entries are stored.

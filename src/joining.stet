@@ -3,12 +3,16 @@
 // It doesn't hold back the deletions before that entry. So it may copy a label, and then find a gap
 // where the deletion was, since the leader has cleaned or been replaced meanwhile. To make up for
 // that, a leader says which of the labels that it sends are of words that end up with none.
+//
+// A newcomer may be elected before it knows whether its join, and the edits just before it, are
+// committed. An earlier newcomer then has to be able to copy its log, whatever becomes of those. So
+// while one is still copying, a leader says the same as of the previous join, which is committed.
 import ./edits { Entry, Word, between, label_after }
 import ./labels { replay }
 import ./log { Log, Position, without_labels }
 
 // The words that these entries label, but leave without a label.
-pub fn unlabeled_words(entries: [Entry]) -> Set<Word> {
+fn unlabeled_words(entries: [Entry]) -> Set<Word> {
   claim every entry in entries {
     if entry.change is :set(word, _) { result.has(word) == (label_after(entries, word) is none) }
   }
@@ -22,11 +26,35 @@ pub fn unlabeled_words(entries: [Entry]) -> Set<Word> {
   words
 }
 
+// Words that a leader's log leaves without a label, as of a newcomer's join and the previous one.
+pub data Unlabeled {
+  at_join: Set<Word> = Set(),
+  previous: Int = 0,  // That entry's number, or 0 if no earlier newcomer is still copying.
+  at_previous: Set<Word> = Set(),
+}
+
+pub fn Unlabeled.in_log(log: Log, join: Int, is_earlier_copying: Bool) -> Unlabeled {
+  entries = log.entries(0, join - 1)
+  at_join = unlabeled_words(entries)
+  if not is_earlier_copying { return Unlabeled { at_join } }
+  at = entries.find_last_where(entry => entry.change is :join(_)) else panic("joins are all kept")
+  Unlabeled { at_join, previous: entries[at].number, at_previous: unlabeled_words(entries[..at]) }
+}
+
+// The part that goes with a stretch of these entries.
+pub fn Unlabeled.among(self, entries: [Entry]) -> Unlabeled {
+  Unlabeled {
+    at_join: labeled_among(@at_join, entries),
+    previous: @previous,
+    at_previous: labeled_among(@at_previous, entries),
+  }
+}
+
 // Those of the words that these entries label.
-pub fn labeled_among(words: Set<Word>, entries: [Entry]) -> List<Word> {
-  var labeled = List<Word>()
+fn labeled_among(words: Set<Word>, entries: [Entry]) -> Set<Word> {
+  var labeled = Set<Word>()
   for entry in entries {
-    if entry.change is :set(word, _) and words.has(word) { labeled.push(word) }
+    if entry.change is :set(word, _) and words.has(word) { labeled.add(word) }
   }
 
   labeled
@@ -35,7 +63,7 @@ pub fn labeled_among(words: Set<Word>, entries: [Entry]) -> List<Word> {
 // What a newcomer keeps on disk about its copy.
 pub type Joining {
   pub readonly entry: Position = Position { number: 0, term: 0 },
-  unlabeled: Set<Word> = Set(),  // Some leader's log had no label for these as of that entry.
+  pub readonly unlabeled: Unlabeled = Unlabeled {},  // All that leaders have said so far.
 }
 
 pub fn Joining.new() -> Joining { Joining {} }
@@ -49,11 +77,14 @@ pub fn Joining.aim_at(edit self, entry: Position, edit log: Log) {
 
 // Takes note of the words that came with a stretch. If that was the last one, it discards the
 // labels whose deletions never came.
-pub fn Joining.note(edit self, unlabeled: [Word], edit log: Log) {
+pub fn Joining.note(edit self, unlabeled: Unlabeled, edit log: Log) {
+  spec was = old @unlabeled
+  spec previous = max(was.previous, unlabeled.previous)
+
   // No word that a leader has named is left with a label, and nothing else is discarded.
   claim if (old log).has(@entry) {
     every word: Word {
-      if (old @unlabeled).has(word) or unlabeled.has(word) {
+      if was.at_join.has(word) or unlabeled.at_join.has(word) {
         label_after(between(log.stored(), 0, @entry.number), word) is none
       }
     }
@@ -61,27 +92,50 @@ pub fn Joining.note(edit self, unlabeled: [Word], edit log: Log) {
 
   claim every entry in (old log).stored() {
     log.stored().has(entry)
-      or (entry.number <= @entry.number
-        and entry.change is :set(word, _)
-        and ((old @unlabeled).has(word) or unlabeled.has(word)))
+      or is_named(entry, was.at_join, @entry.number)
+      or is_named(entry, unlabeled.at_join, @entry.number)
+      or is_named(entry, was.at_previous, previous)
+      or is_named(entry, unlabeled.at_previous, previous)
   }
 
   claim log.applied == old log.applied and log.horizon == old log.horizon
 
-  @unlabeled.extend(unlabeled)
+  @unlabeled.at_join.add_all(unlabeled.at_join)
+  @unlabeled.previous = max(@unlabeled.previous, unlabeled.previous)
+  @unlabeled.at_previous.add_all(unlabeled.at_previous)
   if not log.has(@entry) { return }
 
-  labels = replay(log.entries(0, @entry.number))
-  @unlabeled.retain(word => labels.get(word) is not none)
-  log.discard_labels(@unlabeled, through: @entry.number)
-  prove every word: Word {
-    label_after(between(log.stored(), 0, @entry.number), word)
-      == if @unlabeled.has(word) { none } else { labels.get(word) }
-  } by {
-    after_discarding((old log).stored(), @unlabeled, @entry.number, word)
+  discard_stale(@unlabeled.at_previous, @unlabeled.previous, edit log)
+  discard_stale(@unlabeled.at_join, @entry.number, edit log)
+  @unlabeled = Unlabeled { previous: @unlabeled.previous }
+}
+
+spec fn is_named(entry: Entry, words: Set<Word>, through: Int) -> Bool {
+  entry.number <= through and entry.change is :set(word, _) and words.has(word)
+}
+
+// Leaves these words without a label as of entry `through`.
+fn discard_stale(words: Set<Word>, through: Int, edit log: Log) {
+  claim every word: Word {
+    if words.has(word) { label_after(between(log.stored(), 0, through), word) is none }
   }
 
-  @unlabeled = Set()
+  claim every entry in (old log).stored() {
+    log.stored().has(entry) or is_named(entry, words, through)
+  }
+
+  claim log.applied == old log.applied and log.horizon == old log.horizon
+
+  labels = replay(log.entries(0, through))
+  var stale = copy words
+  stale.retain(word => labels.get(word) is not none)
+  log.discard_labels(stale, through)
+  prove every word: Word {
+    label_after(between(log.stored(), 0, through), word)
+      == if stale.has(word) { none } else { labels.get(word) }
+  } by {
+    after_discarding((old log).stored(), stale, through, word)
+  }
 }
 
 // Whether a label that a finished copy has at its horizon is edited again before the join. If its

@@ -3,7 +3,7 @@
 import random
 import ./cleaning { Pass, suits_after_accepting, suits_after_applying }
 import ./edits { Edit, Entry, Word, between, between_join, label_after, must_stay }
-import ./joining { Joining, labeled_among, unlabeled_words }
+import ./joining { Joining, Unlabeled }
 import ./labels { Labels, replay }
 import ./log { Log, Position, Positive, Stretch }
 import ./members { Members }
@@ -41,7 +41,7 @@ pub data Append {
   leaderless_ticks: Int,  // How long the sender has been out of touch with a majority.
   retired: Set<Int>,      // The nodes whose retirements are committed.
   joined: Position,       // The receiver's join entry, or the start of the log for a founder.
-  unlabeled: List<Word>,  // The words in the stretch that have no label as of that entry.
+  unlabeled: Unlabeled,   // The words in the stretch that have no label as of that entry.
   rewrites: Int,          // This changes whenever the leader rewrites a segment.
 }
 
@@ -66,7 +66,7 @@ data Progress {
   matched: Int = 0,  // The follower's log agrees with the leader's up to here.
   joined: Int,
   applied: Int,                  // This starts at its join, as it holds back nothing earlier.
-  unlabeled: Set<Word>? = none,  // As of its join. This is only kept while it's copying.
+  unlabeled: Unlabeled? = none,  // As of its join. This is only kept while it's copying.
   ticks_to_send: Int = 0,
   silent_ticks: Int = 0,
 }
@@ -494,6 +494,8 @@ fn Node.count_vote(edit self, voter: Int) {
   if @voters.has(voter) { backers.add(voter) }
   if 2 * backers.size <= @voters.size { return }
 
+  // A doubtful copy is exact from the previous join on, for as long as anyone has that to copy.
+  if @has_doubtful_copy() { @log.raise_horizon(@joining.unlabeled.previous) }
   @role = :leader(Map())
   @role.track(@id, @members, @voters, @log.last)
   _ = @propose(:begin_term)
@@ -737,15 +739,12 @@ fn Node.replicate(edit self) -> List<Message> {
   }
 
   var messages = List<Message>()
-  is_doubtful = @has_doubtful_copy()
   :leader(followers) = edit @role else return messages
   @all_applied = max(@all_applied, applied_by_all(@log.applied, followers))
+  uncopied_join = first_uncopied_join(followers)
   for member, edit progress in followers {
     // An earlier leader may have retired this node already, and freed deletions that it lacks.
     if not @voters.has(member) and @log.term_at(@voters.changed_at) != @term { continue }
-
-    // Another newcomer can't copy this log until its horizon says how far it's to be trusted.
-    if is_doubtful and progress.sent_after < progress.joined { continue }
 
     progress.silent_ticks += 1
     progress.ticks_to_send -= 1
@@ -754,7 +753,7 @@ fn Node.replicate(edit self) -> List<Message> {
     progress.ticks_to_send = heartbeat_ticks
     limit = if progress.is_in_touch() { @config.batch_size } else { 1 }
     stretch = @log.stretch(progress.sent_after, limit)
-    unlabeled = progress.unlabeled_in(stretch, @log)
+    unlabeled = progress.unlabeled_in(stretch, @log, uncopied_join)
     append = Append {
       stretch,
       applied: @log.applied,
@@ -774,16 +773,24 @@ fn Node.replicate(edit self) -> List<Message> {
 
 fn Progress.is_in_touch(self) -> Bool { @silent_ticks <= max_silent_ticks }
 
-fn Progress.unlabeled_in(edit self, stretch: Stretch, log: Log) -> List<Word> {
+fn Progress.unlabeled_in(edit self, stretch: Stretch, log: Log, uncopied_join: Int?) -> Unlabeled {
   if stretch.after.number >= @joined {
     @unlabeled = none
-    return []
+    return Unlabeled {}
   }
 
-  words = @unlabeled.take() else unlabeled_words(log.entries(0, @joined))
-  labeled = labeled_among(words, stretch.entries)
+  is_earlier_copying = uncopied_join is some(number) and number < @joined
+  words = @unlabeled.take() else Unlabeled.in_log(log, @joined, is_earlier_copying)
+  labeled = words.among(stretch.entries)
   @unlabeled = words
   labeled
+}
+
+// The first join that its own newcomer isn't known to have.
+fn first_uncopied_join(followers: Map<Int, Progress>) -> Int? {
+  followers
+    .filter_map((_, each) => if each.matched < each.joined { each.joined } else { none })
+    .min()
 }
 
 fn Node.send_soon(edit self) {

@@ -595,7 +595,7 @@ test "a newcomer that leads doesn't have an earlier one serve a label that outla
     expect trio.node(4).read(a) is not :served(some("X"), _)
   }
 
-  expect trio.node(4).read_as_of(a, 4) == :cleaned_away(4)
+  expect trio.node(4).read_as_of(a, 4) == :served(none, 4)
   expect trio.node(4).read(a) == :served("Y", 8)
 }
 
