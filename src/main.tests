@@ -1073,3 +1073,39 @@ test "a majority with two newcomers in it goes on committing" with scenarios {
       """,
   )
 }
+
+test "a retired node doesn't depose a leader through a newcomer that was isolated" with scenarios {
+  expect_output(
+    "run --batch-size 1 --seed 3",
+    script: """
+      set 1 1 A
+      set 1 2 A
+      set 1 3 A
+      join 4
+      isolate 4
+      retire 3
+      wait 500
+      online 4
+      wait 200
+      set 1 1 B
+      show 1
+      """,
+    output: """
+      entry 2: set 1 1 A
+      entry 3: set 1 2 A
+      entry 4: set 1 3 A
+      entry 5: join 4
+      entry 6: retire 3
+      entry 7: set 1 1 B
+      node 1 has applied 7 of 7
+        1-16: 1 new leader | 2 set 1 1 A | 3 set 1 2 A | 4 set 1 3 A | 5 join 4 | 6 retire 3 | 7 set 1 1 B
+      The full log would have 7 entries, 179 bytes.
+      node  state     applied  entries  deletions  bytes  saved
+      1     leader          7        7          0    179      0  (0%)
+      2     follower        7        7          0    179      0  (0%)
+      4     follower        7        7          0    179      0  (0%)
+      Labels of nodes 1, 2, 4 as of entry 7:
+        sentence 1: 1=B 2=A 3=A
+      """,
+  )
+}
