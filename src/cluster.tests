@@ -499,3 +499,61 @@ test "a bare majority elects a leader and confirms an edit, whatever came before
 }
 
 test "so it does after a past from any seed" (seed: Int) { expect_recovery(seed) }
+
+// A member has missed the retirements of others, which are now back and running. It's an
+// old leader, a follower or a newcomer, but it hasn't stood for election meanwhile.
+fn with_retired_running(founders: Int, retired: Int, seed: Int) -> (Cluster, Int) {
+  var cluster =
+    Cluster(Config { members: founders, segment_size: 2, batch_size: 1 }, Weather {}, seed)
+  for _ in 0..5 { expect cluster.submit(:reset(1)) is :confirmed(_) }
+  away = each(1, 2, founders + 1)
+  if away > founders { expect cluster.submit(:join(away)) is :confirmed(_) }
+  cluster.set_presence(away, if away == 2 { :offline } else { :isolated })
+
+  // One that's online gets its retirement, but doesn't hear that it's committed.
+  presence = each(:online, Presence.isolated)
+  for _ in 0..retired {
+    expect cluster.settle()
+    others = cluster.members().filter(id => id != away and id != cluster.leader())
+    id = others[others.size - 1]
+    cluster.set_presence(id, presence)
+    expect cluster.submit(:retire(id)) is :confirmed(_)
+  }
+
+  for id in cluster.history.members.retired.keys() { cluster.set_presence(id, :online) }
+  cluster.wait(300 + seed)  // So the member doesn't always return just before a heartbeat.
+  (cluster, away)
+}
+
+test "no retired node deposes a working leader, through any member that has been away" {
+  set_time_limit(120s)
+  var (cluster, away) = with_retired_running(founders: 5, retired: each(1, 2), seed: each(0..40))
+  leader = cluster.leader()
+  last = cluster.history.entries.size
+  cluster.set_presence(away, :online)
+  cluster.wait(200)
+  expect cluster.leader() == leader and cluster.history.entries.size == last
+}
+
+test "however many retired nodes are running, a bare majority elects a leader" {
+  set_time_limit(120s)
+  var (cluster, away) = with_retired_running(founders: 15, retired: 12, seed: each(0..10))
+  cluster.set_presence(cluster.leader() else panic("it has settled"), :offline)
+  cluster.wait(5)  // The last of its messages are lost.
+  cluster.set_presence(away, :online)
+  cluster.wait(400)
+  expect cluster.leader() is not none
+}
+
+test "nor does a retired node depose the next leader, as soon as it's elected" {
+  set_time_limit(120s)
+  var (cluster, away) = with_retired_running(founders: 6, retired: 1, seed: each(0..40))
+  cluster.set_presence(away, :online)
+  cluster.wait(each(0, 100))
+  cluster.set_presence(cluster.leader() else panic("it hasn't been deposed"), :offline)
+  while cluster.leader() is none { cluster.tick() }
+  cluster.wait(6)
+  leader = cluster.leader()
+  cluster.wait(100)
+  expect leader is some(id) and cluster.leader() == id
+}
