@@ -76,7 +76,9 @@ the answer, though a replica that has cleaned less may still have it:
   could hide a different label.
 - **Members** (src/members.stet) change one at a time, by entries that are never discarded. A change
   counts toward majorities as soon as it's in a log, but frees deletions only once it's committed.
-  A retired node may go on standing for election, and is ignored.
+  A retired node may go on standing for election, and is ignored. A node that has its own
+  retirement, but doesn't know that it's committed, first polls the members, and only stands if a
+  majority have no leader.
 - **Newcomers** (src/joining.stet) copy the log like any follower, but deletions from before their
   join may go meanwhile. So the leader marks each label that it sends whose word ends up with none,
   and the newcomer drops those whose deletions never arrive, before it applies anything. If a
@@ -121,7 +123,8 @@ disk to be atomic, as it is in the simulator.
 - **Parts of Raft.** A node votes for one candidate in a term, even across a restart. A leader only
   commits up to an entry of its own term that, by its records, a majority of the members as of that
   entry has. From an earlier term's message, a node only learns who is retired. The exception is
-  that it may follow an earlier leader, if a retired candidate drew it into its present term.
+  that it may follow an earlier leader, if a retired candidate drew it into its present term. A poll
+  changes no node's term or vote.
 - **No endless waits.** Each pass of cleaning, each command of a script and each random run comes to
   an end, on any network. That doesn't say how soon, or that the nodes have caught up by then.
 

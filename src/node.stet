@@ -27,12 +27,16 @@ pub data Config {
 pub data Message { from: Int, to: Int, term: Int, body: Body }
 
 pub type Body =
-  | ask_for_vote(last: Position, is_retiring: Bool)
+  | poll(Request)  // Asks whether the receiver would vote in this term, which neither has begun.
+  | would_vote
+  | ask_for_vote(Request)
   | vote
   | append(Append)
   | accepted(through: Int, applied: Int)
   | refused(last: Position)  // The last position that the two logs could share.
   | outdated                 // Only tells the receiver of a later term.
+
+pub data Request { last: Position, is_retiring: Bool }
 
 pub data Append {
   stretch: Stretch,
@@ -50,7 +54,7 @@ pub spec fn Message.credit(self, member: Int) -> Int {
   match @body {
     :append(append) => append.all_applied
     :accepted(_, applied) => if member == @from { applied } else { 0 }
-    :ask_for_vote(_, _) | :vote | :refused(_) | :outdated => 0
+    :poll(_) | :would_vote | :ask_for_vote(_) | :vote | :refused(_) | :outdated => 0
   }
 }
 
@@ -74,7 +78,11 @@ data Progress {
 // One leader's log, between one rewrite and the next.
 data Source { term: Int, rewrites: Int }
 
-type Role = follower | candidate(backers: Set<Int>) | leader(followers: Map<Int, Progress>)
+type Role =
+  | follower
+  | polling(backers: Set<Int>)
+  | candidate(backers: Set<Int>)
+  | leader(followers: Map<Int, Progress>)
 
 pub type Node {
   pub readonly id: Int,
@@ -127,7 +135,7 @@ pub type Node {
     @term > old @term
       or (@term == old @term and (old @voted_for is none or @voted_for == old @voted_for))
   }
-  claim @role is :follower or @voted_for == @id
+  claim @role is :follower | :polling(_) or @voted_for == @id
   claim @binding_term == @term or any _, term in @asked_in { term == @term }
   claim every method { @id == old @id and @config == old @config }
   claim @members.founders == @config.members and @voters.founders == @config.members
@@ -314,6 +322,11 @@ pub fn Node.tick(edit self) -> List<Message> {
   claim assumes_nothing(old self, self)
   claim every message in result { @vouches_for(message) }
 
+  // A node that has its own retirement only starts a term once a majority has said to.
+  claim if @term > old @term and (old self).is_retiring() and old @held is none {
+    old @role is :polling(backers) and 2 * backers.size > old @voters.size
+  }
+
   @ticks_since_last_pass += 1
   if @is_cleaning_due() { @start_cleaning() }
   @continue_cleaning()
@@ -323,7 +336,11 @@ pub fn Node.tick(edit self) -> List<Message> {
   if @is_leader() { return @replicate() }
   if not @may_stand() { return [] }
   @ticks_to_election -= 1
-  if @ticks_to_election <= 0 { return @stand_for_election() }
+  if @has_won_poll() { return @stand_for_election() }
+  if @ticks_to_election <= 0 {
+    return if @must_poll() { @poll() } else { @stand_for_election() }
+  }
+
   if @ticks_to_election % heartbeat_ticks == 0 { @ask_for_votes() } else { [] }
 }
 
@@ -342,6 +359,11 @@ pub fn Node.receive(edit self, message: Message) -> Message? {
     reply.term == @term and @voted_for == reply.to
   }
 
+  // A poll commits nobody to anything.
+  claim if message.body is :poll(_) | :would_vote {
+    @term == old @term and @binding_term == old @binding_term and @voted_for == old @voted_for
+  }
+
   // A late vote or acceptance can't count toward a later term's majority.
   claim if message.term < old @term and not (old self).was_misled_past(message) {
     identical(self, Node { ..old self, heard_retired: @heard_retired })
@@ -354,11 +376,21 @@ pub fn Node.receive(edit self, message: Message) -> Message? {
 
   if @ignores(message) { return none }
   if message.term < @term and not @was_misled_past(message) { return @tell_term(message.from) }
-  asker = if message.body is :ask_for_vote(_, false) { message.from } else { none }
-  @take_part_in(message.term, asker)
+  match message.body {
+    :poll(_) | :would_vote => {}
+    :ask_for_vote(request) if not request.is_retiring => @take_part_in(message.term, message.from)
+    else => @take_part_in(message.term, asker: none)
+  }
 
   match message.body {
-    :ask_for_vote(last, _) => if @grant_vote(message.from, last) {
+    :poll(_) => return Message {
+      from: @id,
+      to: message.from,
+      term: message.term,
+      body: :would_vote,
+    }
+    :would_vote => if edit @role is :polling(backers) { backers.add(message.from) }
+    :ask_for_vote(request) => if @grant_vote(message.from, request.last) {
       return @message(message.from, :vote)
     }
     :vote => @count_vote(message.from)
@@ -453,11 +485,13 @@ fn Node.is_retiring(self) -> Bool { @voters.retired.has(@id) and not @members.re
 // A retiring node has no vote of its own, but its log may be the only one that can win.
 fn Node.may_stand(self) -> Bool { @voters.has(@id) or @is_retiring() }
 
+fn Node.next_term(self) -> Int { @term + 1 }
+
 fn Node.stand_for_election(edit self) -> List<Message> {
   claim assumes_nothing(old self, self)
   claim every message in result { @vouches_for(message) }
 
-  @take_part_in(@term + 1, asker: none)
+  @take_part_in(@next_term(), asker: none)
   @voted_for = @id
   @role = :candidate(Set())
   @postpone_election()
@@ -467,9 +501,15 @@ fn Node.stand_for_election(edit self) -> List<Message> {
 
 // A candidate keeps asking those who haven't voted for it, in case a message was lost.
 fn Node.ask_for_votes(self) -> List<Message> {
-  :candidate(backers) = @role else return []
-  undecided = @others().filter(member => not backers.has(member))
-  undecided.map(member => @message(member, :ask_for_vote(@log.position(@log.last), @is_retiring())))
+  :polling(backers) | :candidate(backers) = @role else return []
+  request = Request { last: @log.position(@log.last), is_retiring: @is_retiring() }
+  @others().filter(member => not backers.has(member)).map(member => {
+    if @role is :polling(_) {
+      Message { from: @id, to: member, term: @next_term(), body: :poll(request) }
+    } else {
+      @message(member, :ask_for_vote(request))
+    }
+  })
 }
 
 fn Node.is_ahead_of(self, last: Position) -> Bool {
@@ -517,16 +557,36 @@ fn Node.leads_majority(self) -> Bool {
   2 * (own + others) > @voters.size
 }
 
+// A vote for a retiring node could count, so whoever it asks is lost to the present leader. It only
+// stands once a majority has said that there's none.
+fn Node.must_poll(self) -> Bool { @is_retiring() }
+
+fn Node.poll(edit self) -> List<Message> {
+  @role = :polling(if @voters.has(@id) { Set.of([@id]) } else { Set() })
+  @postpone_election()
+  @ask_for_votes()
+}
+
+fn Node.has_won_poll(self) -> Bool {
+  @role is :polling(backers) and 2 * backers.size > @voters.size
+}
+
 // A candidate that may be an outsider only gets a hearing if it could be needed, and could win.
 fn Node.ignores(self, message: Message) -> Bool {
   is_retired = @members.retired.has(message.from) or @heard_retired.has(message.from)
   is_voter = @voters.has(message.from)
   match message.body {
-    :ask_for_vote(last, is_retiring) => is_retired
-      or ((is_retiring or not is_voter) and (not @has_lost_leader() or @is_ahead_of(last)))
+    :poll(request) => is_retired or not @could_back(request)
+    :would_vote => not is_voter
+    :ask_for_vote(request) =>
+      is_retired or ((request.is_retiring or not is_voter) and not @could_back(request))
     :outdated => is_retired or not is_voter or message.term <= @term
     :vote | :append(_) | :accepted(_, _) | :refused(_) => false
   }
+}
+
+fn Node.could_back(self, request: Request) -> Bool {
+  @has_lost_leader() and not @is_ahead_of(request.last)
 }
 
 // Whether this is from a leader whose term the node has only left because of retired candidates, as

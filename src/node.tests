@@ -398,7 +398,7 @@ test "a retiring node can be elected, but not with its own vote" {
   trio.change(1, :retire(1), [])
   trio.node(1).restart()
   for _ in 0..100 { _ = trio.node(1).tick() }
-  expect trio.node(1).role is :candidate(_)
+  expect trio.node(1).role is :polling(_)
 
   for id in [2, 3] { trio.node(id).leaderless_ticks = 100 }
   trio.elect(1, [2])
@@ -415,7 +415,7 @@ test "a node only follows an earlier term's leader if no later candidate could h
   // A retired node that has its own retirement could still be elected.
   (from, is_retiring) = each((3, false), (3, true), (1, false))
   lagging.leaderless_ticks = 100
-  request: Body = :ask_for_vote(Position { number: 2, term: 1 }, is_retiring)
+  request: Body = :ask_for_vote(Request { last: Position { number: 2, term: 1 }, is_retiring })
   expect lagging.receive(Message { from, to: 2, term: 9, body: request })?.body == :vote
   if each(true, false) { lagging.restart() }
 
