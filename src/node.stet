@@ -11,6 +11,7 @@ import ./obsolete { Percent, same_after_appending }
 
 const heartbeat_ticks = 5
 const min_election_ticks = 30
+const outdated_ticks = 15  // Long enough to hear from a leader, and too short for others to stand.
 
 // A follower that's been silent for longer is out of touch. It's only sent one entry at a time,
 // until it answers.
@@ -107,6 +108,7 @@ pub type Node {
   role: Role = :follower,
   held: Edit? = none,  // A change of members that this leader has taken, but not yet written.
   ticks_to_election: Int = 0,
+  heard_term: Int = 0,  // The latest that it has been told of, but hasn't had to take part in.
   leaderless_ticks: Int = 0,  // Since it last knew of a leader that had a majority.
   // Every member is known to have applied this much and have it on disk, or to have joined since.
   pub readonly all_applied: Int = 0,
@@ -359,8 +361,8 @@ pub fn Node.receive(edit self, message: Message) -> Message? {
     reply.term == @term and @voted_for == reply.to
   }
 
-  // A poll commits nobody to anything.
-  claim if message.body is :poll(_) | :would_vote {
+  // Neither a poll nor news of a term commits a node to anything.
+  claim if message.body is :poll(_) | :would_vote | :outdated {
     @term == old @term and @binding_term == old @binding_term and @voted_for == old @voted_for
   }
 
@@ -377,7 +379,7 @@ pub fn Node.receive(edit self, message: Message) -> Message? {
   if @ignores(message) { return none }
   if message.term < @term and not @was_misled_past(message) { return @tell_term(message.from) }
   match message.body {
-    :poll(_) | :would_vote => {}
+    :poll(_) | :would_vote | :outdated => {}
     :ask_for_vote(request) if not request.is_retiring => @take_part_in(message.term, message.from)
     else => @take_part_in(message.term, asker: none)
   }
@@ -402,7 +404,7 @@ pub fn Node.receive(edit self, message: Message) -> Message? {
     }
     :accepted(through, applied) => @note_accepted(message.from, through, applied)
     :refused(last) => @note_refused(message.from, last)
-    :outdated => @ticks_to_election = 0  // It stands before the sender can move on again.
+    :outdated => @note_outdated(message.term)
   }
 
   none
@@ -485,7 +487,7 @@ fn Node.is_retiring(self) -> Bool { @voters.retired.has(@id) and not @members.re
 // A retiring node has no vote of its own, but its log may be the only one that can win.
 fn Node.may_stand(self) -> Bool { @voters.has(@id) or @is_retiring() }
 
-fn Node.next_term(self) -> Int { @term + 1 }
+fn Node.next_term(self) -> Int { max(@term, @heard_term) + 1 }
 
 fn Node.stand_for_election(edit self) -> List<Message> {
   claim assumes_nothing(old self, self)
@@ -580,7 +582,7 @@ fn Node.ignores(self, message: Message) -> Bool {
     :would_vote => not is_voter
     :ask_for_vote(request) =>
       is_retired or ((request.is_retiring or not is_voter) and not @could_back(request))
-    :outdated => is_retired or not is_voter or message.term <= @term
+    :outdated => is_retired or not is_voter or message.term <= @term or not @awaits(message.from)
     :vote | :append(_) | :accepted(_, _) | :refused(_) => false
   }
 }
@@ -608,6 +610,25 @@ fn Node.was_misled_past(self, message: Message) -> Bool {
 fn Node.tell_term(self, to: Int) -> Message? {
   if not @has_lost_leader() or (@voters.has(@id) and @voters.has(to)) { return none }
   @message(to, :outdated)
+}
+
+// Whether this node is still after a voter's answer. A new leader first gives it time to follow.
+fn Node.awaits(self, voter: Int) -> Bool {
+  match @role {
+    :follower => false
+    :polling(_) | :candidate(_) => true
+    :leader(followers) => not followers[voter].is_in_touch()
+  }
+}
+
+// The term may be a retired node's, or a working leader's. So this node keeps its own for now, and
+// only stands in a later one if no leader turns up.
+fn Node.note_outdated(edit self, term: Int) {
+  if @is_leader() or @heard_term <= @term { @ticks_to_election = outdated_ticks }
+  @heard_term = max(@heard_term, term)
+  if not @is_leader() { return }
+  @role = :follower
+  @held = none
 }
 
 // Following
@@ -671,6 +692,7 @@ fn Node.follow(edit self, append: Append) -> Body {
   }
 
   @role = :follower
+  @heard_term = 0
   @leaderless_ticks = append.leaderless_ticks
   @postpone_election()
   latest_change = @log.position(@voters.changed_at)
