@@ -3,9 +3,9 @@ import ./edits { Edit, Entry }
 import ./log { Positive }
 
 pub type Members {
-  pub readonly founders: Positive,         // Nodes 1 to this were members from the start.
-  newcomers: Map<Int, Int> = Map(),        // The other members, each with its join entry's number.
-  pub readonly retired: Set<Int> = Set(),  // These can never be members again.
+  pub readonly founders: Positive,  // Nodes 1 to this were members from the start.
+  newcomers: Map<Int, Int> = Map(),  // The other members, each with its join entry's number.
+  pub readonly retired: Frozen<Set<Int>> = Frozen.of(Set()),  // These can never be members again.
   pub readonly size: Int,
   pub readonly changed_at: Int = 0,  // The number of the latest join or retirement.
 }
@@ -62,7 +62,7 @@ pub fn Members.apply(edit self, entry: Entry) {
     :join(id) => @newcomers[id] = entry.number
     :retire(id) => {
       _ = @newcomers.swap_remove(id)
-      @retired.add(id)
+      _ = @retired.edit_value(retired => retired.add(id))
     }
     :set(_, _) | :delete(_) | :reset(_) | :begin_term => return
   }

@@ -37,17 +37,17 @@ pub type Body =
   | refused(last: Position)  // The last position that the two logs could share.
   | outdated                 // Only tells the receiver of a later term.
 
-pub data Request { last: Position, is_retiring: Bool }
+pub data Request { last: Position, is_retiring: Bool, retired: Frozen<Set<Int>> }
 
 pub data Append {
   stretch: Stretch,
   applied: Int,
   all_applied: Int,
-  leaderless_ticks: Int,  // How long the sender has been out of touch with a majority.
-  retired: Set<Int>,      // The nodes whose retirements are committed.
-  joined: Position,       // The receiver's join entry, or the start of the log for a founder.
-  unlabeled: Unlabeled,   // The words in the stretch that have no label as of that entry.
-  rewrites: Int,          // This changes whenever the leader rewrites a segment.
+  leaderless_ticks: Int,      // How long the sender has been out of touch with a majority.
+  retired: Frozen<Set<Int>>,  // The nodes whose retirements are committed.
+  joined: Position,           // The receiver's join entry, or the start of the log for a founder.
+  unlabeled: Unlabeled,       // The words in the stretch that have no label as of that entry.
+  rewrites: Int,              // This changes whenever the leader rewrites a segment.
 }
 
 // How much a message says that a member has applied.
@@ -102,9 +102,9 @@ pub type Node {
 
   // A power cut loses these.
   labels: Labels = Labels.new(),
-  pub readonly members: Members,    // Going by the applied entries. These hold back deletions.
-  pub readonly voters: Members,     // Going by the whole log. Majorities are of these.
-  heard_retired: Set<Int> = Set(),  // Leaders tell of these before the log gets that far.
+  pub readonly members: Members,  // Going by the applied entries. These hold back deletions.
+  pub readonly voters: Members,  // Going by the whole log. Majorities are of these.
+  heard_retired: Frozen<Set<Int>> = Frozen.of(Set()),  // Others tell of these before the log does.
   role: Role = :follower,
   held: Edit? = none,  // A change of members that this leader has taken, but not yet written.
   ticks_to_election: Int = 0,
@@ -372,8 +372,10 @@ pub fn Node.receive(edit self, message: Message) -> Message? {
       and if result is some(reply) { reply.body == :outdated }
   }
 
-  if message.body is :append(append) and append.retired.size > @heard_retired.size {
-    @heard_retired = append.retired
+  match message.body {
+    :append(append) => @hear_of(append.retired)
+    :poll(request) | :ask_for_vote(request) => @hear_of(request.retired)
+    else => {}
   }
 
   if @ignores(message) { return none }
@@ -504,7 +506,12 @@ fn Node.stand_for_election(edit self) -> List<Message> {
 // A candidate keeps asking those who haven't voted for it, in case a message was lost.
 fn Node.ask_for_votes(self) -> List<Message> {
   :polling(backers) | :candidate(backers) = @role else return []
-  request = Request { last: @log.position(@log.last), is_retiring: @is_retiring() }
+  request = Request {
+    last: @log.position(@log.last),
+    is_retiring: @is_retiring(),
+    retired: @members.retired,
+  }
+
   @others().filter(member => not backers.has(member)).map(member => {
     if @role is :polling(_) {
       Message { from: @id, to: member, term: @next_term(), body: :poll(request) }
@@ -548,6 +555,13 @@ fn Node.count_vote(edit self, voter: Int) {
 // No leader writes to a node that was retired, or whose join was lost, so it may never find out. It
 // stands for election again and again, in ever later terms.
 
+// Retirements are committed in one order, so the larger set has all of the smaller.
+fn Node.hear_of(edit self, retired: Frozen<Set<Int>>) {
+  if retired.size > @heard_retired.size { @heard_retired = retired }
+}
+
+fn Node.knows_retired(self, id: Int) -> Bool { @members.retired.has(id) or @heard_retired.has(id) }
+
 // A leader that was cut off may take the present members for outsiders, and so may its followers.
 // They'd never hear that it was replaced, so it only counts while it's in touch with a majority.
 fn Node.has_lost_leader(self) -> Bool { @leaderless_ticks > @max_election_ticks() }
@@ -575,7 +589,7 @@ fn Node.has_won_poll(self) -> Bool {
 
 // A candidate that may be an outsider only gets a hearing if it could be needed, and could win.
 fn Node.ignores(self, message: Message) -> Bool {
-  is_retired = @members.retired.has(message.from) or @heard_retired.has(message.from)
+  is_retired = @knows_retired(message.from)
   is_voter = @voters.has(message.from)
   match message.body {
     :poll(request) => is_retired or not @could_back(request)

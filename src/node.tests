@@ -415,7 +415,12 @@ test "a node only follows an earlier term's leader if no later candidate could h
   // A retired node that has its own retirement could still be elected.
   (from, is_retiring) = each((3, false), (3, true), (1, false))
   lagging.leaderless_ticks = 100
-  request: Body = :ask_for_vote(Request { last: Position { number: 2, term: 1 }, is_retiring })
+  request: Body = :ask_for_vote(Request {
+    last: Position { number: 2, term: 1 },
+    is_retiring,
+    retired: Frozen.of(Set()),
+  })
+
   expect lagging.receive(Message { from, to: 2, term: 9, body: request })?.body == :vote
   if each(true, false) { lagging.restart() }
 
