@@ -13,7 +13,7 @@ The owner has settled the three questions about reads, as the rules below have t
 5. Through any changes of members and any faults, an edit that was confirmed is never lost, and members agree on which edit has each number.
 6. Once every member is back and connected, they all reach the same labels, and cleaning frees the space of sparse segments. The owner accepts one exception: an undecided join can leave no majority while its newcomer is away, even with every member online.
 7. A newcomer serves exactly the full log's labels, even if, while it catches up, it restarts, others clean, or a leader whose log was cleaned differently takes over.
-8. A retired node doesn't depose a working leader, even if it's unaware that it was retired.
+8. A retired node neither deposes a working leader nor keeps the members from electing one, even if it's unaware that it was retired.
 9. A read that's served has the full log's label as of the entry that it names. A read changes nothing on any node, lets no time pass, and has nothing stored or kept from cleaning for its sake.
 10. Nodes that stay online and connected, and are a majority both with and without any undecided change, elect a leader and confirm my edits, whatever came before.
 

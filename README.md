@@ -78,7 +78,7 @@ the answer, though a replica that has cleaned less may still have it:
   counts toward majorities as soon as it's in a log, but frees deletions only once it's committed.
   A retired node may go on standing for election, and is ignored. A node that has its own
   retirement, but doesn't know that it's committed, first polls the members, and only stands if a
-  majority have no leader.
+  majority have no leader. So does a lagging member that retired nodes drew into a later term.
 - **Newcomers** (src/joining.stet) copy the log like any follower, but deletions from before their
   join may go meanwhile. So the leader marks each label that it sends whose word ends up with none,
   and the newcomer drops those whose deletions never arrive, before it applies anything. If a
@@ -144,7 +144,9 @@ disk to be atomic, as it is in the simulator.
   agree on which edit has each number, through any changes of members.
 - That each node's members are those that its log gives, and that they change one at a time.
 - That a newcomer has the full log's labels, and holds back the deletions after its join.
-- That a retired node doesn't depose a working leader. A member that has been cut off still can.
+- That a retired node neither deposes a working leader nor keeps one from being elected. A member
+  that has been cut off can still depose one, and so can a node whose join was lost, through a member
+  that lags.
 - That a follower which was sent gaps has the full log's labels once it reaches the horizon. The
   proofs stop at the entries that it has applied itself.
 - That a node with gaps answers as of an earlier entry only when it has the full log's label, and

@@ -574,8 +574,13 @@ fn Node.leads_majority(self) -> Bool {
 }
 
 // A vote for a retiring node could count, so whoever it asks is lost to the present leader. It only
-// stands once a majority has said that there's none.
-fn Node.must_poll(self) -> Bool { @is_retiring() }
+// stands once a majority has said that there's none. Nor does a node that retired candidates drew
+// into its term, as it would pass that on.
+fn Node.must_poll(self) -> Bool {
+  @is_retiring()
+    or (@binding_term < @term
+      and @asked_in.all((candidate, term) => term <= @binding_term or @knows_retired(candidate)))
+}
 
 fn Node.poll(edit self) -> List<Message> {
   @role = :polling(if @voters.has(@id) { Set.of([@id]) } else { Set() })
@@ -622,7 +627,8 @@ fn Node.was_misled_past(self, message: Message) -> Bool {
 // A node whose term is behind normally learns of this one when it's asked for its vote. It's only
 // told here if it wouldn't be asked, or wouldn't listen.
 fn Node.tell_term(self, to: Int) -> Message? {
-  if not @has_lost_leader() or (@voters.has(@id) and @voters.has(to)) { return none }
+  will_ask = @voters.has(@id) and @voters.has(to) and not @must_poll()
+  if will_ask or not @has_lost_leader() { return none }
   @message(to, :outdated)
 }
 
