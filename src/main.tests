@@ -1109,3 +1109,77 @@ test "a retired node doesn't depose a leader through a newcomer that was isolate
       """,
   )
 }
+
+test "a newcomer won't read until it has applied its join, unless an entry is named"
+    with scenarios {
+  expect_output(
+    "run",
+    script: """
+      set 1 1 A
+      join 4
+      read 4 1 1
+      read 4 1 1 0
+      read 4 1 1 2
+      settle
+      read 4 1 1
+      """,
+    output: """
+      entry 2: set 1 1 A
+      entry 3: join 4
+      node 4 won't read 1 1: it hasn't applied its join
+      node 4 reads 1 1 as of entry 0: no label
+      node 4 won't read 1 1: it hasn't applied entry 2
+      node 4 reads 1 1 as of entry 3: A
+      The full log would have 3 entries, 60 bytes.
+      node  state     applied  entries  deletions  bytes  saved
+      1     leader          3        3          0     60      0  (0%)
+      2     follower        3        3          0     60      0  (0%)
+      3     follower        3        3          0     60      0  (0%)
+      4     follower        3        3          0     60      0  (0%)
+      Labels of nodes 1, 2, 3, 4 as of entry 3:
+        sentence 1: 1=A
+      """,
+  )
+}
+
+test "one that's offline says so instead, and a founder that has applied nothing still reads"
+    with scenarios {
+  expect_output(
+    "run --nodes 5",
+    script: """
+      isolate 3
+      set 1 1 A
+      join 6
+      isolate 6
+      read 6 1 1
+      read 3 1 1
+      offline 6
+      read 6 1 1
+      online 6
+      read 6 9 9
+      settle
+      read 6 1 1
+      """,
+    output: """
+      entry 2: set 1 1 A
+      entry 3: join 6
+      node 6 won't read 1 1: it hasn't applied its join
+      node 3 reads 1 1 as of entry 0: no label
+      node 6 is offline
+      node 6 won't read 9 9: it hasn't applied its join
+      node 6 reads 1 1 as of entry 3: A
+      The full log would have 3 entries, 60 bytes.
+      node  state     applied  entries  deletions  bytes  saved
+      1     leader          3        3          0     60      0  (0%)
+      2     follower        3        3          0     60      0  (0%)
+      3     isolated        0        0          0      0      0  (0%)
+      4     follower        3        3          0     60      0  (0%)
+      5     follower        3        3          0     60      0  (0%)
+      6     follower        3        3          0     60      0  (0%)
+      Labels of nodes 1, 2, 4, 5, 6 as of entry 3:
+        sentence 1: 1=A
+      Labels of node 3 as of entry 0:
+        none
+      """,
+  )
+}
