@@ -247,6 +247,11 @@ fn expect_rules(cluster: Cluster, confirmed: [Entry]) {
     expect node.members.list() == members_of(founders, stored)
     expect node.voters.list() == members_of(founders, node.log.entries(0, node.log.last))
 
+    // No member is read as of a time before it was one.
+    if node.read(a) is :served(_, as_of) and node.id > founders {
+      expect full[..as_of].any(entry => entry.change == :join(node.id))
+    }
+
     if node.read_all() is some(served) {
       expect served == labels_of(full[..applied])
       expect labels_of(stored) == served

@@ -121,3 +121,12 @@ test "every read goes to a member" {
   tally = run(edit cluster, Workload { edits: 2000, faults: 0, replacements: 5 }, 1)
   expect cluster.history.changes.size == 10 and tally.reads_served + tally.reads_refused == 2000
 }
+
+test "a read of a newcomer that hasn't applied its join counts as refused" {
+  var cluster = Cluster(config, Weather {}, 1)
+  cluster.set_presence(cluster.add_node(), :isolated)
+  expect cluster.submit(:join(4)) == :confirmed(2)
+  var driver = Driver { workload: Workload {}, rng: random.new(1) }
+  for _ in 0..1000 { driver.try_reading(cluster) }
+  expect 200 < driver.tally.reads_refused < 300
+}
