@@ -22,7 +22,7 @@ The owner has settled the three questions about reads, as the rules below have t
 - A stretch with gaps ends at the sender's *horizon*: the entry that had been applied when its log was last cleaned.
 - A newcomer's horizon becomes its join entry if its copy could hold a label whose deletion it was never sent. That's when its leader changed or rewrote a segment while it copied, or it restarted before applying any of it, and a label that it has at its horizon is edited again before the join. A follower that it sends gaps then refuses reads until that entry, even those that name none.
 - If such a newcomer is elected before it has applied anything, an earlier one can still copy its log. Its horizon then rises to the previous join at once.
-- A read that names no entry is answered as of the last one that the node has applied, which may be an old one if it lags or is cut off.
+- A read that names no entry is answered as of the last one that the node has applied, which may be an old one if it lags or is cut off. A newcomer refuses it until it has applied its join, unless it refuses as partway. A random run counts both as refused. The report still shows such a newcomer with no labels as of entry 0.
 - A node that isn't partway answers for entry 0, and for each entry that it has applied from its horizon on. For an earlier one, it refuses only if a gap lies between that entry and the word's last stored edit before it, and the word may have been edited again by the horizon. A new leader's first entry is known to be no edit, even once it's discarded. Two replicas never give different labels for an entry, but one may refuse where the other answers.
 - A leader writes a retirement to its log just as it does a join, without waiting to hear from other members.
 - `--nodes` has no limit. Two thousand work, but millions run out of memory.

@@ -56,11 +56,13 @@ member. A node that isn't a member is left out of the report, and can't be read 
 
 A read never waits. A node refuses one if it hasn't applied the entry, or if it's partway through a
 stretch with gaps. No history is kept for reads, so it also refuses if cleaning may have discarded
-the answer, though a replica that has cleaned less may still have it:
+the answer, though a replica that has cleaned less may still have it. A newcomer refuses a read that
+names no entry until it has applied its join:
 
     node 2 reads 1 3 as of entry 7: NOUN
     node 3 won't read 1 3: it hasn't applied entry 7
     node 1 won't read 1 3: cleaning may have discarded its label as of entry 7
+    node 4 won't read 1 3: it hasn't applied its join
 
 ## How it works
 
@@ -107,8 +109,9 @@ disk to be atomic, as it is in the simulator.
   only tested.
 - **Reads.** A node serves no read while it's partway, which is while it has applied less than its
   horizon. If a read names no entry, any answer is the label given by all that the node has applied.
-  That it always answers when it isn't partway is only tested. No read changes a node or lets time
-  pass.
+  It answers such a read exactly if it isn't partway, and is or was a member by its own records. That
+  those records take in a newcomer just when it applies its join is only tested. No read changes a
+  node or lets time pass.
 - **Reads as of an entry.** A node refuses if it hasn't applied the entry, or is partway. It answers
   for each applied entry from its horizon on, and any answer is what its stored entries up to that
   one give. That this is the full log's label is checked on every read.

@@ -269,6 +269,7 @@ fn expect_read(node: Node, full: [Entry], target: Word, as_of: Int) {
     :partway(_) => expect node.log.is_partway()
     :unapplied(_) => expect as_of > node.log.applied
     :cleaned_away(_) => expect as_of < node.log.horizon
+    :unjoined => panic("a read that names an entry goes by that")
   }
 }
 

@@ -21,6 +21,9 @@ pub fn Members.has(self, id: Int) -> Bool {
   if @is_founder(id) { not @retired.has(id) } else { @newcomers.has(id) }
 }
 
+// Whether a node is or was a member.
+pub fn Members.has_joined(self, id: Int) -> Bool { @has(id) or @retired.has(id) }
+
 // In order of number.
 pub fn Members.list(self) -> List<Int> {
   claim every id: Int {

@@ -61,7 +61,8 @@ pub spec fn Message.credit(self, member: Int) -> Int {
 
 pub type Reading =
   | served(label: Text?, as_of: Int)  // The label is exact as of that entry.
-  | partway(until: Int)               // The node serves nothing before it reaches that entry.
+  | partway(until: Int)  // The node serves nothing before it reaches that entry.
+  | unjoined  // A newcomer applies nothing before its join, so its labels would look empty.
   | unapplied(as_of: Int)
   | cleaned_away(as_of: Int)  // What's left of the log doesn't settle the label.
 
@@ -283,11 +284,14 @@ pub fn Node.has_undecided_change(self) -> Bool {
 
 pub fn Node.read(self, word: Word) -> Reading {
   claim (result is :partway(_)) == (@log.applied < @log.horizon)
+  claim (result is :served(_, _)) == (@log.horizon <= @log.applied and @members.has_joined(@id))
   claim if result is :served(label, as_of) {
     as_of == @log.applied and label == label_after(@uncleaned, word)
   }
 
-  if @log.is_partway() { :partway(@log.horizon) } else { :served(@labels.get(word), @log.applied) }
+  if @log.is_partway() { return :partway(@log.horizon) }
+  if not @members.has_joined(@id) { return :unjoined }
+  :served(@labels.get(word), @log.applied)
 }
 
 pub fn Node.read_as_of(self, word: Word, as_of: Int) -> Reading {

@@ -59,6 +59,7 @@ fn read_label(cluster: Cluster, id: Int, word: Word, entry: Int?) -> Text {
     :served(some(label), as_of) => "node {id} reads {asked} as of entry {as_of}: {label}\n"
     :served(none, as_of) => "node {id} reads {asked} as of entry {as_of}: no label\n"
     :partway(until) => "node {id} won't read {asked}: {report.partway(until)}\n"
+    :unjoined => "node {id} won't read {asked}: it hasn't applied its join\n"
     :unapplied(as_of) => "node {id} won't read {asked}: it hasn't applied entry {as_of}\n"
     :cleaned_away(as_of) =>
       "node {id} won't read {asked}: cleaning may have discarded its label as of entry {as_of}\n"

@@ -145,7 +145,7 @@ fn Driver.try_reading(edit self, cluster: Cluster) {
   id = @random_member(cluster)
   match cluster.read(id, @random_word()) {
     some(:served(_, _)) => @tally.reads_served += 1
-    some(:partway(_) | :unapplied(_) | :cleaned_away(_)) => @tally.reads_refused += 1
+    some(:partway(_) | :unjoined | :unapplied(_) | :cleaned_away(_)) => @tally.reads_refused += 1
     none => {}
   }
 }
