@@ -1183,3 +1183,40 @@ test "one that's offline says so instead, and a founder that has applied nothing
       """,
   )
 }
+
+test "a join that was lost and is submitted again waits while its newcomer copies" with scenarios {
+  expect_output(
+    "run --batch-size 1",
+    script: "set 1 1 A\n".repeat(700) + """
+      settle
+      offline 2
+      offline 3
+      join 4
+      isolate 1
+      offline 4
+      wait 20
+      online 2
+      wait 200
+      online 3
+      online 4
+      join 4
+      settle
+      read 4 1 1
+      """,
+    output: List.filled_by(700, at => "entry {at + 2}: set 1 1 A\n").join("") + """
+      not confirmed, but may still take effect: join 4
+      entry 703: join 4
+      node 4 reads 1 1 as of entry 703: A
+      The full log would have 703 entries, 23,835 bytes.
+      node  state     applied  entries  deletions   bytes  saved
+      1     isolated      701      701          0  23,809      0  (0%)
+      2     leader        703      703          0  23,835      0  (0%)
+      3     follower      703      703          0  23,835      0  (0%)
+      4     follower      703      703          0  23,835      0  (0%)
+      Labels of node 1 as of entry 701:
+        sentence 1: 1=A
+      Labels of nodes 2, 3, 4 as of entry 703:
+        sentence 1: 1=A
+      """,
+  )
+}
