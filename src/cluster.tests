@@ -563,3 +563,25 @@ test "nor does a retired node depose the next leader, as soon as it's elected" {
   cluster.wait(100)
   expect leader is some(id) and cluster.leader() == id
 }
+
+test "no wait ends while a newcomer is copying, however much it had to drop" {
+  set_time_limit(120s)
+  var cluster = with_long_log(3)
+  for id in [2, 3] { cluster.set_presence(id, :offline) }
+  cluster.try_change(:join(4), ticks: each(1, 1000, 3000, 5000))  // It copies none, some or all.
+
+  // Node 1 is lost with the join, and the next one needs node 4.
+  cluster.set_presence(1, each(:isolated, :offline))
+  for id in [2, 3] { cluster.set_presence(id, :online) }
+  cluster.set_presence(4, :offline)
+  cluster.wait(each(0, 200))
+  cluster.set_presence(4, :online)
+  if each(true, false) {
+    expect cluster.submit(:join(4)) is :confirmed(_) | :refused(:already_member(4))
+  } else {
+    cluster.try_change(:join(4), ticks: 300)
+    expect cluster.settle()
+  }
+
+  expect cluster.is_member(4)
+}
