@@ -38,7 +38,7 @@ The owner has settled the three questions about reads, as the rules below have t
 - Once a later leader has committed an entry, the simulator no longer treats the earlier one as a leader, even if that one hasn't heard. The report calls every other online node a follower.
 - A script's edit that a deposed leader lost is submitted again. A random run doesn't retry, so it may commit fewer edits than it offers.
 - A random run has as many rounds as `--faults`, but at most one for each edit. The report only counts the faults that happened: there may be no follower or leader to take away, and a node may not be caught cleaning before another is chosen.
-- The simulator stops waiting for an edit after 2,000 ticks, and for the cluster to settle after 2,000 ticks in which the online nodes that aren't retired get no closer to catching up. Elections alone don't count. It says so and goes on, and the exit code is still 0.
+- The simulator stops waiting for an edit after 2,000 ticks, and for the cluster to settle after 2,000 ticks in which the online nodes that aren't retired get no closer to catching up. Elections alone don't count, but copying entries again does, as when a newcomer's first join was lost. It says so and goes on, and the exit code is still 0.
 - `join` starts its node even if the change is then refused. A repeated `join` leaves an offline or isolated node as it is.
 - A join is answered once it's committed, which may be before the newcomer has caught up. A newcomer applies nothing until it has its own join entry, and knows that it's committed.
 - With no leader, a change that the committed changes rule out is refused for that reason, and any other for want of a leader.

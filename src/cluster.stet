@@ -187,11 +187,11 @@ pub fn Cluster.offer_change(edit self, change: Edit) -> Int? {
 fn Cluster.submit_change(edit self, change: Edit) -> Submission {
   if change == :join(@nodes.size + 1) { _ = @add_node() }
 
-  first_newcomer = @founders + 1
   var offered_in: Int? = none
-  var patience = Patience { least_backlog: @backlog(first_newcomer) }
+  var patience = Patience(self, first: @founders + 1)
   while patience.ticks_left > 0 {
-    decreases (patience.least_backlog, patience.ticks_left)
+    invariant patience.ticks_left <= patience.allowance
+    decreases (patience.least_backlog, patience.allowance, patience.uncopied, patience.ticks_left)
 
     if offered_in is none and @leader() is some(id) and not @node(id).has_undecided_change() {
       if @history.members.objection(change) is some(objection) { return :refused(objection) }
@@ -199,7 +199,7 @@ fn Cluster.submit_change(edit self, change: Edit) -> Submission {
     }
 
     @tick()
-    patience.note(@backlog(first_newcomer))
+    patience.note(self)
     if offered_in is some(term) {
       if @history.changes.get(change) is some(number) { return :confirmed(number) }
       if @history.has_moved_past(term) { offered_in = none }
@@ -217,33 +217,68 @@ fn Cluster.submit_change(edit self, change: Edit) -> Submission {
 
 // Runs until the online members have caught up. Returns false if they stop making progress first.
 pub fn Cluster.settle(edit self) -> Bool {
-  var patience = Patience { least_backlog: @backlog() }
+  var patience = Patience(self, first: 1)
   while not @is_settled() {
-    decreases (patience.least_backlog, patience.ticks_left)
+    invariant patience.ticks_left <= patience.allowance
+    decreases (patience.least_backlog, patience.allowance, patience.uncopied, patience.ticks_left)
 
     if patience.ticks_left == 0 { return false }
     @tick()
-    patience.note(@backlog())
+    patience.note(self)
   }
 
   true
 }
 
-data Patience { least_backlog: Size, ticks_left: Size = patience_ticks }
+// Follows the progress of the nodes from `first` on, which is a new low in their backlog. But a
+// node may have to drop what it had, and copy again without reaching a new low. So ticks aren't
+// counted either if they lead to more being copied of the entries that there were at the start.
+data Patience {
+  first: Int,
+  last_entry: Int,  // At the start.
+  least_backlog: Size,
+  uncopied: Size,
+  allowance: Size = patience_ticks,  // What was left when entries were last dropped.
+  ticks_left: Size = patience_ticks,
+}
 
-fn Patience.note(edit self, backlog: Size) {
+fn Patience.new(cluster: Cluster, first: Int) -> Patience {
+  last_entry = cluster.nodes.map(node => node.log.last).max() else panic("there are nodes")
+  Patience {
+    first,
+    last_entry,
+    least_backlog: cluster.backlog(first),
+    uncopied: cluster.uncopied(first, last_entry),
+  }
+}
+
+fn Patience.note(edit self, cluster: Cluster) {
+  backlog = cluster.backlog(@first)
+  uncopied = cluster.uncopied(@first, @last_entry)
   if backlog < @least_backlog {
-    self = Patience { least_backlog: backlog }
+    @least_backlog = backlog
+    @allowance = patience_ticks
+    @ticks_left = patience_ticks
+  } else if uncopied < @uncopied {
+    @ticks_left = @allowance
   } else {
     @ticks_left -= 1
+    if uncopied > @uncopied { @allowance = @ticks_left }
   }
+
+  @uncopied = uncopied
+}
+
+// How far the logs of the nodes from `first` on fall short of an entry.
+fn Cluster.uncopied(self, first: Int, number: Int) -> Size {
+  @nodes[first - 1..].sum(node => max(number - node.log.last, 0))
 }
 
 // How much the online nodes have still to store, and still to apply, to reach the longest of their
 // logs. Mere growth of the logs isn't progress, since every election adds an entry. This counts the
 // nodes from `first` on, and includes one that's still joining, since the members may be waiting
 // for it.
-fn Cluster.backlog(self, first: Int = 1) -> Size {
+fn Cluster.backlog(self, first: Int) -> Size {
   online = @nodes.map(node => node.id).filter(id => {
     @presence(id) == :online and not @history.members.retired.has(id)
   })
