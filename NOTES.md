@@ -1,7 +1,7 @@
 # Notes
 
 ## Open questions about the spec
-- **Should an edit keep waiting while a node that its majority needs is catching up?** Rule 10 has a majority confirm my edits, and it does commit them. But only a join or a retirement waits for more than 2,000 ticks, and no ticket has changed that. So if a newcomer first has to copy some 8,000 entries or more, the script says `not confirmed, but may still take effect`, and the edit is committed once the copy is done.
+- **Should an edit keep waiting while a node that its majority needs is catching up?** Rule 10 has a majority confirm my edits, and it does commit them. But only a join or a retirement waits for more than 2,000 ticks, and no ticket has changed that. So if a newcomer first has to copy more than about 500 batches (8,000 entries by default), the script says `not confirmed, but may still take effect`, and the edit is committed once the copy is done.
 
 The owner has settled the three questions about reads, as the rules below have them.
 

@@ -28,7 +28,7 @@ pub data Config {
 pub data Message { from: Int, to: Int, term: Int, body: Body }
 
 pub type Body =
-  | poll(Request)  // Asks whether the receiver would vote in this term, which neither has begun.
+  | poll(Request)  // Asks whether the receiver would vote, if the sender began this term.
   | would_vote
   | ask_for_vote(Request)
   | vote
@@ -578,8 +578,8 @@ fn Node.leads_majority(self) -> Bool {
 }
 
 // A vote for a retiring node could count, so whoever it asks is lost to the present leader. It only
-// stands once a majority has said that there's none. Nor does a node that retired candidates drew
-// into its term, as it would pass that on.
+// stands once a majority has said that there's none. The same goes for a node that retired
+// candidates drew into its term, as it would pass that on.
 fn Node.must_poll(self) -> Bool {
   @is_retiring()
     or (@binding_term < @term
