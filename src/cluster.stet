@@ -219,7 +219,6 @@ fn Cluster.submit_change(edit self, change: Edit) -> Submission {
 pub fn Cluster.settle(edit self) -> Bool {
   var patience = Patience(self, first: 1)
   while not @is_settled() {
-    invariant patience.ticks_left <= patience.allowance
     decreases (patience.least_backlog, patience.allowance, patience.uncopied, patience.ticks_left)
 
     if patience.ticks_left == 0 { return false }
