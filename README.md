@@ -126,8 +126,8 @@ disk to be atomic, as it is in the simulator.
 - **Parts of Raft.** A node votes for one candidate in a term, even across a restart. A leader only
   commits up to an entry of its own term that, by its records, a majority of the members as of that
   entry has. From an earlier term's message, a node only learns who is retired. The exception is
-  that it may follow an earlier leader, if a retired candidate drew it into its present term. A poll
-  changes no node's term or vote.
+  that it may follow an earlier leader, if a retired candidate drew it into its present term.
+  Answering a poll changes no node's term or vote.
 - **No endless waits.** Each pass of cleaning, each command of a script and each random run comes to
   an end, on any network. That doesn't say how soon, or that the nodes have caught up by then.
 
