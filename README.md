@@ -109,9 +109,9 @@ disk to be atomic, as it is in the simulator.
   only tested.
 - **Reads.** A node serves no read while it's partway, which is while it has applied less than its
   horizon. If a read names no entry, any answer is the label given by all that the node has applied.
-  It answers such a read exactly if it isn't partway, and is or was a member by its own records. That
-  those records take in a newcomer just when it applies its join is only tested. No read changes a
-  node or lets time pass.
+  It answers such a read exactly if it isn't partway, and is or was a member by its own records.
+  That those records take in a newcomer just when it applies its join is only tested. No read
+  changes a node or lets time pass.
 - **Reads as of an entry.** A node refuses if it hasn't applied the entry, or is partway. It answers
   for each applied entry from its horizon on, and any answer is what its stored entries up to that
   one give. That this is the full log's label is checked on every read.
@@ -148,8 +148,8 @@ disk to be atomic, as it is in the simulator.
 - That each node's members are those that its log gives, and that they change one at a time.
 - That a newcomer has the full log's labels, and holds back the deletions after its join.
 - That a retired node neither deposes a working leader nor keeps one from being elected. A member
-  that has been cut off can still depose one, and so can a node whose join was lost, through a member
-  that lags.
+  that has been cut off can still depose one, and so can a node whose join was lost, through a
+  member that lags.
 - That a follower which was sent gaps has the full log's labels once it reaches the horizon. The
   proofs stop at the entries that it has applied itself.
 - That a node with gaps answers as of an earlier entry only when it has the full log's label, and
