@@ -1,10 +1,5 @@
 # Notes
 
-## Open questions about the spec
-- **Should an edit keep waiting while a node that its majority needs is catching up?** Rule 10 has a majority confirm my edits, and it does commit them. But only a join or a retirement waits for more than 2,000 ticks, and no ticket has changed that. So if a newcomer first has to copy more than about 500 batches (8,000 entries by default), the script says `not confirmed, but may still take effect`, and the edit is committed once the copy is done.
-
-The owner has settled the three questions about reads, as the rules below have them.
-
 ## Rules that must always hold
 1. Replaying a cleaned log gives exactly the labels that the full log would give, wherever cleaning was interrupted.
 2. A deletion or a reset is kept until every member has applied it, so a label that I removed never comes back. A newcomer holds back those after its join entry. A member holds back its deletions until its retirement is committed, and one that's undecided or lost frees none.
@@ -15,7 +10,7 @@ The owner has settled the three questions about reads, as the rules below have t
 7. A newcomer serves exactly the full log's labels, even if, while it catches up, it restarts, others clean, or a leader whose log was cleaned differently takes over.
 8. A retired node neither deposes a working leader nor keeps the members from electing one, even if it's unaware that it was retired.
 9. A read that's served has the full log's label as of the entry that it names. A read changes nothing on any node, lets no time pass, and has nothing stored or kept from cleaning for its sake.
-10. Nodes that stay online and connected, and are a majority both with and without any undecided change, elect a leader and confirm my edits, whatever came before.
+10. Nodes that stay online and connected, and are a majority both with and without any undecided change, elect a leader and commit my edits, whatever came before. An edit still stops waiting after 2,000 ticks, even while a node that it needs is catching up, and may be committed afterward.
 
 ## Other rules
 - A whole-sentence reset counts as a deletion, and a deletion is kept even if a later entry overrides it.

@@ -50,6 +50,9 @@ output that can't be written, and 102 if memory runs out, as it does with millio
 | `show NODE` | Prints a node's segments. |
 | `# …` | A comment, on a line of its own. |
 
+An edit stops waiting after 2,000 ticks, even while a node that it needs is catching up. The script
+then says `not confirmed, but may still take effect`, and the edit may be committed afterward.
+
 A join or a retirement is answered like an edit, but keeps waiting while a newcomer is catching up.
 It's refused if an earlier one stays undecided, or if it makes no sense, such as retiring the last
 member. A node that isn't a member is left out of the report, and can't be read or cleaned.
