@@ -8,16 +8,27 @@ fn with_tool(scene: fn()) {
   scenarios.run(main, autostart: false, files: [("lagging.txt", lagging_script)], scene)
 }
 
+// Runs the command with a script as its input. A semicolon ends a line of the script.
+fn logclean(arguments: Str, script: Str = "") -> CommandResult {
+  run_command(arguments, input: script.replace("; ", "\n"))
+}
+
 // What a script's commands print, without the summary.
-fn transcript(arguments: Str, input: Str) -> Text {
-  outcome = run_command(arguments, input: input)
+fn transcript(arguments: Str, script: Str) -> Text {
+  outcome = logclean(arguments, script)
   expect outcome.exit_code == 0
   outcome.stdout.cut_text("The full log").0
 }
 
+fn expect_output(arguments: Str, script: Str, output: Str) {
+  with_tool(() => {
+    expect logclean(arguments, script) == CommandResult { stdout: "{output}\n" }
+  })
+}
+
 test "the example prints what it's shown to" with scenarios {
   with_tool(() => {
-    expect run_command("run lagging.txt --segment-size 4 --batch-size 1")
+    expect logclean("run lagging.txt --segment-size 4 --batch-size 1")
       == CommandResult { stdout: lagging_output }
   })
 }
@@ -25,7 +36,7 @@ test "the example prints what it's shown to" with scenarios {
 test "a follower that went offline partway shows no labels" with scenarios {
   with_tool(() => {
     script = lagging_script.cut_text("read 3").0 + "offline 3"
-    expect run_command("run --segment-size 4 --batch-size 1", input: script).stdout.ends_with(
+    expect logclean("run --segment-size 4 --batch-size 1", script).stdout.ends_with(
       "Node 3 shows no labels, as it's partway through a stretch with gaps, until entry 12.\n"
     )
   })
@@ -33,7 +44,10 @@ test "a follower that went offline partway shows no labels" with scenarios {
 
 test "without a majority, the client is told what it can't be sure of" with scenarios {
   with_tool(() => {
-    script = "settle\noffline 2\noffline 3\nset 1 1 X\nread 1 1 1\noffline 1\nreset 1\nread 1 1 1\nclean 1\ninterrupt 1 1"
+    script = """
+      settle; offline 2; offline 3; set 1 1 X; read 1 1 1
+      offline 1; reset 1; read 1 1 1; clean 1; interrupt 1 1
+      """
     expect transcript("run", script) == """
       not confirmed, but may still take effect: set 1 1 X
       node 1 reads 1 1 as of entry 1: no label
@@ -49,14 +63,14 @@ test "without a majority, the client is told what it can't be sure of" with scen
 
 test "an isolated follower answers as of the last entry that it applied" with scenarios {
   with_tool(() => {
-    expect transcript("run", "set 1 1 X\nsettle\nisolate 3\nset 1 1 Y\nread 3 1 1")
+    expect transcript("run", "set 1 1 X; settle; isolate 3; set 1 1 Y; read 3 1 1")
       == "entry 2: set 1 1 X\nentry 3: set 1 1 Y\nnode 3 reads 1 1 as of entry 2: X\n"
   })
 }
 
 test "a node cleans by itself only if it's asked to" with scenarios {
   with_tool(() => {
-    script = "set 1 1 X\nset 1 1 Y\nwait 20\nshow 1"
+    script = "set 1 1 X; set 1 1 Y; wait 20; show 1"
     expect transcript("run --nodes 1 --segment-size 1", script).contains("2-2: 2 set 1 1 X")
     expect transcript("run --nodes 1 --segment-size 1 --auto-clean", script)
       .ends_with("node 1 has applied 3 of 3\n  3-3: 3 set 1 1 Y\n")
@@ -66,36 +80,36 @@ test "a node cleans by itself only if it's asked to" with scenarios {
 test "--sparse decides whether a half-obsolete segment is rewritten" with scenarios {
   with_tool(() => {
     arguments = "run --segment-size 2 --sparse"
-    expect transcript("{arguments} 50", "set 1 1 X\nclean 1")
+    expect transcript("{arguments} 50", "set 1 1 X; clean 1")
       .ends_with("discarded 1 of 2 entries\n")
-    expect transcript("{arguments} 51", "set 1 1 X\nclean 1")
+    expect transcript("{arguments} 51", "set 1 1 X; clean 1")
       .ends_with("discarded 0 of 2 entries\n")
   })
 }
 
 test "bad input is refused before anything runs" with scenarios {
   with_tool(() => {
-    expect run_command("run", input: "set 1 1 X\noffline 4")
+    expect logclean("run", "set 1 1 X; offline 4")
       == CommandResult { exit_code: 2, stderr: "logclean: line 2: no node has that number\n" }
-    expect run_command("run x")
+    expect logclean("run x")
       == CommandResult { exit_code: 2, stderr: "logclean: \"x\": no such file or folder\n" }
-    expect run_command("run --nodes 0").exit_code == 2
+    expect logclean("run --nodes 0").exit_code == 2
   })
 }
 
 test "a random run ends with every node agreeing, and its seed repeats it" with scenarios {
   with_tool(() => {
     arguments = "random --nodes 5 --edits 2000 --loss 10 --repeats 10"
-    first = run_command(arguments)
+    first = logclean(arguments)
     expect first.exit_code == 0 and first.stdout.contains("Labels of nodes 1, 2, 3, 4, 5 as of")
-    expect run_command(arguments) == first and run_command("{arguments} --seed 2") != first
-    expect run_command(arguments.replace("--repeats 10", "--repeats 0")) != first
+    expect logclean(arguments) == first and logclean("{arguments} --seed 2") != first
+    expect logclean(arguments.replace("--repeats 10", "--repeats 0")) != first
   })
 }
 
 test "a random run ends with every node cleaned down to one entry for each label" with scenarios {
   with_tool(() => {
-    output = run_command("random --edits 500 --segment-size 1").stdout
+    output = logclean("random --edits 500 --segment-size 1").stdout
     labels = output.count("=")
     rows = output.lines().filter(line => line.contains("%)"))
     expect labels > 0 and rows.size == 3
@@ -107,7 +121,7 @@ test "a random run ends with every node cleaned down to one entry for each label
 
 test "a random run on a dead network commits nothing, and says so" with scenarios {
   with_tool(() => {
-    expect run_command("random --edits 10 --loss 100").stdout
+    expect logclean("random --edits 10 --loss 100").stdout
       .starts_with("the cluster didn't settle\nEdits: 10 offered, 0 committed.\n")
   })
 }
@@ -119,17 +133,17 @@ test "a run ends on a network where leaders keep being elected and deposed" with
 }
 
 // Node 1 still thinks that it leads, though the others have committed an edit without it.
-const deposed = "set 1 1 X\nsettle\nisolate 1\nwait 200\nset 1 1 Y\noffline 2\noffline 3\nwait 5\n"
+const deposed = "set 1 1 X; settle; isolate 1; wait 200; set 1 1 Y; offline 2; offline 3; wait 5"
 
 test "a deposed leader that lacks a confirmed edit hasn't caught up" with scenarios {
   with_tool(() => {
-    expect transcript("run", "{deposed}online 1").ends_with("the cluster didn't settle\n")
+    expect transcript("run", "{deposed}; online 1").ends_with("the cluster didn't settle\n")
   })
 }
 
 test "an edit that's refused for want of a leader isn't written to a deposed one" with scenarios {
   with_tool(() => {
-    expect transcript("run", "{deposed}set 1 1 Z\nshow 1").lines()[2..4]
+    expect transcript("run", "{deposed}; set 1 1 Z; show 1").lines()[2..4]
       == ["refused, as there's no leader: set 1 1 Z", "node 1 has applied 2 of 2"]
   })
 }
@@ -137,13 +151,13 @@ test "an edit that's refused for want of a leader isn't written to a deposed one
 test "a long backlog of unconfirmed edits is committed, though the leader changes" with scenarios {
   with_tool(() => {
     arguments = each("--edits 8000 --faults 6", "--edits 3000 --faults 3 --loss 20")
-    expect run_command("random --nodes 2 --batch-size 1 {arguments}").stdout.starts_with("Edits:")
+    expect logclean("random --nodes 2 --batch-size 1 {arguments}").stdout.starts_with("Edits:")
   })
 }
 
 test "a node that cleans by itself frees a long sentence that was reset" with scenarios {
   with_tool(() => {
-    script = List.filled_by(200, at => "set 1 {at} X\n").join("") + "reset 1\nwait 1000\nshow 1"
+    script = List.filled_by(200, at => "set 1 {at} X; ").join("") + "reset 1; wait 1000; show 1"
     expect transcript("run --auto-clean --segment-size 2", script)
       .ends_with("node 1 has applied 202 of 202\n")
   })
@@ -151,49 +165,33 @@ test "a node that cleans by itself frees a long sentence that was reset" with sc
 
 test "isolating a node that's offline doesn't give it power" with scenarios {
   with_tool(() => {
-    expect transcript("run", "offline 3\nisolate 3\nread 3 1 1")
+    expect transcript("run", "offline 3; isolate 3; read 3 1 1")
       == "node 3 is offline\nnode 3 is offline\n"
   })
 }
 
 test "--faults needn't divide --edits" with scenarios {
   with_tool(() => {
-    expect run_command("random --edits 1000 --faults 600").stdout
+    expect logclean("random --edits 1000 --faults 600").stdout
       .contains("Faults: 200 followers taken offline")
   })
 }
 
 test "hundreds of nodes elect a new leader" with scenarios {
   with_tool(() => {
-    expect transcript("run --nodes 700", "set 1 1 X\noffline 1\nset 1 1 Y")
+    expect transcript("run --nodes 700", "set 1 1 X; offline 1; set 1 1 Y")
       == "entry 2: set 1 1 X\nentry 4: set 1 1 Y\n"
   })
 }
 
 // Changes of members
 
-fn expect_output(arguments: Str, script: Str, output: Str) {
-  with_tool(() => {
-    expect run_command(arguments, input: script) == CommandResult { stdout: "{output}\n" }
-  })
-}
-
 test "the report says who holds back deletions" with scenarios {
   expect_output(
     "run --nodes 5 --segment-size 2",
     script: """
-      set 1 1 DET
-      set 2 1 PRON
-      settle
-      offline 4
-      delete 1 1
-      settle
-      offline 5
-      reset 2
-      set 1 2 NOUN
-      settle
-      clean
-      show 1
+      set 1 1 DET; set 2 1 PRON; settle; offline 4; delete 1 1; settle; offline 5; reset 2
+      set 1 2 NOUN; settle; clean; show 1
       """,
     output: """
       entry 2: set 1 1 DET
@@ -233,15 +231,7 @@ test "majorities are of the members that are left" with scenarios {
   expect_output(
     "run --nodes 5",
     script: """
-      set 1 1 DET
-      settle
-      offline 4
-      offline 5
-      retire 4
-      retire 5
-      settle
-      offline 3
-      set 1 1 PRON
+      set 1 1 DET; settle; offline 4; offline 5; retire 4; retire 5; settle; offline 3; set 1 1 PRON
       """,
     output: """
       entry 2: set 1 1 DET
@@ -263,7 +253,7 @@ test "majorities are of the members that are left" with scenarios {
 
 test "the survivor of two can retire the other" with scenarios {
   with_tool(() => {
-    expect transcript("run --nodes 2", "settle\noffline 2\nreset 1\nretire 2\nretire 2\nretire 1")
+    expect transcript("run --nodes 2", "settle; offline 2; reset 1; retire 2; retire 2; retire 1")
       == """
         not confirmed, but may still take effect: reset 1
         entry 3: retire 2
@@ -276,13 +266,13 @@ test "the survivor of two can retire the other" with scenarios {
 
 test "a change that an isolated leader took is submitted again to the next" with scenarios {
   with_tool(() => {
-    expect transcript("run --nodes 5", "settle\nisolate 1\nretire 5") == "entry 3: retire 5\n"
+    expect transcript("run --nodes 5", "settle; isolate 1; retire 5") == "entry 3: retire 5\n"
   })
 }
 
 test "a change needs a leader" with scenarios {
   with_tool(() => {
-    expect transcript("run", "retire 3\noffline 1\nretire 1\nretire 3") == """
+    expect transcript("run", "retire 3; offline 1; retire 1; retire 3") == """
       entry 2: retire 3
       refused, as there's no leader: retire 1
       refused, as node 3 isn't a member: retire 3
@@ -296,26 +286,9 @@ test "a retired node holds back no deletions, and changes nothing by returning" 
   expect_output(
     "run --segment-size 2",
     script: """
-      set 1 1 DET
-      set 2 1 PRON
-      settle
-      offline 3
-      delete 1 1
-      reset 2
-      set 1 2 NOUN
-      settle
-      clean 1
-      retire 3
-      settle
-      clean
-      show 1
-      read 3 1 1
-      online 3
-      wait 1000
-      read 3 1 1
-      clean 3
-      interrupt 3 1
-      set 1 3 VERB
+      set 1 1 DET; set 2 1 PRON; settle; offline 3; delete 1 1; reset 2; set 1 2 NOUN; settle
+      clean 1; retire 3; settle; clean; show 1; read 3 1 1; online 3; wait 1000; read 3 1 1; clean 3
+      interrupt 3 1; set 1 3 VERB
       """,
     output: """
       entry 2: set 1 1 DET
@@ -349,26 +322,9 @@ test "a newcomer catches up from a cleaned log, and holds back later deletions" 
   expect_output(
     "run --segment-size 2",
     script: """
-      set 1 1 DET
-      set 1 2 NOUN
-      settle
-      offline 3
-      delete 1 1
-      retire 3
-      settle
-      clean
-      join 4
-      settle
-      show 4
-      show 3
-      read 4 1 1
-      read 4 1 2
-      offline 4
-      delete 1 2
-      set 2 1 ADV
-      settle
-      clean 1
-      show 1
+      set 1 1 DET; set 1 2 NOUN; settle; offline 3; delete 1 1; retire 3; settle; clean; join 4
+      settle; show 4; show 3; read 4 1 1; read 4 1 2; offline 4; delete 1 2; set 2 1 ADV; settle
+      clean 1; show 1
       """,
     output: """
       entry 2: set 1 1 DET
@@ -410,15 +366,7 @@ test "a retired leader gives way, and changes that make no sense are refused" wi
   expect_output(
     "run --nodes 2",
     script: """
-      set 1 1 DET
-      settle
-      join 2
-      retire 1
-      set 1 2 NOUN
-      retire 1
-      join 1
-      retire 2
-      read 1 1 1
+      set 1 1 DET; settle; join 2; retire 1; set 1 2 NOUN; retire 1; join 1; retire 2; read 1 1 1
       show 2
       """,
     output: """
@@ -445,15 +393,7 @@ test "a newcomer is part of the majority" with scenarios {
   expect_output(
     "run --nodes 1",
     script: """
-      set 1 1 DET
-      join 2
-      settle
-      offline 2
-      set 1 1 PRON
-      read 1 1 1
-      online 2
-      settle
-      read 2 1 1
+      set 1 1 DET; join 2; settle; offline 2; set 1 1 PRON; read 1 1 1; online 2; settle; read 2 1 1
       """,
     output: """
       entry 2: set 1 1 DET
@@ -473,7 +413,7 @@ test "a newcomer is part of the majority" with scenarios {
 
 test "a join can't skip a number" with scenarios {
   with_tool(() => {
-    expect run_command("run", input: "join 4\nread 4 1 1\njoin 6\n")
+    expect logclean("run", "join 4; read 4 1 1; join 6")
       == CommandResult { exit_code: 2, stderr: "logclean: line 3: no node has that number\n" }
   })
 }
@@ -482,10 +422,10 @@ test "a newcomer that's away from the start holds back only the deletions after 
     with scenarios {
   with_tool(() => {
     failed_join =
-      "set 1 1 X\ndelete 1 1\nsettle\noffline 1\noffline 2\njoin 4\noffline 4\nonline 1\nonline 2\n"
-    output = run_command(
+      "set 1 1 X; delete 1 1; settle; offline 1; offline 2; join 4; offline 4; online 1; online 2"
+    output = logclean(
       "run --segment-size 1",
-      input: "{failed_join}join 4\nreset 2\nwait 50\nclean 1\nshow 1",
+      "{failed_join}; join 4; reset 2; wait 50; clean 1; show 1",
     ).stdout
     expect output.contains("refused, as there's no leader: join 4\nentry 5: join 4\n")
     expect output.contains("applied 6 of 6\n  5-5: 5 join 4\n  6-6: 6 reset 2\n")
@@ -497,22 +437,8 @@ test "an undecided retirement frees no deletions, and holds up other changes" wi
   expect_output(
     "run --segment-size 1",
     script: """
-      set 1 1 DET
-      settle
-      offline 3
-      delete 1 1
-      settle
-      offline 2
-      retire 3
-      retire 2
-      join 4
-      read 4 1 1
-      clean 1
-      show 1
-      online 2
-      settle
-      clean
-      join 4
+      set 1 1 DET; settle; offline 3; delete 1 1; settle; offline 2; retire 3; retire 2; join 4
+      read 4 1 1; clean 1; show 1; online 2; settle; clean; join 4
       """,
     output: """
       entry 2: set 1 1 DET
@@ -542,7 +468,7 @@ test "an undecided retirement frees no deletions, and holds up other changes" wi
 test "a random run replaces members, and reports just those that are left" with scenarios {
   with_tool(() => {
     nodes = each(1, 2, 3, 5)
-    outcome = run_command("random --nodes {nodes} --edits 4000 --loss 10 --replacements 4")
+    outcome = logclean("random --nodes {nodes} --edits 4000 --loss 10 --replacements 4")
     lines = outcome.stdout.lines()
     expect outcome.exit_code == 0 and lines[1].starts_with("Faults:")
     expect lines[2] == "Members: 4 joined, 4 retired." and lines[3].starts_with("Reads:")
@@ -552,24 +478,24 @@ test "a random run replaces members, and reports just those that are left" with 
 
 test "joins and retirements aren't counted as edits, or mentioned unless asked for" with scenarios {
   with_tool(() => {
-    expect run_command("random --edits 1 --faults 0 --replacements 1").stdout
+    expect logclean("random --edits 1 --faults 0 --replacements 1").stdout
       .starts_with("Edits: 1 offered, 1 committed.")
-    expect not run_command("random --edits 1").stdout.contains("Members")
+    expect not logclean("random --edits 1").stdout.contains("Members")
   })
 }
 
 // A random search found this. Node 5 has missed the retirements of 3, 7, 8 and 9.
 test "retired nodes don't keep a member that was cut off from following the leader" with scenarios {
-  commands = """
-    set 6 1 X0; set 6 1 X3; reset 8; set 1 3 X5; set 7 2 X7; delete 1 3; retire 1; join 4; join 5;
-    isolate 4; retire 4; set 2 3 X22; set 3 2 X23; settle; join 6; retire 6; set 5 3 X37;
-    set 5 3 X39; isolate 5; join 7; set 7 2 X54; set 5 3 X56; reset 1; retire 3; set 9 1 X62;
-    join 8; delete 6 2; join 9; offline 7; retire 9; join 10; online 7; retire 8; join 11;
-    reset 1; retire 7; online 4; online 5
+  script = """
+    set 6 1 X0; set 6 1 X3; reset 8; set 1 3 X5; set 7 2 X7; delete 1 3; retire 1; join 4; join 5
+    isolate 4; retire 4; set 2 3 X22; set 3 2 X23; settle; join 6; retire 6; set 5 3 X37
+    set 5 3 X39; isolate 5; join 7; set 7 2 X54; set 5 3 X56; reset 1; retire 3; set 9 1 X62; join 8
+    delete 6 2; join 9; offline 7; retire 9; join 10; online 7; retire 8; join 11; reset 1; retire 7
+    online 4; online 5
     """
   arguments = "run --segment-size 4 --batch-size 3 --loss 10 --repeats 100 --seed 949 --auto-clean"
   with_tool(() => {
-    expect transcript(arguments, commands.replace(";", "\n")).ends_with(": retire 7\n")
+    expect transcript(arguments, script).ends_with(": retire 7\n")
   })
 }
 
@@ -579,17 +505,8 @@ test "a word is read as of each entry" with scenarios {
   expect_output(
     "run",
     script: """
-      set 1 1 DET
-      set 1 1 PRON
-      delete 1 1
-      set 1 1 ADV
-      read 1 1 1 0
-      read 1 1 1 1
-      read 1 1 1 2
-      read 1 1 1 3
-      read 1 1 1 4
-      read 1 1 1 5
-      read 1 1 1
+      set 1 1 DET; set 1 1 PRON; delete 1 1; set 1 1 ADV; read 1 1 1 0; read 1 1 1 1; read 1 1 1 2
+      read 1 1 1 3; read 1 1 1 4; read 1 1 1 5; read 1 1 1
       """,
     output: """
       entry 2: set 1 1 DET
@@ -618,23 +535,9 @@ test "a read as of an entry goes by resets, and survives a restart" with scenari
   expect_output(
     "run",
     script: """
-      set 1 1 DET
-      set 2 1 PRON
-      set 1 2 NOUN
-      reset 1
-      set 1 2 VERB
-      settle
-      offline 2
-      online 2
-      settle
-      read 2 1 1 4
-      read 2 1 2 3
-      read 2 1 2 4
-      read 2 1 1 5
-      read 2 1 2 5
-      read 2 2 1 5
-      read 2 1 2 6
-      read 2 9 9 6
+      set 1 1 DET; set 2 1 PRON; set 1 2 NOUN; reset 1; set 1 2 VERB; settle; offline 2; online 2
+      settle; read 2 1 1 4; read 2 1 2 3; read 2 1 2 4; read 2 1 1 5; read 2 1 2 5; read 2 2 1 5
+      read 2 1 2 6; read 2 9 9 6
       """,
     output: """
       entry 2: set 1 1 DET
@@ -666,19 +569,8 @@ test "an isolated node answers for the entries that it has applied" with scenari
   expect_output(
     "run --nodes 5",
     script: """
-      set 1 1 DET
-      set 1 1 PRON
-      settle
-      isolate 4
-      offline 5
-      set 1 1 ADV
-      settle
-      read 4 1 1 2
-      read 4 1 1 3
-      read 4 1 1 4
-      read 2 1 1 4
-      read 5 1 1 2
-      read 5 1 1 9
+      set 1 1 DET; set 1 1 PRON; settle; isolate 4; offline 5; set 1 1 ADV; settle; read 4 1 1 2
+      read 4 1 1 3; read 4 1 1 4; read 2 1 1 4; read 5 1 1 2; read 5 1 1 9
       """,
     output: """
       entry 2: set 1 1 DET
@@ -709,17 +601,8 @@ test "a node won't read as of an entry that it only stores" with scenarios {
   expect_output(
     "run --nodes 2",
     script: """
-      set 1 1 DET
-      settle
-      offline 2
-      set 1 1 PRON
-      read 1 1 1 3
-      read 1 1 1 2
-      read 1 1 1 9223372036854775807
-      online 2
-      settle
-      read 1 1 1 3
-      read 2 1 1 2
+      set 1 1 DET; settle; offline 2; set 1 1 PRON; read 1 1 1 3; read 1 1 1 2
+      read 1 1 1 9223372036854775807; online 2; settle; read 1 1 1 3; read 2 1 1 2
       """,
     output: """
       entry 2: set 1 1 DET
@@ -743,21 +626,8 @@ test "a cleaned log is read as of later entries" with scenarios {
   expect_output(
     "run --segment-size 2",
     script: """
-      set 1 1 DET
-      set 1 1 PRON
-      set 1 2 NOUN
-      settle
-      clean
-      set 1 1 ADV
-      delete 1 2
-      set 1 1 ADJ
-      settle
-      read 3 1 1 5
-      read 3 1 2 5
-      read 3 1 1 6
-      read 3 1 2 6
-      read 3 1 1 7
-      show 3
+      set 1 1 DET; set 1 1 PRON; set 1 2 NOUN; settle; clean; set 1 1 ADV; delete 1 2; set 1 1 ADJ
+      settle; read 3 1 1 5; read 3 1 2 5; read 3 1 1 6; read 3 1 2 6; read 3 1 1 7; show 3
       """,
     output: """
       entry 2: set 1 1 DET
@@ -793,18 +663,8 @@ test "a newcomer is read as of entries before its join" with scenarios {
   expect_output(
     "run",
     script: """
-      set 1 1 DET
-      set 1 1 PRON
-      join 4
-      settle
-      retire 3
-      settle
-      read 4 1 1 2
-      read 4 1 1 4
-      read 4 1 1 5
-      read 4 1 1 6
-      read 3 1 1 2
-      read 3 1 1 9
+      set 1 1 DET; set 1 1 PRON; join 4; settle; retire 3; settle; read 4 1 1 2; read 4 1 1 4
+      read 4 1 1 5; read 4 1 1 6; read 3 1 1 2; read 3 1 1 9
       """,
     output: """
       entry 2: set 1 1 DET
@@ -830,22 +690,21 @@ test "a newcomer is read as of entries before its join" with scenarios {
 
 test "a negative entry is a bad script" with scenarios {
   with_tool(() => {
-    expect run_command("run", input: "set 1 1 DET\nread 1 1 1 2\nread 1 1 1 -1\n")
-      == CommandResult {
-        exit_code: 2,
-        stderr: "logclean: line 3: expected a whole number from 0 to 2^63 - 1\n",
-      }
+    expect logclean("run", "set 1 1 DET; read 1 1 1 2; read 1 1 1 -1") == CommandResult {
+      exit_code: 2,
+      stderr: "logclean: line 3: expected a whole number from 0 to 2^63 - 1\n",
+    }
   })
 }
 
 test "below its horizon, a node answers whenever what's left settles the label" with scenarios {
-  commands = """
-    set 1 1 DET; set 1 2 ADJ; set 1 2 NOUN; set 1 1 PRON; set 1 3 VERB; set 1 4 X; delete 1 4;
-    set 1 3 AUX; settle; clean 1; show 1; read 1 9 9 1; read 1 1 2 3; read 1 1 2 4; read 1 1 1 4;
+  script = """
+    set 1 1 DET; set 1 2 ADJ; set 1 2 NOUN; set 1 1 PRON; set 1 3 VERB; set 1 4 X; delete 1 4
+    set 1 3 AUX; settle; clean 1; show 1; read 1 9 9 1; read 1 1 2 3; read 1 1 2 4; read 1 1 1 4
     read 1 1 1 8; read 1 1 4 7; read 1 1 4 8; read 1 1 3 8
     """
   with_tool(() => {
-    expect transcript("run --segment-size 1", commands.replace(";", "\n")).lines()[10..] == [
+    expect transcript("run --segment-size 1", script).lines()[10..] == [
       "  4-4: 4 set 1 2 NOUN",
       "  5-5: 5 set 1 1 PRON",
       "  9-9: 9 set 1 3 AUX",
@@ -863,7 +722,7 @@ test "below its horizon, a node answers whenever what's left settles the label" 
 
 test "a node refuses to give a label that it has discarded, though another still can"
     with scenarios {
-  script = "set 1 1 DET\nset 1 1 PRON\nsettle\nclean 1\nread 1 1 1 2\nread 2 1 1 2\nread 1 1 1 0"
+  script = "set 1 1 DET; set 1 1 PRON; settle; clean 1; read 1 1 1 2; read 2 1 1 2; read 1 1 1 0"
   with_tool(() => {
     expect transcript("run --segment-size 1", script).lines()[3..] == [
       "node 1 won't read 1 1: cleaning may have discarded its label as of entry 2",
@@ -879,24 +738,8 @@ test "a leader that was isolated votes for a newcomer that it has never heard of
   expect_output(
     "run",
     script: """
-      set 1 1 A
-      settle
-      offline 3
-      isolate 1
-      wait 200
-      online 3
-      delete 1 1
-      join 4
-      settle
-      retire 3
-      offline 3
-      settle
-      offline 2
-      wait 200
-      online 1
-      set 1 2 B
-      settle
-      read 1 1 1
+      set 1 1 A; settle; offline 3; isolate 1; wait 200; online 3; delete 1 1; join 4; settle
+      retire 3; offline 3; settle; offline 2; wait 200; online 1; set 1 2 B; settle; read 1 1 1
       """,
     output: """
       entry 2: set 1 1 A
@@ -922,24 +765,8 @@ test "it does so while a retirement is undecided, too" with scenarios {
   expect_output(
     "run",
     script: """
-      set 1 1 A
-      settle
-      offline 3
-      isolate 1
-      wait 200
-      online 3
-      delete 1 1
-      join 4
-      settle
-      retire 3
-      offline 3
-      settle
-      retire 2
-      offline 2
-      wait 200
-      online 1
-      set 1 2 B
-      settle
+      set 1 1 A; settle; offline 3; isolate 1; wait 200; online 3; delete 1 1; join 4; settle
+      retire 3; offline 3; settle; retire 2; offline 2; wait 200; online 1; set 1 2 B; settle
       read 1 1 1
       """,
     output: """
@@ -964,34 +791,9 @@ test "a retired leader that's back doesn't keep its follower from voting" with s
   expect_output(
     "run --nodes 5",
     script: """
-      set 1 1 A
-      settle
-      offline 5
-      offline 4
-      offline 3
-      isolate 1
-      wait 200
-      online 3
-      online 4
-      retire 1
-      join 6
-      settle
-      retire 3
-      offline 3
-      join 7
-      settle
-      offline 7
-      set 1 2 A
-      settle
-      offline 2
-      offline 4
-      wait 200
-      online 1
-      online 5
-      online 7
-      set 1 1 B
-      settle
-      read 5 1 1
+      set 1 1 A; settle; offline 5; offline 4; offline 3; isolate 1; wait 200; online 3; online 4
+      retire 1; join 6; settle; retire 3; offline 3; join 7; settle; offline 7; set 1 2 A; settle
+      offline 2; offline 4; wait 200; online 1; online 5; online 7; set 1 1 B; settle; read 5 1 1
       """,
     output: """
       entry 2: set 1 1 A
@@ -1021,29 +823,9 @@ test "a majority with two newcomers in it goes on committing" with scenarios {
   expect_output(
     "run --segment-size 1 --seed 3",
     script: """
-      set 1 1 A
-      set 1 1 B
-      settle
-      clean
-      set 1 1 C
-      join 4
-      offline 4
-      offline 3
-      join 5
-      offline 1
-      offline 2
-      offline 5
-      wait 10
-      online 5
-      wait 200
-      online 2
-      online 4
-      set 1 1 D
-      settle
-      read 4 1 1
-      offline 2
-      offline 4
-      offline 5
+      set 1 1 A; set 1 1 B; settle; clean; set 1 1 C; join 4; offline 4; offline 3; join 5
+      offline 1; offline 2; offline 5; wait 10; online 5; wait 200; online 2; online 4; set 1 1 D
+      settle; read 4 1 1; offline 2; offline 4; offline 5
       """,
     output: """
       entry 2: set 1 1 A
@@ -1078,17 +860,8 @@ test "a retired node doesn't depose a leader through a newcomer that was isolate
   expect_output(
     "run --batch-size 1 --seed 3",
     script: """
-      set 1 1 A
-      set 1 2 A
-      set 1 3 A
-      join 4
-      isolate 4
-      retire 3
-      wait 500
-      online 4
-      wait 200
-      set 1 1 B
-      show 1
+      set 1 1 A; set 1 2 A; set 1 3 A; join 4; isolate 4; retire 3; wait 500; online 4; wait 200
+      set 1 1 B; show 1
       """,
     output: """
       entry 2: set 1 1 A
@@ -1115,13 +888,7 @@ test "a newcomer won't read until it has applied its join, unless an entry is na
   expect_output(
     "run",
     script: """
-      set 1 1 A
-      join 4
-      read 4 1 1
-      read 4 1 1 0
-      read 4 1 1 2
-      settle
-      read 4 1 1
+      set 1 1 A; join 4; read 4 1 1; read 4 1 1 0; read 4 1 1 2; settle; read 4 1 1
       """,
     output: """
       entry 2: set 1 1 A
@@ -1147,18 +914,8 @@ test "one that's offline says so instead, and a founder that has applied nothing
   expect_output(
     "run --nodes 5",
     script: """
-      isolate 3
-      set 1 1 A
-      join 6
-      isolate 6
-      read 6 1 1
-      read 3 1 1
-      offline 6
-      read 6 1 1
-      online 6
-      read 6 9 9
-      settle
-      read 6 1 1
+      isolate 3; set 1 1 A; join 6; isolate 6; read 6 1 1; read 3 1 1; offline 6; read 6 1 1
+      online 6; read 6 9 9; settle; read 6 1 1
       """,
     output: """
       entry 2: set 1 1 A
@@ -1187,21 +944,9 @@ test "one that's offline says so instead, and a founder that has applied nothing
 test "a join that was lost and is submitted again waits while its newcomer copies" with scenarios {
   expect_output(
     "run --batch-size 1",
-    script: "set 1 1 A\n".repeat(700) + """
-      settle
-      offline 2
-      offline 3
-      join 4
-      isolate 1
-      offline 4
-      wait 20
-      online 2
-      wait 200
-      online 3
-      online 4
-      join 4
-      settle
-      read 4 1 1
+    script: "set 1 1 A; ".repeat(700) + """
+      settle; offline 2; offline 3; join 4; isolate 1; offline 4; wait 20; online 2; wait 200
+      online 3; online 4; join 4; settle; read 4 1 1
       """,
     output: List.filled_by(700, at => "entry {at + 2}: set 1 1 A\n").join("") + """
       not confirmed, but may still take effect: join 4
