@@ -1,6 +1,6 @@
 // What `random` does and reports.
 import server/scenarios
-import ../main { logclean, with_tool }
+import ../main { expect_output, logclean, with_tool }
 
 test "a random run ends with every node agreeing, and its seed repeats it" with scenarios {
   with_tool(() => {
@@ -62,4 +62,48 @@ test "joins and retirements aren't counted as edits, or mentioned unless asked f
       .starts_with("Edits: 1 offered, 1 committed.")
     expect not logclean("random --edits 1").stdout.contains("Members")
   })
+}
+
+test "a seed gives the same run that it always has" with scenarios {
+  expect_output(
+    "random --edits 3000 --sentences 2 --words 3 --faults 6 --loss 10 --repeats 10 --seed 7",
+    script: "",
+    output: """
+      Edits: 3,000 offered, 2,742 committed.
+      Faults: 2 followers taken offline, 2 leaders isolated, 2 cleanings interrupted.
+      Reads: 2,838 served, 16 refused.
+      The full log would have 2,746 entries, 94,843 bytes.
+      node  state     applied  entries  deletions  bytes   saved
+      1     leader      2,746       10          2    342  94,501  (99%)
+      2     follower    2,746       10          2    342  94,501  (99%)
+      3     follower    2,746       10          2    342  94,501  (99%)
+      Labels of nodes 1, 2, 3 as of entry 2746:
+        sentence 1: 1=ADV 3=ADV
+        sentence 2: 1=VERB 3=NOUN
+      """,
+  )
+}
+
+test "a seed gives the same run that it always has, when members are replaced" with scenarios {
+  expect_output(
+    "random --nodes 5 --edits 6000 --sentences 2 --words 3 --faults 12 --replacements 6 "
+      + "--segment-size 4 --loss 10 --repeats 10 --seed 5",
+    script: "",
+    output: """
+      Edits: 6,000 offered, 5,592 committed.
+      Faults: 4 followers taken offline, 4 leaders isolated, 4 cleanings interrupted.
+      Members: 6 joined, 6 retired.
+      Reads: 5,748 served, 30 refused.
+      The full log would have 5,609 entries, 194,210 bytes.
+      node  state     applied  entries  deletions  bytes    saved
+      7     leader      5,609       15          0    314  193,896  (99%)
+      8     follower    5,609       15          0    314  193,896  (99%)
+      9     follower    5,609       15          0    314  193,896  (99%)
+      10    follower    5,609       15          0    314  193,896  (99%)
+      11    follower    5,609       15          0    314  193,896  (99%)
+      Labels of nodes 7, 8, 9, 10, 11 as of entry 5609:
+        sentence 1: 1=AUX 2=NOUN
+        sentence 2: 1=NOUN
+      """,
+  )
 }

@@ -304,3 +304,40 @@ test "of the nodes that have applied nothing, a founder reads, and a newcomer re
       """,
   )
 }
+
+test "a follower that restarts partway still refuses reads, and shows no labels" with scenarios {
+  expect_output(
+    "run --segment-size 1 --batch-size 1",
+    script: """
+      set 1 1 DET; settle; offline 3; set 1 1 ADJ; set 1 2 NOUN; set 1 3 VERB; set 1 4 ADV
+      set 1 1 PRON; settle; wait 20; clean 1; read 1 1 1 3; read 2 1 1 3; online 3; wait 6
+      offline 3; wait 20; online 3; isolate 3; show 3; read 3 1 1; read 3 1 1 2; read 3 1 1 7
+      """,
+    output: """
+      entry 2: set 1 1 DET
+      entry 3: set 1 1 ADJ
+      entry 4: set 1 2 NOUN
+      entry 5: set 1 3 VERB
+      entry 6: set 1 4 ADV
+      entry 7: set 1 1 PRON
+      node 1 cleaned: discarded 3 of 7 entries
+      node 1 won't read 1 1: cleaning may have discarded its label as of entry 3
+      node 2 reads 1 1 as of entry 3: ADJ
+      node 3 has applied 4 of 4
+        1-1: 1 new leader
+        2-2: 2 set 1 1 DET
+        4-4: 4 set 1 2 NOUN
+      node 3 won't read 1 1: partway through a stretch with gaps, until entry 7
+      node 3 won't read 1 1: partway through a stretch with gaps, until entry 7
+      node 3 won't read 1 1: it hasn't applied entry 7
+      The full log would have 7 entries, 228 bytes.
+      node  state     applied  entries  deletions  bytes  saved
+      1     leader          7        4          0    147     81  (35%)
+      2     follower        7        7          0    228      0  (0%)
+      3     isolated        4        3          0     82     36  (30%)
+      Labels of nodes 1, 2 as of entry 7:
+        sentence 1: 1=PRON 2=NOUN 3=VERB 4=ADV
+      Node 3 shows no labels, as it's partway through a stretch with gaps, until entry 7.
+      """,
+  )
+}

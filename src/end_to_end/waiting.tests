@@ -67,3 +67,54 @@ test "a join that was lost and is submitted again waits while its newcomer copie
       """,
   )
 }
+
+test "with every node offline, each command says why it can't be done" with scenarios {
+  expect_output(
+    "run",
+    script: """
+      set 1 1 DET; settle; offline 2; offline 3; isolate 3; set 1 1 PRON; read 1 1 1; offline 1
+      reset 1; retire 2; interrupt 1 1; settle
+      """,
+    output: """
+      entry 2: set 1 1 DET
+      node 3 is offline
+      not confirmed, but may still take effect: set 1 1 PRON
+      node 1 reads 1 1 as of entry 2: DET
+      refused, as there's no leader: reset 1
+      refused, as there's no leader: retire 2
+      node 1 is offline
+      the cluster didn't settle
+      the cluster didn't settle
+      The full log would have 2 entries, 45 bytes.
+      node  state    applied  entries  deletions  bytes  saved
+      1     offline        2        2          0     45      0  (0%)
+      2     offline        2        2          0     45      0  (0%)
+      3     offline        2        2          0     45      0  (0%)
+      Labels of nodes 1, 2, 3 as of entry 2:
+        sentence 1: 1=DET
+      """,
+  )
+}
+
+test "an edit stops waiting while a follower catches up, and is committed afterward"
+    with scenarios {
+  expect_output(
+    "run --batch-size 1",
+    script: "settle; offline 3; "
+      + "set 1 1 A; ".repeat(700)
+      + "settle; online 3; offline 2; set 1 1 B; settle; read 3 1 1",
+    output: List.filled_by(700, at => "entry {at + 2}: set 1 1 A\n").join("") + """
+      not confirmed, but may still take effect: set 1 1 B
+      node 3 reads 1 1 as of entry 702: B
+      The full log would have 702 entries, 23,843 bytes.
+      node  state     applied  entries  deletions   bytes  saved
+      1     leader        702      702          0  23,843      0  (0%)
+      2     offline       701      701          0  23,809      0  (0%)
+      3     follower      702      702          0  23,843      0  (0%)
+      Labels of nodes 1, 3 as of entry 702:
+        sentence 1: 1=B
+      Labels of node 2 as of entry 701:
+        sentence 1: 1=A
+      """,
+  )
+}
