@@ -76,7 +76,7 @@ names no entry until it has applied its join:
   compared even inside a gap. It also has a *horizon*: each gap is explained by some entry up to
   there. A follower that's sent a gap saves the sender's horizon, and refuses reads until it has
   applied that far.
-- **Earlier entries** (`Log.settles`). A read as of an entry searches the log backward for the
+- **Earlier entries** (`Log.determines_label`). A read as of an entry searches the log backward for the
   word's last edit. From the horizon on, that's exact. Before it, the node answers only if no gap
   could hide a different label.
 - **Members** (src/members.stet) change one at a time, by entries that are never discarded. A change

@@ -41,7 +41,7 @@ pub type Cluster {
 
   // That's because neither a node nor a message, however late, overrates any founder.
   claim @nodes.size >= @founders
-  claim every at, node in @nodes { node.id == at + 1 and node.config.members == @founders }
+  claim every at, node in @nodes { node.id == at + 1 and node.config.founders == @founders }
   claim overrate_nobody(@nodes)
   claim every message: Message {
     if @network.carries(message) { is_truthful(message, @nodes) }
@@ -49,7 +49,7 @@ pub type Cluster {
 
 // Whether it's safe to act as if this node has applied so much. This says nothing of a newcomer.
 spec fn is_fair(credit: Int, node: Node, nodes: [Node]) -> Bool {
-  credit <= node.log.applied or node.id > node.config.members or is_retired(node.id, nodes)
+  credit <= node.log.applied or node.id > node.config.founders or is_retired(node.id, nodes)
 }
 
 spec fn is_retired(id: Int, nodes: [Node]) -> Bool {
@@ -68,12 +68,12 @@ spec fn is_truthful(message: Message, nodes: [Node]) -> Bool {
 
 pub fn Cluster.new(config: Config, weather: Weather, seed: Int) -> Cluster {
   Cluster {
-    nodes: List.filled_by(config.members, at => Node(at + 1, config, random.stream(seed, at + 1))),
-    presences: List.filled(config.members, Presence.online),
-    founders: config.members,
+    nodes: List.filled_by(config.founders, at => Node(at + 1, config, random.stream(seed, at + 1))),
+    presences: List.filled(config.founders, Presence.online),
+    founders: config.founders,
     seed,
     network: Network(weather, random.stream(seed, 0)),
-    history: History(config.members),
+    history: History(config.founders),
   }
 }
 
@@ -113,7 +113,7 @@ pub fn Cluster.tick(edit self) {
   arrived = @network.tick()
   for message in arrived {
     invariant every index, each in @nodes {
-      each.id == index + 1 and each.config.members == @founders
+      each.id == index + 1 and each.config.founders == @founders
     }
 
     invariant overrate_nobody(@nodes)
@@ -131,7 +131,7 @@ pub fn Cluster.tick(edit self) {
 
   for at, edit node in @nodes {
     invariant every index, each in @nodes {
-      each.id == index + 1 and each.config.members == @founders
+      each.id == index + 1 and each.config.founders == @founders
     }
 
     invariant overrate_nobody(@nodes)

@@ -4,7 +4,7 @@ import ./model { label_as_of, labels_of, members_of, word }
 const a = word(1, 1)
 
 fn three_nodes() -> Cluster {
-  Cluster(Config { members: 3, segment_size: 2, batch_size: 2 }, Weather {}, 1)
+  Cluster(Config { founders: 3, segment_size: 2, batch_size: 2 }, Weather {}, 1)
 }
 
 test "an edit that an isolated leader took is offered again to the next one, and committed once" {
@@ -28,7 +28,7 @@ test "nothing is confirmed without a majority" {
 }
 
 test "a lost leader is replaced within a few terms, however many members there are" {
-  config = Config { members: each(3, 4, 9, 30, 100, 300, 1000), segment_size: 2, batch_size: 2 }
+  config = Config { founders: each(3, 4, 9, 30, 100, 300, 1000), segment_size: 2, batch_size: 2 }
   var cluster = Cluster(config, Weather {}, each(0..10))
   expect cluster.settle()
   cluster.set_presence(1, :offline)
@@ -50,7 +50,7 @@ test "whoever has been away, settling leaves each online node with every committ
 }
 
 test "settling outlasts its patience while entries are still being copied" {
-  var cluster = Cluster(Config { members: 3, segment_size: 16, batch_size: 1 }, Weather {}, 1)
+  var cluster = Cluster(Config { founders: 3, segment_size: 16, batch_size: 1 }, Weather {}, 1)
   expect cluster.settle()
   cluster.set_presence(1, :isolated)
   for _ in 0..each(0, 700, 1500) { _ = cluster.offer(:reset(1)) }
@@ -133,7 +133,7 @@ test "no message reaches an isolated node" {
 
 test "a retired node deposes no leader, even through a member that hasn't heard it was retired" {
   var cluster =
-    Cluster(Config { members: 5, segment_size: 2, batch_size: 1 }, Weather {}, each(0..10))
+    Cluster(Config { founders: 5, segment_size: 2, batch_size: 1 }, Weather {}, each(0..10))
   expect cluster.settle()
   cluster.set_presence(4, :offline)
   for _ in 0..50 { _ = cluster.offer(:reset(1)) }
@@ -158,7 +158,7 @@ test "a retired node deposes no leader, even through a member that hasn't heard 
 
 test "a leader that restarts while retiring itself finishes the job, though it alone has the entry" {
   var cluster =
-    Cluster(Config { members: 2, segment_size: 2, batch_size: 2 }, Weather {}, each(0..20))
+    Cluster(Config { founders: 2, segment_size: 2, batch_size: 2 }, Weather {}, each(0..20))
   expect cluster.settle() and cluster.offer_change(:retire(1)) is not none
   expect cluster.offer(:reset(1))?.number == 3
   cluster.restart(1)
@@ -177,7 +177,8 @@ test "a node whose retirement was lost catches up, however late its term" {
 }
 
 fn with_long_log(members: Int) -> Cluster {
-  var cluster = Cluster(Config { members, segment_size: 16, batch_size: 1 }, Weather {}, 1)
+  var cluster =
+    Cluster(Config { founders: members, segment_size: 16, batch_size: 1 }, Weather {}, 1)
   expect cluster.settle()
   for position in 0..1000 { _ = cluster.offer(:set(word(1, position), "X")) }
   expect cluster.settle()
@@ -225,7 +226,7 @@ fn expect_rules(cluster: Cluster, confirmed: [Entry]) {
   expect confirmed.all(entry => full[entry.number - 1] == entry)
 
   // The deletions after `slowest` are held back by some member.
-  founders = cluster.node(1).config.members
+  founders = cluster.node(1).config.founders
   marks = members_of(founders, full).map(id => {
     joined = full.first_where(entry => entry.change == :join(id))?.number else 0
     max(joined, cluster.node(id).log.applied)
@@ -307,7 +308,7 @@ data Storm { partway_count: Int, changes: Int }
 fn run_storm(seed: Int, changes_members: Bool = false) -> Storm {
   var rng = random.new(seed)
   config = Config {
-    members: rng.between(1, 5),
+    founders: rng.between(1, 5),
     segment_size: rng.between(1, 6),
     batch_size: rng.between(1, 4),
     sparse_percent: rng.between(0, 100),
@@ -458,7 +459,7 @@ fn Cluster.keep_bare_majority(edit self, edit rng: random.Rng) {
 
 // Unlike in a storm, nodes stay away for long, so they miss elections and changes of members.
 fn with_random_past(edit rng: random.Rng) -> Cluster {
-  config = Config { members: rng.between(2, 5), segment_size: 1, batch_size: rng.between(1, 2) }
+  config = Config { founders: rng.between(2, 5), segment_size: 1, batch_size: rng.between(1, 2) }
   var cluster = Cluster(config, Weather {}, rng.below(1000))
   for step in 0..rng.between(5, 30) {
     members = cluster.members()
@@ -510,7 +511,7 @@ test "so it does after a past from any seed" (seed: Int) { expect_recovery(seed)
 // old leader, a follower or a newcomer, but it hasn't stood for election meanwhile.
 fn with_retired_running(founders: Int, retired: Int, seed: Int) -> (Cluster, Int) {
   var cluster =
-    Cluster(Config { members: founders, segment_size: 2, batch_size: 1 }, Weather {}, seed)
+    Cluster(Config { founders: founders, segment_size: 2, batch_size: 1 }, Weather {}, seed)
   for _ in 0..5 { expect cluster.submit(:reset(1)) is :confirmed(_) }
   away = each(1, 2, founders + 1)
   if away > founders { expect cluster.submit(:join(away)) is :confirmed(_) }

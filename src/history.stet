@@ -1,8 +1,9 @@
 // The full log, which no node keeps. The simulator records it, to check the nodes against.
 import ./edits { Edit, Entry, Word }
 import ./labels { replay }
-import ./log { Log, Position, Positive }
+import ./log { Log, Position }
 import ./members { Members }
+import ./ranges { Positive }
 
 pub type History {
   pub readonly entries: List<Entry> = [],

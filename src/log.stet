@@ -2,10 +2,9 @@
 import ./edits {
   Edit, Entry, Word, between, is_in_order, label_after, label_left, same_entries, touches,
 }
+import ./ranges { Positive }
 
 part proofs/log
-
-pub type Positive = Int where it >= 1
 
 // A segment holds what's left of a fixed range of entry numbers, which ends with `end`.
 pub data Segment { end: Int, entries: List<Entry> }
@@ -171,7 +170,7 @@ pub fn Log.last_edit(self, word: Word, through: Int) -> read Entry? {
 
 // Whether the entries stored up to `as_of` are sure to give a word the label that it had then. The
 // log has to reach its horizon.
-pub fn Log.settles(self, word: Word, as_of: Int) -> Bool {
+pub fn Log.determines_label(self, word: Word, as_of: Int) -> Bool {
   claim if as_of >= @horizon { result }
 
   if as_of >= @horizon { return true }

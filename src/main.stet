@@ -2,10 +2,9 @@
 import cli
 import io
 import ./cluster { Cluster, Mismatch }
-import ./log { Positive }
 import ./network { Weather }
 import ./node { Config, Node }
-import ./obsolete { Percent }
+import ./ranges { Percent, Positive }
 import ./report
 import ./script { BadLine }
 import ./session
@@ -42,7 +41,7 @@ Run is cli.Cli { script as "SCRIPT" }
 
 fn Options.cluster(self, cleans_itself: Bool) -> Cluster {
   config = Config {
-    members: @nodes,
+    founders: @nodes,
     segment_size: @segment_size,
     batch_size: @batch_size,
     sparse_percent: @sparse,

@@ -1,6 +1,6 @@
 // Who the members are, as of some entry of a log.
 import ./edits { Edit, Entry }
-import ./log { Positive }
+import ./ranges { Positive }
 
 pub type Members {
   pub readonly founders: Positive,  // Nodes 1 to this were members from the start.

@@ -1,7 +1,7 @@
 // A simulated network, which delays, reorders, loses and repeats messages.
 import random
 import ./node { Message }
-import ./obsolete { Percent }
+import ./ranges { Percent }
 
 const max_delay_ticks = 3
 const max_repeat_delay_ticks = 200  // Long enough for a repeat to outlast an election or a pass.

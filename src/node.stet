@@ -5,9 +5,10 @@ import ./cleaning { Pass, suits_after_accepting, suits_after_applying }
 import ./edits { Edit, Entry, Word, between, between_join, label_after, must_stay }
 import ./joining { Joining, Unlabeled }
 import ./labels { Labels, replay }
-import ./log { Log, Position, Positive, Stretch }
+import ./log { Log, Position, Stretch }
 import ./members { Members }
-import ./obsolete { Percent, same_after_appending }
+import ./obsolete { same_after_appending }
+import ./ranges { Percent, Positive }
 
 const heartbeat_ticks = 5
 const min_election_ticks = 30
@@ -18,7 +19,7 @@ const outdated_ticks = 15  // Long enough to hear from a leader, and too short f
 const max_silent_ticks = 30
 
 pub data Config {
-  members: Positive,  // How many there are at the start, numbered from 1. These are the founders.
+  founders: Positive,  // How many members there are at the start. They're numbered from 1.
   segment_size: Positive,
   batch_size: Positive,
   sparse_percent: Percent = 50,
@@ -64,7 +65,7 @@ pub type Reading =
   | partway(until: Int)  // The node serves nothing before it reaches that entry.
   | unjoined  // A newcomer applies nothing before its join, so its labels would look empty.
   | unapplied(as_of: Int)
-  | cleaned_away(as_of: Int)  // What's left of the log doesn't settle the label.
+  | cleaned_away(as_of: Int)  // What's left of the log doesn't determine the label.
 
 // What a leader knows of a follower.
 data Progress {
@@ -141,7 +142,7 @@ pub type Node {
   claim @role is :follower | :polling(_) or @voted_for == @id
   claim @binding_term == @term or any _, term in @asked_in { term == @term }
   claim every method { @id == old @id and @config == old @config }
-  claim @members.founders == @config.members and @voters.founders == @config.members
+  claim @members.founders == @config.founders and @voters.founders == @config.founders
   // A leader overlooks no member, and a member stays one until its retirement has been applied.
   claim every id: Int {
     if @members.retired.has(id) { has_retired(@log, id) }
@@ -193,7 +194,7 @@ pub spec fn Node.credit(self, member: Int) -> Int {
 // Whether all that a node has learned of the founders is how much it has applied itself, and who
 // has been retired.
 pub spec fn assumes_nothing(was: Node, now: Node) -> Bool {
-  every member in 1..=now.config.members {
+  every member in 1..=now.config.founders {
     now.credit(member) <= was.credit(member)
       or (member == now.id and now.credit(member) == now.log.applied)
       or has_retired(now.log, member)
@@ -202,7 +203,7 @@ pub spec fn assumes_nothing(was: Node, now: Node) -> Bool {
 
 // Whether a message says no more of any founder than this node believes.
 pub spec fn Node.vouches_for(self, message: Message) -> Bool {
-  every member in 1..=@config.members { message.credit(member) <= @credit(member) }
+  every member in 1..=@config.founders { message.credit(member) <= @credit(member) }
 }
 
 // Whether a message that replicates the log leaves out nothing that this node has in its range.
@@ -219,7 +220,7 @@ pub fn Node.new(id: Int, config: Config, rng: random.Rng) -> Node {
   claim result.id == id and result.config == config
   claim every member: Int { result.credit(member) == 0 }
 
-  members = Members(config.members)
+  members = Members(config.founders)
   var node = Node { id, config, rng, log: Log.new(config.segment_size), members, voters: members }
   if id != 1 { node.postpone_election() }
   node
@@ -230,7 +231,7 @@ pub fn Node.restart(edit self) {
   claim assumes_nothing(old self, self)
 
   applied = @log.entries(0, @log.applied)
-  members = Members(@config.members).after(applied)
+  members = Members(@config.founders).after(applied)
   self = Node {
     id: @id,
     config: @config,
@@ -304,7 +305,7 @@ pub fn Node.read_as_of(self, word: Word, as_of: Int) -> Reading {
 
   if as_of > @log.applied { return :unapplied(as_of) }
   if @log.is_partway() { return :partway(@log.horizon) }
-  if not @log.settles(word, as_of) { return :cleaned_away(as_of) }
+  if not @log.determines_label(word, as_of) { return :cleaned_away(as_of) }
   :served(
     if @log.last_edit(word, as_of)?.change is some(:set(_, label)) { label } else { none },
     as_of,
@@ -353,7 +354,7 @@ pub fn Node.tick(edit self) -> List<Message> {
 // Returns the reply, if there is one.
 pub fn Node.receive(edit self, message: Message) -> Message? {
   // Until it's retired, another founder is only credited with what the message says of it.
-  claim every member in 1..=@config.members {
+  claim every member in 1..=@config.founders {
     @credit(member) <= max((old self).credit(member), message.credit(member))
       or (member == @id and @credit(member) == @log.applied)
       or has_retired(@log, member)
@@ -749,7 +750,7 @@ fn Node.apply_through(edit self, committed: Int) {
       @labels.get(word) == label_after(@uncleaned + added[..at], word)
     }
 
-    invariant @members.founders == @config.members
+    invariant @members.founders == @config.founders
     invariant @members.changed_at > changed_at or identical(@members, old @members)
     invariant every id: Int {
       if @members.retired.has(id) {

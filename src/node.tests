@@ -7,7 +7,7 @@ const a = word(1, 1)
 type Trio { nodes: List<Node> }
 
 fn Trio.new(batch_size: Positive = 1) -> Trio {
-  config = Config { members: 3, segment_size: 2, batch_size }
+  config = Config { founders: 3, segment_size: 2, batch_size }
   var trio = Trio { nodes: List.filled_by(3, at => Node(at + 1, config, random.new(at))) }
   trio.elect(1, [2, 3])
   trio.replicate(1, [2, 3])
@@ -312,7 +312,7 @@ fn expect_exact_reads(node: Node, changes: [Edit], edits_left: Int) {
 test "a read as of any entry is right, however a short log was cleaned" {
   set_time_limit(120s)
   segment_size = each(1, 2, 3)
-  config = Config { members: 1, segment_size, batch_size: 1, sparse_percent: each(0, 60, 100) }
+  config = Config { founders: 1, segment_size, batch_size: 1, sparse_percent: each(0, 60, 100) }
   var node = Node(1, config, random.new(1))
   _ = node.tick()
   expect_exact_reads(node, [:begin_term], edits_left: 5)

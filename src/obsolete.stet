@@ -1,10 +1,8 @@
 // Works out which entries a pass of cleaning discards.
 import ./edits { Edit, Entry, Word, is_in_order, label_after, must_stay, touches }
-import ./log { Positive }
+import ./ranges { Percent, Positive }
 
 part proofs/obsolete
-
-pub type Percent = Int where 0 <= it <= 100
 
 pub data Policy {
   segment_size: Positive,

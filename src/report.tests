@@ -3,7 +3,7 @@ import ./network { Weather }
 import ./node { Config }
 
 test "the summary has each node's space and labels, and a log is shown by segment" {
-  var cluster = Cluster(Config { members: 3, segment_size: 2, batch_size: 2 }, Weather {}, 1)
+  var cluster = Cluster(Config { founders: 3, segment_size: 2, batch_size: 2 }, Weather {}, 1)
   _ = cluster.submit(:set(word(1, 1), "X"))
   expect cluster.settle()
   cluster.set_presence(3, :offline)

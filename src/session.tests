@@ -35,9 +35,9 @@ fn random_script(edit rng: random.Rng, members: Int) -> List<Command> {
 fn follow_random_scripts(check: fn(Command, Cluster, Cluster)) {
   for seed in 0..300 {
     var rng = random.new(seed)
-    config = Config { members: rng.between(1, 5), segment_size: 2, batch_size: 2 }
+    config = Config { founders: rng.between(1, 5), segment_size: 2, batch_size: 2 }
     var cluster = Cluster(config, Weather {}, seed)
-    for command in random_script(edit rng, config.members) {
+    for command in random_script(edit rng, config.founders) {
       before = cluster
       _ = perform(edit cluster, command)
       check(command, before, cluster)

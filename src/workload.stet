@@ -3,7 +3,7 @@ import cli
 import random
 import ./cluster { Cluster }
 import ./edits { Edit, Word }
-import ./log { Positive }
+import ./ranges { Positive }
 
 const tags: List<Text> = ["ADJ", "ADP", "ADV", "AUX", "DET", "NOUN", "PRON", "PROPN", "VERB"]
 

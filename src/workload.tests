@@ -2,7 +2,7 @@ import ./model { labels_of }
 import ./network { Weather }
 import ./node { Config }
 
-const config = Config { members: 3, segment_size: 8, batch_size: 16, cleans_itself: true }
+const config = Config { founders: 3, segment_size: 8, batch_size: 16, cleans_itself: true }
 
 test "a run meets each kind of fault, and the nodes keep their logs small by themselves" {
   var cluster = Cluster(config, Weather { loss_percent: 5, repeat_percent: 5 }, 1)
@@ -21,7 +21,7 @@ test "once the edits stop, nodes that clean by themselves leave nothing for anot
   var rng = random.new(seed)
   drawn = Config {
     ..config,
-    members: rng.between(1, 3),
+    founders: rng.between(1, 3),
     segment_size: rng.between(1, 8),
     sparse_percent: rng.between(0, 100),
   }
@@ -30,7 +30,7 @@ test "once the edits stop, nodes that clean by themselves leave nothing for anot
   _ = run(edit cluster, Workload { edits: rng.below(300), faults: rng.below(4) }, seed)
   expect cluster.settle()
   for _ in 0..2000 { cluster.tick() }
-  for id in 1..=drawn.members {
+  for id in 1..=drawn.founders {
     left = cluster.node(id).log.entry_count()
     cluster.clean(id)
     expect cluster.node(id).log.entry_count() == left
@@ -57,14 +57,14 @@ test "a node is away for the first half of its round" {
 }
 
 test "a run may have no edits, no faults, or more faults than edits" {
-  var cluster = Cluster(Config { ..config, members: each(1, 2, 3) }, Weather {}, 1)
+  var cluster = Cluster(Config { ..config, founders: each(1, 2, 3) }, Weather {}, 1)
   _ = run(edit cluster, Workload { edits: each(0, 1, 50), faults: each(0, 1, 99) }, 1)
   expect cluster.settle()
   cluster.check_labels()
 }
 
 test "an interruption is counted exactly when a node that's cleaning is restarted" {
-  var cluster = Cluster(Config { ..config, members: 1 }, Weather {}, 1)
+  var cluster = Cluster(Config { ..config, founders: 1 }, Weather {}, 1)
   expect cluster.settle()
   var driver = Driver { workload: Workload {}, rng: random.new(each(0..10)), to_interrupt: 1 }
   for _ in 0..100 { driver.try_interrupting(edit cluster) }
@@ -86,7 +86,7 @@ test "an interruption is counted exactly when a node that's cleaning is restarte
 }
 
 test "an outage or an isolation is counted exactly when a node is taken away" {
-  var cluster = Cluster(Config { ..config, members: 2 }, Weather {}, 1)
+  var cluster = Cluster(Config { ..config, founders: 2 }, Weather {}, 1)
   var driver = Driver { workload: Workload {}, rng: random.new(each(0..10)) }
   driver.begin_fault(edit cluster, :leader_isolated)  // There's no leader yet.
   expect driver.tally == Tally {} and cluster.settle()
@@ -109,7 +109,7 @@ test "replacements fall due evenly, and at most one in a tick" {
 }
 
 test "a replacement is skipped while another is under way, and the last one is finished" {
-  var cluster = Cluster(Config { ..config, members: each(1, 2, 3) }, Weather {}, 1)
+  var cluster = Cluster(Config { ..config, founders: each(1, 2, 3) }, Weather {}, 1)
   size = cluster.members().size
   _ = run(edit cluster, Workload { edits: 3, replacements: 3 }, each(0..10))
   expect cluster.history.changes.size == 2

@@ -17,7 +17,7 @@ grep -q '^Members: 20 joined, 20 retired.$' out
 grep -Eq '^Labels of nodes [0-9]+, [0-9]+, 23 as of' out
 
 # Reads as of each 100th of 100,000 edits on 1,000 words, before and after cleaning. Of those, a
-# cleaned log only settles the last ten.
+# cleaned log only answers the last ten.
 awk 'BEGIN {
   for (n = 2; n <= 100001; n++) print "set 1", n % 1000, "L" n
   print "settle"

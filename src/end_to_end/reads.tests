@@ -183,7 +183,7 @@ test "a cleaned log is read as of later entries" with scenarios {
   )
 }
 
-test "below its horizon, a node answers whenever what's left settles the label" with scenarios {
+test "below its horizon, a node answers whenever what's left determines the label" with scenarios {
   script = """
     set 1 1 DET; set 1 2 ADJ; set 1 2 NOUN; set 1 1 PRON; set 1 3 VERB; set 1 4 X; delete 1 4
     set 1 3 AUX; settle; clean 1; show 1; read 1 9 9 1; read 1 1 2 3; read 1 1 2 4; read 1 1 1 4
