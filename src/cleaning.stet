@@ -1,6 +1,6 @@
 // Carries out a pass of cleaning in small steps, while the log stays in use.
-import ./edits { Entry, Word, between, between_join, label_after, must_stay, same_entries }
 import ./log { Log, Segment, leaves_cleaning_alone, stored_by_segment }
+import ./log_entries { Entry, Word, between, between_join, label_after, must_stay, same_entries }
 import ./obsolete { Policy, cleaned, plan, same_after_appending }
 import ./ranges { Percent }
 

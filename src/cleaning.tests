@@ -1,7 +1,7 @@
-import ./edits { Edit }
-import ./model { SmallEdit, labels_of, numbered, word }
+import ./log_entries { Change }
+import ./model { SmallChange, labels_of, numbered, word }
 
-fn applied_log(changes: [Edit]) -> Log {
+fn applied_log(changes: [Change]) -> Log {
   var log = Log.new(2)
   for change in changes { log.append(1, change) }
   log.mark_applied(log.last)
@@ -42,10 +42,10 @@ test "a draft is written again if a new leader truncates the log meanwhile" {
   expect numbers(log) == [[2], [3]]
 }
 
-type Step = write(SmallEdit) | all_catch_up | clean | clean_twice | power_cut
+type Step = write(SmallChange) | all_catch_up | clean | clean_twice | power_cut
 
 test "the labels survive any mix of edits, cleaning and power cuts" (steps: List<Step>) {
-  var log = Log.new(2), history = List<Edit>(), all_applied = 0
+  var log = Log.new(2), history = List<Change>(), all_applied = 0
   var pass: Pass? = none
   for step in steps {
     match step {

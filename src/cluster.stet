@@ -1,9 +1,9 @@
 // The simulator: nodes on a network, with a client that can reach any node that's running.
 import random
-import ./edits { Edit, Word }
 import ./history { History }
 import ./labels { replay }
 import ./log { Position }
+import ./log_entries { Change, Word }
 import ./members { Objection }
 import ./network { Network, Weather }
 import ./node { Config, Message, Node, Reading, has_retired }
@@ -149,7 +149,7 @@ pub fn Cluster.tick(edit self) {
 }
 
 // Hands an edit to the leader, if there is one, without waiting.
-pub fn Cluster.offer(edit self, change: Edit) -> Position? {
+pub fn Cluster.offer(edit self, change: Change) -> Position? {
   edit leader = @nodes[(try @leader()) - 1]
   position = leader.propose(change)
   @history.record(leader.log)
@@ -157,8 +157,8 @@ pub fn Cluster.offer(edit self, change: Edit) -> Position? {
 }
 
 // Waits for an edit to be committed. It's only offered again once it's certain to have been lost.
-pub fn Cluster.submit(edit self, change: Edit) -> Submission {
-  if change.changes_members() { return @submit_change(change) }
+pub fn Cluster.submit(edit self, change: Change) -> Submission {
+  if change.changes_members() { return @submit_member_change(change) }
 
   var offered: Position? = none
   for _ in 0..patience_ticks {
@@ -178,13 +178,13 @@ pub fn Cluster.submit(edit self, change: Edit) -> Submission {
 }
 
 // Hands a join or a retirement to the leader without waiting. Returns its term if it takes it.
-pub fn Cluster.offer_change(edit self, change: Edit) -> Int? {
+pub fn Cluster.offer_member_change(edit self, change: Change) -> Int? {
   edit leader = @nodes[(try @leader()) - 1]
-  if leader.propose_change(change) { leader.term } else { none }
+  if leader.propose_member_change(change) { leader.term } else { none }
 }
 
 // A majority may need a newcomer, so the wait goes on for as long as one is catching up.
-fn Cluster.submit_change(edit self, change: Edit) -> Submission {
+fn Cluster.submit_member_change(edit self, change: Change) -> Submission {
   if change == :join(@nodes.size + 1) { _ = @add_node() }
 
   var offered_in: Int? = none
@@ -193,21 +193,21 @@ fn Cluster.submit_change(edit self, change: Edit) -> Submission {
     invariant patience.ticks_left <= patience.allowance
     decreases (patience.least_backlog, patience.allowance, patience.uncopied, patience.ticks_left)
 
-    if offered_in is none and @leader() is some(id) and not @node(id).has_undecided_change() {
+    if offered_in is none and @leader() is some(id) and not @node(id).is_changing_members() {
       if @history.members.objection(change) is some(objection) { return :refused(objection) }
-      offered_in = @offer_change(change)
+      offered_in = @offer_member_change(change)
     }
 
     @tick()
     patience.note(self)
     if offered_in is some(term) {
-      if @history.changes.get(change) is some(number) { return :confirmed(number) }
+      if @history.member_changes.get(change) is some(number) { return :confirmed(number) }
       if @history.has_moved_past(term) { offered_in = none }
     }
   }
 
   if offered_in is not none { return :undecided }
-  if @leader() is some(id) and @node(id).has_undecided_change() { return :earlier_change_undecided }
+  if @leader() is some(id) and @node(id).is_changing_members() { return :earlier_change_undecided }
   if @history.members.objection(change) is some(objection) {
     :refused(objection)
   } else {
@@ -300,7 +300,7 @@ fn Cluster.backlog(self, first: Int) -> Size {
 // If every member is online, each also has to have heard that all the others have caught up.
 fn Cluster.is_settled(self) -> Bool {
   leader = @leader() else return false
-  if @node(leader).has_undecided_change() { return false }
+  if @node(leader).is_changing_members() { return false }
   last = @node(leader).log.last
   members = @members()
   is_everyone_online = members.all(id => @presence(id) == :online)

@@ -1,4 +1,4 @@
-import ./edits { Entry }
+import ./log_entries { Entry }
 import ./model { label_as_of, labels_of, members_of, word }
 
 const a = word(1, 1)
@@ -74,7 +74,7 @@ fn labeled(label: Str) -> Cluster {
 }
 
 // One node comes from a run in which entry 2 was another edit, as if a bug had changed it.
-fn with_stray_node(id: Int, change: Edit) -> Cluster {
+fn with_stray_node(id: Int, change: Change) -> Cluster {
   var cluster = labeled("X"), other = three_nodes()
   expect other.submit(change) == :confirmed(2) and other.settle()
   cluster.nodes[id - 1] = other.node(id)
@@ -159,7 +159,7 @@ test "a retired node deposes no leader, even through a member that hasn't heard 
 test "a leader that restarts while retiring itself finishes the job, though it alone has the entry" {
   var cluster =
     Cluster(Config { founders: 2, segment_size: 2, batch_size: 2 }, Weather {}, each(0..20))
-  expect cluster.settle() and cluster.offer_change(:retire(1)) is not none
+  expect cluster.settle() and cluster.offer_member_change(:retire(1)) is not none
   expect cluster.offer(:reset(1))?.number == 3
   cluster.restart(1)
   expect cluster.settle() and cluster.members() == [2] and cluster.leader() == 2
@@ -167,7 +167,7 @@ test "a leader that restarts while retiring itself finishes the job, though it a
 
 test "a node whose retirement was lost catches up, however late its term" {
   var cluster = three_nodes()
-  expect cluster.settle() and cluster.offer_change(:retire(1)) is not none
+  expect cluster.settle() and cluster.offer_member_change(:retire(1)) is not none
   expect cluster.offer(:reset(1))?.number == 3
   cluster.restart(1)
   cluster.set_presence(1, :isolated)
@@ -205,7 +205,7 @@ test "settling, or a later change, waits for the newcomer of an undecided join" 
 test "a member that was cut off while all the others were replaced catches up" {
   var cluster = labeled("X")
   cluster.set_presence(3, :isolated)
-  changes: List<Edit> = [:join(4), :join(5), :retire(1), :retire(2)]
+  changes: List<Change> = [:join(4), :join(5), :retire(1), :retire(2)]
   for change in changes { expect cluster.submit(change) is :confirmed(_) }
   for _ in 0..1000 { cluster.tick() }
 
@@ -217,7 +217,7 @@ test "a member that was cut off while all the others were replaced catches up" {
   expect cluster.settle() and cluster.node(3).members.list() == [3, 4, 5]
 }
 
-fn is_change(entry: Entry) -> Bool { entry.change is :join(_) | :retire(_) }
+fn is_member_change(entry: Entry) -> Bool { entry.change is :join(_) | :retire(_) }
 
 // Checks the rules in NOTES.md against the model. `confirmed` has the edits that the client was
 // told of.
@@ -244,7 +244,7 @@ fn expect_rules(cluster: Cluster, confirmed: [Entry]) {
       entry.change is :set(_, _) | :begin_term or stored.has(entry)
     })
 
-    expect stored.count(is_change) == full[..applied].count(is_change)
+    expect stored.count(is_member_change) == full[..applied].count(is_member_change)
     expect node.members.list() == members_of(founders, stored)
     expect node.voters.list() == members_of(founders, node.log.entries(0, node.log.last))
 
@@ -274,7 +274,7 @@ fn expect_read(node: Node, full: [Entry], target: Word, as_of: Int) {
   }
 }
 
-fn random_edit(edit rng: random.Rng, label: Int, sentences: Int) -> Edit {
+fn random_edit(edit rng: random.Rng, label: Int, sentences: Int) -> Change {
   target = word(rng.between(1, sentences), rng.between(1, 3))
   match rng.below(10) {
     0 => :reset(target.sentence)
@@ -284,15 +284,15 @@ fn random_edit(edit rng: random.Rng, label: Int, sentences: Int) -> Edit {
 }
 
 // Each node that thinks it leads is offered a change of its own. A failed join is often repeated.
-fn offer_random_changes(edit cluster: Cluster, edit rng: random.Rng) {
-  if cluster.history.changes.has(:join(cluster.nodes.size)) or rng.chance(0.05) {
+fn offer_member_changes(edit cluster: Cluster, edit rng: random.Rng) {
+  if cluster.history.member_changes.has(:join(cluster.nodes.size)) or rng.chance(0.05) {
     _ = cluster.add_node()
   }
 
   highest = cluster.nodes.size
   members = cluster.members()
   for edit node in cluster.nodes {
-    _ = node.propose_change(
+    _ = node.propose_member_change(
       if rng.below(6) < members.size {
         :retire(members[rng.below(members.size)])
       } else {
@@ -317,14 +317,14 @@ fn run_storm(seed: Int, changes_members: Bool = false) -> Storm {
 
   weather = Weather { loss_percent: rng.below(30), repeat_percent: rng.below(30) }
   var cluster = Cluster(config, weather, seed)
-  var waiting = List<(Position, Edit)>(), confirmed = List<Entry>(), partway_count = 0
+  var waiting = List<(Position, Change)>(), confirmed = List<Entry>(), partway_count = 0
 
   // In a larger corpus, a label that came back on a newcomer isn't overridden before it's seen.
   sentences = if changes_members { rng.between(1, 12) } else { 3 }
   if changes_members { _ = cluster.add_node() }
   var reader = random.stream(seed, -1)
   for now in 0..1000 {
-    if changes_members and rng.chance(0.03) { offer_random_changes(edit cluster, edit rng) }
+    if changes_members and rng.chance(0.03) { offer_member_changes(edit cluster, edit rng) }
 
     // A node that isn't a member has its turn too, but less often.
     var id = rng.between(1, cluster.nodes.size)
@@ -375,7 +375,7 @@ fn run_storm(seed: Int, changes_members: Bool = false) -> Storm {
   }
 
   expect_rules(cluster, confirmed)
-  Storm { partway_count, changes: cluster.history.changes.size }
+  Storm { partway_count, changes: cluster.history.member_changes.size }
 }
 
 test "the rules hold after every tick of a storm, and all nodes agree once it's over" {
@@ -405,11 +405,11 @@ fn Cluster.wait(edit self, ticks: Int) {
 }
 
 // Keeps offering a change, and stops as soon as it's committed, before most nodes know that.
-fn Cluster.try_change(edit self, change: Edit, ticks: Int) {
+fn Cluster.try_member_change(edit self, change: Change, ticks: Int) {
   if change == :join(@nodes.size + 1) { _ = @add_node() }
   for _ in 0..ticks {
     if @history.members.objection(change) is not none { return }
-    _ = @offer_change(change)
+    _ = @offer_member_change(change)
     @tick()
   }
 }
@@ -418,7 +418,7 @@ fn Cluster.try_change(edit self, change: Edit, ticks: Int) {
 fn Cluster.possible_members(self) -> List<List<Int>> {
   var possible: List<List<Int>> = [@members()]
   for node in @nodes {
-    for entry in node.log.entries(@history.entries.size, node.log.last).filter(is_change) {
+    for entry in node.log.entries(@history.entries.size, node.log.last).filter(is_member_change) {
       if @history.outcome(node.log.position(entry.number)) == :undecided {
         possible.push(members_of(@founders, @history.entries + [entry]))
       }
@@ -433,7 +433,7 @@ fn Cluster.possible_members(self) -> List<List<Int>> {
 fn Cluster.keep_bare_majority(edit self, edit rng: random.Rng) {
   // A change that a leader hasn't written yet is in no log, so it's dropped.
   for edit node in @nodes {
-    if node.has_undecided_change() and node.voters.changed_at <= node.log.applied { node.restart() }
+    if node.is_changing_members() and node.voters.changed_at <= node.log.applied { node.restart() }
   }
 
   possible = @possible_members()
@@ -477,10 +477,10 @@ fn with_random_past(edit rng: random.Rng) -> Cluster {
         newest = cluster.nodes.size
         is_repeat = cluster.history.members.objection(:join(newest)) is none and rng.chance(0.5)
         newcomer = if is_repeat { newest } else { newest + 1 }
-        cluster.try_change(:join(newcomer), ticks)
+        cluster.try_member_change(:join(newcomer), ticks)
         cluster.set_presence(newcomer, Presence.all[rng.below(3)])
       }
-      6 | 7 => cluster.try_change(:retire(id), ticks)
+      6 | 7 => cluster.try_member_change(:retire(id), ticks)
       8 => cluster.set_presence(cluster.leader() else id, :isolated)
       9 => cluster.set_presence(id, Presence.all[rng.below(3)])
       else => {
@@ -569,7 +569,9 @@ test "no wait ends while a newcomer is copying, however much it had to drop" {
   set_time_limit(120s)
   var cluster = with_long_log(3)
   for id in [2, 3] { cluster.set_presence(id, :offline) }
-  cluster.try_change(:join(4), ticks: each(1, 1000, 3000, 5000))  // It copies none, some or all.
+
+  // It copies none, some or all.
+  cluster.try_member_change(:join(4), ticks: each(1, 1000, 3000, 5000))
 
   // Node 1 is lost with the join, and the next one needs node 4.
   cluster.set_presence(1, each(:isolated, :offline))
@@ -580,7 +582,7 @@ test "no wait ends while a newcomer is copying, however much it had to drop" {
   if each(true, false) {
     expect cluster.submit(:join(4)) is :confirmed(_) | :refused(:already_member(4))
   } else {
-    cluster.try_change(:join(4), ticks: 300)
+    cluster.try_member_change(:join(4), ticks: 300)
     expect cluster.settle()
   }
 

@@ -1,14 +1,14 @@
 // The full log, which no node keeps. The simulator records it, to check the nodes against.
-import ./edits { Edit, Entry, Word }
 import ./labels { replay }
 import ./log { Log, Position }
+import ./log_entries { Change, Entry, Word }
 import ./members { Members }
 import ./ranges { Positive }
 
 pub type History {
   pub readonly entries: List<Entry> = [],
   pub readonly members: Members,
-  pub readonly changes: Map<Edit, Int> = Map(),  // The number of each join and retirement.
+  pub readonly member_changes: Map<Change, Int> = Map(),  // Each with its entry's number.
   terms: List<Int> = [],
   edits_of_word: Map<Word, List<Int>> = Map(),
   resets_of_sentence: Map<Int, List<Int>> = Map(),
@@ -25,7 +25,7 @@ pub fn History.record(edit self, log: Log) {
     match entry.change {
       :set(word, _) | :delete(word) => @edits_of_word.get_or_insert(word, []).push(entry.number)
       :reset(sentence) => @resets_of_sentence.get_or_insert(sentence, []).push(entry.number)
-      :join(_) | :retire(_) => @changes[entry.change] = entry.number
+      :join(_) | :retire(_) => @member_changes[entry.change] = entry.number
       :begin_term => {}
     }
 

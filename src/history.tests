@@ -1,6 +1,6 @@
-import ./model { SmallEdit, labels_of, word }
+import ./model { SmallChange, labels_of, word }
 
-test "a word's label as of each entry agrees with the model" (changes: List<SmallEdit>) {
+test "a word's label as of each entry agrees with the model" (changes: List<SmallChange>) {
   var log = Log.new(2), history = History(2)
   for small in changes { log.append(1, small.change()) }
   log.mark_applied(log.last)

@@ -7,9 +7,9 @@
 // A newcomer may be elected before it knows whether its join, and the edits just before it, are
 // committed. An earlier newcomer then has to be able to copy its log, whatever becomes of those. So
 // while one is still copying, a leader says the same as of the previous join, which is committed.
-import ./edits { Entry, Word, between, label_after }
 import ./labels { replay }
 import ./log { Log, Position, without_labels }
+import ./log_entries { Entry, Word, between, label_after }
 
 // The words that these entries label, but leave without a label.
 fn unlabeled_words(entries: [Entry]) -> Set<Word> {

@@ -1,5 +1,5 @@
 // The labels that a node has in memory. They're never saved or sent, only rebuilt from the log.
-import ./edits { Edit, Entry, Word, label_after, label_left, touches }
+import ./log_entries { Change, Entry, Word, label_after, label_left, touches }
 
 // A sentence with no labels is left out, so that equal labels compare equal.
 pub type Labels { by_sentence: Map<Int, Map<Int, Text>> = Map() }
@@ -15,8 +15,8 @@ pub fn Labels.get(self, word: Word) -> Text? {
   try sentence.get(word.position)
 }
 
-// Whether an edit would replace or remove one of these labels.
-pub fn Labels.are_touched_by(self, change: Edit) -> Bool {
+// Whether a change would replace or remove one of these labels.
+pub fn Labels.are_touched_by(self, change: Change) -> Bool {
   match change {
     :set(word, _) | :delete(word) => @get(word) is not none
     :reset(sentence) => @by_sentence.has(sentence)
@@ -24,7 +24,7 @@ pub fn Labels.are_touched_by(self, change: Edit) -> Bool {
   }
 }
 
-pub fn Labels.apply(edit self, change: Edit) {
+pub fn Labels.apply(edit self, change: Change) {
   claim every word: Word {
     @get(word) == if touches(change, word) { label_left(change) } else { (old self).get(word) }
   }

@@ -1,4 +1,4 @@
-import ./model { SmallEdit, labels_of, numbered, word }
+import ./model { SmallChange, labels_of, numbered, word }
 
 test "a reset clears its own sentence, and later labels stand" {
   labels = replay(numbered([
@@ -15,7 +15,7 @@ test "a deleted label leaves no trace" {
   expect replay(numbered([:set(word(1, 1), "DET"), :delete(word(1, 1))])) == Labels.new()
 }
 
-test "replay agrees with the model" (changes: List<SmallEdit>) {
+test "replay agrees with the model" (changes: List<SmallChange>) {
   entries = numbered(changes.map(small => small.change()))
   expect replay(entries).list() == labels_of(entries)
 }

@@ -1,6 +1,6 @@
 // A node's log, as it is on disk. Each method that changes it stands for one atomic write.
-import ./edits {
-  Edit, Entry, Word, between, is_in_order, label_after, label_left, same_entries, touches,
+import ./log_entries {
+  Change, Entry, Word, between, is_in_order, label_after, label_left, same_entries, touches,
 }
 import ./ranges { Positive }
 
@@ -214,7 +214,7 @@ pub spec fn leaves_cleaning_alone(was: Log, now: Log) -> Bool {
   }
 }
 
-pub fn Log.append(edit self, term: Int, take change: Edit) {
+pub fn Log.append(edit self, term: Int, take change: Change) {
   claim @last == old @last + 1 and @term_at(@last) == term
   claim @stored() == (old self).stored() + [Entry { number: @last, change }]
   claim @applied == old @applied and @horizon == old @horizon

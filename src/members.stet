@@ -1,5 +1,5 @@
 // Who the members are, as of some entry of a log.
-import ./edits { Edit, Entry }
+import ./log_entries { Change, Entry }
 import ./ranges { Positive }
 
 pub type Members {
@@ -42,7 +42,7 @@ pub fn Members.joined_at(self, id: Int) -> Int? {
   if not @has(id) { none } else if @is_founder(id) { 0 } else { @newcomers[id] }
 }
 
-pub fn Members.objection(self, change: Edit) -> Objection? {
+pub fn Members.objection(self, change: Change) -> Objection? {
   match change {
     :join(id) if @has(id) => :already_member(id)
     :join(id) if @retired.has(id) => :was_retired(id)

@@ -1,9 +1,9 @@
 // A slow, plain reading of the spec, and a corpus so small that edits often collide.
-import ./edits { Edit, Entry, Word }
+import ./log_entries { Change, Entry, Word }
 
 pub type Few = Int where 1 <= it <= 2
 
-pub type SmallEdit =
+pub type SmallChange =
   | set(Few, Few, Few)
   | delete(Few, Few)
   | reset(Few)
@@ -13,7 +13,7 @@ pub type SmallEdit =
 
 pub fn word(sentence: Int, position: Int) -> Word { Word { sentence, position } }
 
-pub fn SmallEdit.change(self) -> Edit {
+pub fn SmallChange.change(self) -> Change {
   match self {
     :set(sentence, position, label) => :set(word(sentence, position), "L{label}")
     :delete(sentence, position) => :delete(word(sentence, position))
@@ -24,7 +24,7 @@ pub fn SmallEdit.change(self) -> Edit {
   }
 }
 
-pub fn numbered(changes: [Edit]) -> List<Entry> {
+pub fn numbered(changes: [Change]) -> List<Entry> {
   List.filled_by(changes.size, at => Entry { number: at + 1, change: changes[at] })
 }
 

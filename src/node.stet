@@ -2,10 +2,10 @@
 // node uses no ports: it's given ticks and messages, and returns the messages to send.
 import random
 import ./cleaning { Pass, suits_after_accepting, suits_after_applying }
-import ./edits { Edit, Entry, Word, between, between_join, label_after, must_stay }
 import ./joining { Joining, Unlabeled }
 import ./labels { Labels, replay }
 import ./log { Log, Position, Stretch }
+import ./log_entries { Change, Entry, Word, between, between_join, label_after, must_stay }
 import ./members { Members }
 import ./obsolete { same_after_appending }
 import ./ranges { Percent, Positive }
@@ -108,7 +108,7 @@ pub type Node {
   pub readonly voters: Members,  // Going by the whole log. Majorities are of these.
   heard_retired: Frozen<Set<Int>> = Frozen.of(Set()),  // Others tell of these before the log does.
   role: Role = :follower,
-  held: Edit? = none,  // A change of members that this leader has taken, but not yet written.
+  held: Change? = none,  // A change of members that this leader has taken, but not yet written.
   ticks_to_election: Int = 0,
   heard_term: Int = 0,  // The latest that it has been told of, but hasn't had to take part in.
   leaderless_ticks: Int = 0,  // Since it last knew of a leader that had a majority.
@@ -256,7 +256,7 @@ pub fn Node.is_leader(self) -> Bool { @role is :leader(_) }
 
 // Returns where the edit went in the log, or none if this node isn't the leader. The edit is
 // confirmed once a node has applied that position.
-pub fn Node.propose(edit self, take change: Edit) -> Position? {
+pub fn Node.propose(edit self, take change: Change) -> Position? {
   require not change.changes_members()
   claim assumes_nothing(old self, self)
 
@@ -268,10 +268,10 @@ pub fn Node.propose(edit self, take change: Edit) -> Position? {
 
 // Returns whether this node is the leader, and has taken the join or the retirement. Members change
 // one at a time, so that any majority before a change overlaps any majority after it.
-pub fn Node.propose_change(edit self, take change: Edit) -> Bool {
+pub fn Node.propose_member_change(edit self, take change: Change) -> Bool {
   require change.changes_members()
 
-  if not @is_leader() or @has_undecided_change() or @members.objection(change) is not none {
+  if not @is_leader() or @is_changing_members() or @members.objection(change) is not none {
     return false
   }
 
@@ -279,7 +279,7 @@ pub fn Node.propose_change(edit self, take change: Edit) -> Bool {
   true
 }
 
-pub fn Node.has_undecided_change(self) -> Bool {
+pub fn Node.is_changing_members(self) -> Bool {
   @held is not none or @voters.changed_at > @log.applied
 }
 
@@ -780,7 +780,7 @@ fn Node.apply_through(edit self, committed: Int) {
 
 // Leading
 
-fn Node.write(edit self, take change: Edit) {
+fn Node.write(edit self, take change: Change) {
   claim assumes_nothing(old self, self)
 
   if change.changes_members() {

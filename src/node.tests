@@ -40,7 +40,7 @@ fn Trio.replicate(edit self, id: Int, reached: [Int]) {
   for _ in 0..20 { @heartbeat(id, reached) }
 }
 
-fn Trio.write(edit self, id: Int, change: Edit, reached: [Int]) {
+fn Trio.write(edit self, id: Int, change: Change, reached: [Int]) {
   expect @node(id).propose(change) is not none
   @replicate(id, reached)
 }
@@ -225,7 +225,7 @@ test "a deletion is kept until the last member has applied it" {
 // Node 3 has missed entries 2 to 5, and has just been sent 3. Entry 2 was overridden by 5.
 fn with_third_partway() -> Trio {
   var trio = Trio()
-  changes: List<Edit> = [:set(a, "X"), :set(b, "X"), :set(word(2, 1), "X"), :set(a, "Y")]
+  changes: List<Change> = [:set(a, "X"), :set(b, "X"), :set(word(2, 1), "X"), :set(a, "Y")]
   for change in changes { trio.write(1, change, [2]) }
   trio.clean(1)
   trio.heartbeat(1, [3])
@@ -264,7 +264,7 @@ test "a follower stays partway under a new leader whose own log has no gaps" {
 
 test "a leader that was sent gaps passes their horizon on" {
   var trio = Trio()
-  changes: List<Edit> = [:set(a, "X"), :set(b, "X"), :set(a, "Y")]
+  changes: List<Change> = [:set(a, "X"), :set(b, "X"), :set(a, "Y")]
   for change in changes { trio.write(1, change, [2]) }
   trio.clean(1)
   trio.replicate(1, [3])
@@ -282,7 +282,7 @@ test "a pass that starts over doesn't install the last one's draft" {
 }
 
 // Reads as of each entry, and then tries every way to go on with this many more edits.
-fn expect_exact_reads(node: Node, changes: [Edit], edits_left: Int) {
+fn expect_exact_reads(node: Node, changes: [Change], edits_left: Int) {
   full = numbered(changes)
   for target in [a, b] {
     for as_of in 0..=full.size {
@@ -296,7 +296,12 @@ fn expect_exact_reads(node: Node, changes: [Edit], edits_left: Int) {
   }
 
   if edits_left == 0 { return }
-  choices: List<Edit> = [:set(a, "A{edits_left}"), :set(b, "B{edits_left}"), :delete(a), :reset(1)]
+  choices: List<Change> = [
+    :set(a, "A{edits_left}"),
+    :set(b, "B{edits_left}"),
+    :delete(a),
+    :reset(1),
+  ]
   for change in choices {
     for cleans in [false, true] {
       var next = node
@@ -320,7 +325,7 @@ test "a read as of any entry is right, however a short log was cleaned" {
 
 test "a gap doesn't keep a node from reading a word that was edited after it" {
   var trio = Trio()
-  changes: List<Edit> = [
+  changes: List<Change> = [
     :set(a, "W"),
     :set(a, "X"),
     :set(b, "X"),
@@ -335,8 +340,8 @@ test "a gap doesn't keep a node from reading a word that was edited after it" {
 
 // Changes of members
 
-fn Trio.change(edit self, id: Int, change: Edit, reached: [Int]) {
-  expect @node(id).propose_change(change)
+fn Trio.change_members(edit self, id: Int, change: Change, reached: [Int]) {
+  expect @node(id).propose_member_change(change)
   @node(id).write_held_change()
   @replicate(id, reached)
 }
@@ -344,7 +349,7 @@ fn Trio.change(edit self, id: Int, change: Edit, reached: [Int]) {
 test "a retirement needs a majority of those who stay, and frees deletions only once it has one" {
   var trio = Trio()
   trio.write(1, :delete(a), [2])
-  trio.change(1, :retire(3), [])
+  trio.change_members(1, :retire(3), [])
   trio.clean(1)
   expect trio.numbers(1) == [2, 3]
 
@@ -356,13 +361,13 @@ test "a retirement needs a majority of those who stay, and frees deletions only 
 test "a retiring member counts toward the entries before its retirement, and no others" {
   var trio = Trio()
   trio.write(1, :set(a, "X"), [])
-  trio.change(1, :retire(each(1, 3)), [3])
+  trio.change_members(1, :retire(each(1, 3)), [3])
   expect trio.node(3).log.last == 3 and trio.node(1).log.applied == 2
 }
 
 test "a lost retirement is forgotten, and frees no deletions" {
   var trio = Trio()
-  trio.change(1, :retire(3), [])
+  trio.change_members(1, :retire(3), [])
   if each(true, false) { trio.node(1).restart() }
   expect trio.node(1).voters.list() == [1, 2]
 
@@ -377,17 +382,17 @@ test "a lost retirement is forgotten, and frees no deletions" {
 test "a leader takes one change at a time, and writes none before it has committed an entry" {
   var trio = Trio()
   trio.elect(2, [3])
-  trio.change(2, :retire(1), [])
-  expect trio.node(2).log.last == 2 and not trio.node(2).propose_change(:retire(3))
+  trio.change_members(2, :retire(1), [])
+  expect trio.node(2).log.last == 2 and not trio.node(2).propose_member_change(:retire(3))
 
   trio.replicate(2, [3])
   expect trio.node(2).propose(:reset(1))?.number == 4 and trio.node(2).voters.changed_at == 3
-  expect not trio.node(2).propose_change(:retire(3))
+  expect not trio.node(2).propose_member_change(:retire(3))
 }
 
 test "a retired leader steps down, and never stands again" {
   var trio = Trio()
-  trio.change(1, :retire(1), [2, 3])
+  trio.change_members(1, :retire(1), [2, 3])
   if each(true, false) { trio.node(1).restart() }
   for _ in 0..200 { expect trio.node(1).tick().is_empty() }
   expect not trio.node(1).is_leader()
@@ -395,7 +400,7 @@ test "a retired leader steps down, and never stands again" {
 
 test "a retiring node can be elected, but not with its own vote" {
   var trio = Trio()
-  trio.change(1, :retire(1), [])
+  trio.change_members(1, :retire(1), [])
   trio.node(1).restart()
   for _ in 0..100 { _ = trio.node(1).tick() }
   expect trio.node(1).role is :polling(_)
@@ -409,7 +414,7 @@ test "a retiring node can be elected, but not with its own vote" {
 
 test "a node only follows an earlier term's leader if no later candidate could have won" {
   var trio = Trio()
-  trio.change(1, :retire(3), [2])
+  trio.change_members(1, :retire(3), [2])
   var lagging = copy Trio().node(2)
 
   // A retired node that has its own retirement could still be elected.
@@ -432,7 +437,7 @@ test "a node only follows an earlier term's leader if no later candidate could h
 
 test "a node that has stood for election never goes back to an earlier term's leader" {
   var trio = Trio()
-  trio.change(1, :retire(3), [2])
+  trio.change_members(1, :retire(3), [2])
   trio.elect(2, [])
   if each(true, false) { trio.node(2).restart() }
   trio.write(1, :set(a, "X"), [2])
@@ -445,12 +450,12 @@ fn Trio.add_newcomer(edit self) {
 }
 
 // Node 4 has joined at entry 6, and has copied the label at entry 2, but not its deletion at 5.
-fn with_fourth_copying(deletion: Edit) -> Trio {
+fn with_fourth_copying(deletion: Change) -> Trio {
   var trio = Trio()
-  changes: List<Edit> = [:set(a, "X"), :set(word(2, 1), "Y"), :set(word(2, 2), "Z"), deletion]
+  changes: List<Change> = [:set(a, "X"), :set(word(2, 1), "Y"), :set(word(2, 2), "Z"), deletion]
   for change in changes { trio.write(1, change, [2, 3]) }
   trio.add_newcomer()
-  trio.change(1, :join(4), [2, 3])
+  trio.change_members(1, :join(4), [2, 3])
   while trio.node(4).log.last < 2 { trio.heartbeat(1, [4]) }
   expect trio.numbers(4) == [1, 2]
   trio
@@ -490,13 +495,13 @@ test "a newcomer whose join was lost starts again" {
   var trio = Trio()
   trio.write(1, :set(a, "X"), [2, 3])
   trio.add_newcomer()
-  trio.change(1, :join(4), [4])
+  trio.change_members(1, :join(4), [4])
   expect trio.numbers(4) == [1, 2, 3] and trio.node(4).log.applied == 0
 
   trio.elect(2, [3])
   trio.write(2, :delete(a), [1, 3])
   trio.clean(2)
-  trio.change(2, :join(4), [1, 3, 4])
+  trio.change_members(2, :join(4), [1, 3, 4])
   expect trio.numbers(4) == [5] and trio.node(4).read(a) == :served(none, 5)
 }
 
@@ -507,36 +512,36 @@ test "a newcomer doesn't stand for election before it has its join" {
 
 test "a new leader sends nothing to a node that an earlier one may have retired" {
   var trio = Trio()
-  trio.change(1, :retire(3), [])
+  trio.change_members(1, :retire(3), [])
   trio.heartbeat(1, [2])
   trio.elect(2, [1])
   expect trio.node(2).members.has(3) and trio.node(2).replicate().map(sent => sent.to) == [1]
 }
 
 // Word a is labeled at entry 2, and deleted at 3. Node 2 has discarded both, and node 1 neither.
-fn with_second_cleaned(last: Edit) -> Trio {
+fn with_second_cleaned(last: Change) -> Trio {
   var trio = Trio()
   if last is :join(_) { trio.add_newcomer() }
-  changes: List<Edit> = [:set(a, "X"), :delete(a)]
+  changes: List<Change> = [:set(a, "X"), :delete(a)]
   for change in changes { trio.write(1, change, [2, 3]) }
-  if last is :join(_) { trio.change(1, last, [2, 3]) } else { trio.write(1, last, [2, 3]) }
+  if last is :join(_) { trio.change_members(1, last, [2, 3]) } else { trio.write(1, last, [2, 3]) }
   trio.clean(2)
   expect trio.numbers(2) == [4]
   trio
 }
 
 // Has node 1 make an edit at entry 5, and send a newcomer just the first two entries.
-fn Trio.edit_and_join(edit self, change: Edit, reached: [Int]) {
+fn Trio.edit_and_join(edit self, change: Change, reached: [Int]) {
   @write(1, change, [2, 3])
   @add_newcomer()
   id = @nodes.size
-  @change(1, :join(id), reached)
+  @change_members(1, :join(id), reached)
   while @node(id).log.last < 2 { @heartbeat(1, [id]) }
 }
 
 test "a label whose deletion a newcomer was never sent isn't read as of a later entry" {
   var trio = with_second_cleaned(:set(word(2, 1), "X"))
-  change: Edit = each(:set(a, "Y"), :delete(a), :reset(1))
+  change: Change = each(:set(a, "Y"), :delete(a), :reset(1))
   trio.edit_and_join(change, [2, 3])
   trio.elect(2, [1, 3])
   restarts = each(true, false)
@@ -562,7 +567,7 @@ test "nor is it if the leader cleaned while the join was undecided" {
   var trio = with_second_cleaned(:set(b, "X"))
   expect trio.node(1).propose(:set(a, "Y")) is not none
   trio.add_newcomer()
-  trio.change(1, :join(4), [])
+  trio.change_members(1, :join(4), [])
   while trio.node(4).log.last < 2 { trio.heartbeat(1, [4]) }
   trio.clean(1)
   trio.replicate(1, [2, 3, 4])
@@ -575,7 +580,7 @@ test "a newcomer that copies one log as it stands has that log's horizon, whoeve
   trio.clean(1)
   trio.write(1, :set(a, "Y"), [2, 3])
   trio.add_newcomer()
-  trio.change(1, :join(4), [2, 3])
+  trio.change_members(1, :join(4), [2, 3])
   leader = each(1, 2)
   if leader == 2 { trio.elect(2, [1, 3]) }
   trio.replicate(leader, [1, 2, 3, 4])
@@ -607,7 +612,7 @@ test "a newcomer that leads doesn't have an earlier one serve a label that outla
 fn Trio.write_at_random(edit self, edit rng: random.Rng, count: Int, reached: [Int]) {
   for _ in 0..count {
     label = "L{@node(1).log.last + 1}"
-    choices: List<Edit> = [:set(a, label), :set(a, label), :set(b, label), :delete(a), :reset(1)]
+    choices: List<Change> = [:set(a, label), :set(a, label), :set(b, label), :delete(a), :reset(1)]
     @write(1, choices[rng.below(choices.size)], reached)
     if rng.chance(0.3) { @clean(2) }
   }
@@ -639,7 +644,7 @@ fn with_two_newcomers(edit rng: random.Rng, edit full: History) -> Trio {
     trio.write_at_random(edit rng, if id == 4 { 5 } else { rng.below(3) }, [2, 3])
     if id == 5 { trio.write_at_random(edit rng, rng.below(3), []) }
     trio.add_newcomer()
-    trio.change(1, :join(id), if id == 4 { [2, 3] } else { [] })
+    trio.change_members(1, :join(id), if id == 4 { [2, 3] } else { [] })
     full.record(trio.node(1).log)
   }
 

@@ -1,5 +1,5 @@
 // Works out which entries a pass of cleaning discards.
-import ./edits { Edit, Entry, Word, is_in_order, label_after, must_stay, touches }
+import ./log_entries { Change, Entry, Word, is_in_order, label_after, must_stay, touches }
 import ./ranges { Percent, Positive }
 
 part proofs/obsolete
@@ -9,10 +9,10 @@ pub data Policy {
   sparse_percent: Percent,  // A segment is rewritten once this much of it is obsolete.
 }
 
-// The words that an edit touches.
+// The words that a change touches.
 type Scope = word(Word) | sentence(Int) | nothing
 
-fn scope_of(change: Edit) -> Scope {
+fn scope_of(change: Change) -> Scope {
   match change {
     :set(word, _) | :delete(word) => :word(word)
     :reset(sentence) => :sentence(sentence)
@@ -26,7 +26,7 @@ fn Scope.widened(self) -> Scope {
 }
 
 // Whether `wide` touches every word that `narrow` does.
-spec fn covers(wide: Edit, narrow: Edit) -> Bool {
+spec fn covers(wide: Change, narrow: Change) -> Bool {
   scope_of(wide) == scope_of(narrow) or scope_of(wide) == scope_of(narrow).widened()
 }
 

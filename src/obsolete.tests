@@ -1,4 +1,4 @@
-import ./model { SmallEdit, labels_of, numbered, word }
+import ./model { SmallChange, labels_of, numbered, word }
 
 const a = word(1, 1)
 const b = word(1, 2)
@@ -6,26 +6,26 @@ const c = word(2, 1)
 const d = word(2, 2)
 
 // What's discarded from a log that this node has applied in full.
-fn discarded(changes: [Edit], all_applied: Int, segment_size: Positive = 1) -> List<Int> {
+fn discarded(changes: [Change], all_applied: Int, segment_size: Positive = 1) -> List<Int> {
   policy = Policy { segment_size, sparse_percent: 50 }
   plan(numbered(changes), changes.size, all_applied, policy).keys().sorted()
 }
 
 test "a label goes once anything later touches its word, whoever is lagging" {
-  later: Edit = each(:set(a, "Y"), :delete(a), :reset(1))
+  later: Change = each(:set(a, "Y"), :delete(a), :reset(1))
   expect discarded([:set(a, "X"), :set(c, "X"), later], all_applied: 0) == [1]
 }
 
 test "a deletion stays until every member has applied it, even if it's overridden" {
-  deletion: Edit = each(:delete(a), :reset(1))
+  deletion: Change = each(:delete(a), :reset(1))
   expect discarded([deletion, :reset(1)], all_applied: 0).is_empty()
   expect discarded([deletion, :reset(1)], all_applied: 1) == [1]
   expect discarded([:set(a, "X"), deletion], all_applied: 2) == [1, 2]
 }
 
 test "a deletion stays while a dense segment holds the label that it removes" {
-  deletion: Edit = each(:delete(a), :reset(1))
-  dense: List<Edit> = [:set(a, "X"), :set(c, "X"), :set(d, "X")]
+  deletion: Change = each(:delete(a), :reset(1))
+  dense: List<Change> = [:set(a, "X"), :set(c, "X"), :set(d, "X")]
   expect discarded(dense + [:begin_term, :begin_term, deletion], 6, segment_size: 3) == [4, 5]
 
   // Of several, only the last is needed.
@@ -33,7 +33,7 @@ test "a deletion stays while a dense segment holds the label that it removes" {
 }
 
 test "a new label doesn't override a reset, which covers other words too" {
-  dense: List<Edit> = [:set(b, "X"), :set(c, "X"), :set(d, "X")]
+  dense: List<Change> = [:set(b, "X"), :set(c, "X"), :set(d, "X")]
   expect discarded(dense + [:reset(1), :set(a, "X"), :set(a, "Y"), :set(a, "Z")], 7, 3) == [5, 6]
 }
 
@@ -57,7 +57,7 @@ test "a segment is rewritten once the threshold of it is obsolete, and not befor
 type Small = Int where 1 <= it <= 5
 
 test "a plan keeps the labels wherever it's interrupted" (
-  changes: List<SmallEdit>,
+  changes: List<SmallChange>,
   all_applied: u8,
   segment_size: Small,
   sparse_percent: Percent,
@@ -71,7 +71,7 @@ test "a plan keeps the labels wherever it's interrupted" (
 }
 
 test "a thorough plan leaves one entry for each label, join and retirement" (
-  changes: List<SmallEdit>,
+  changes: List<SmallChange>,
 ) {
   entries = numbered(changes.map(small => small.change()))
   discard = plan(entries, entries.size, entries.size, Policy { segment_size: 1, sparse_percent: 1 })

@@ -1,11 +1,11 @@
 // Describes a cluster: the space that each node has saved, its labels, and its segments.
 import unicode
 import ./cluster { Cluster }
-import ./edits { Edit, Entry, Word }
+import ./log_entries { Change, Entry, Word }
 import ./node { Node }
 import ./workload { Tally, Workload }
 
-// The simulated disk takes 8 bytes for a number or a length, and 1 for the kind of edit.
+// The simulated disk takes 8 bytes for a number or a length, and 1 for the kind of change.
 fn bytes_of(entry: Entry) -> Int {
   9 + match entry.change {
     :set(_, label) => 24 + label.size
@@ -15,8 +15,8 @@ fn bytes_of(entry: Entry) -> Int {
   }
 }
 
-// An edit, as a script would write it.
-pub fn describe(change: Edit) -> Text {
+// A change, as a script would write it.
+pub fn describe(change: Change) -> Text {
   match change {
     :set(word, label) => "set {word.sentence} {word.position} {label}"
     :delete(word) => "delete {word.sentence} {word.position}"
@@ -55,8 +55,8 @@ pub fn random_run(cluster: Cluster, workload: Workload, tally: Tally) -> Text {
 }
 
 fn changes_of_members(cluster: Cluster) -> Text {
-  joined = cluster.history.changes.count((change, _) => change is :join(_))
-  retired = cluster.history.changes.count((change, _) => change is :retire(_))
+  joined = cluster.history.member_changes.count((change, _) => change is :join(_))
+  retired = cluster.history.member_changes.count((change, _) => change is :retire(_))
   "Members: {joined.with_commas()} joined, {retired.with_commas()} retired.\n"
 }
 

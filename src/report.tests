@@ -7,7 +7,7 @@ test "the summary has each node's space and labels, and a log is shown by segmen
   _ = cluster.submit(:set(word(1, 1), "X"))
   expect cluster.settle()
   cluster.set_presence(3, :offline)
-  changes: List<Edit> = [:delete(word(1, 1)), :set(word(2, 10), "B"), :set(word(2, 9), "A")]
+  changes: List<Change> = [:delete(word(1, 1)), :set(word(2, 10), "B"), :set(word(2, 9), "A")]
   for change in changes { _ = cluster.submit(change) }
   expect cluster.settle()
   cluster.clean(1)

@@ -1,8 +1,8 @@
 // Reads a script, which has one command on each line.
-import ./edits { Edit, Word }
+import ./log_entries { Change, Word }
 
 pub type Command =
-  | submit(Edit)
+  | submit(Change)
   | read(node: Int, Word, entry: Int?)
   | offline(node: Int)
   | isolate(node: Int)

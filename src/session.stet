@@ -1,6 +1,6 @@
 // Carries out a script's commands on a cluster.
 import ./cluster { Cluster }
-import ./edits { Edit, Word }
+import ./log_entries { Change, Word }
 import ./members { Objection }
 import ./report
 import ./script { Command }
@@ -32,7 +32,7 @@ pub fn perform(edit cluster: Cluster, command: Command) -> Text {
   ""
 }
 
-fn submit(edit cluster: Cluster, change: Edit) -> Text {
+fn submit(edit cluster: Cluster, change: Change) -> Text {
   described = report.describe(change)
   match cluster.submit(change) {
     :confirmed(number) => "entry {number}: {described}\n"

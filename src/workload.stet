@@ -2,7 +2,7 @@
 import cli
 import random
 import ./cluster { Cluster }
-import ./edits { Edit, Word }
+import ./log_entries { Change, Word }
 import ./ranges { Positive }
 
 const tags: List<Text> = ["ADJ", "ADP", "ADV", "AUX", "DET", "NOUN", "PRON", "PROPN", "VERB"]
@@ -76,11 +76,11 @@ fn Driver.schedule_replacements(edit self, edit cluster: Cluster, now: Int) {
     @replacement = Replacement { leaving: @random_member(cluster), joining: cluster.add_node() }
   }
 
-  if @next_change(cluster) is some(change) { _ = cluster.offer_change(change) }
+  if @next_change(cluster) is some(change) { _ = cluster.offer_member_change(change) }
 }
 
 // The join comes first, so that even the only member can be replaced.
-fn Driver.next_change(self, cluster: Cluster) -> Edit? {
+fn Driver.next_change(self, cluster: Cluster) -> Change? {
   Replacement { joining, leaving } = try @replacement
   if not cluster.is_member(joining) { return :join(joining) }
   if cluster.is_member(leaving) { :retire(leaving) } else { none }
@@ -162,7 +162,7 @@ fn Driver.random_word(edit self) -> Word {
   }
 }
 
-fn Driver.random_edit(edit self) -> Edit {
+fn Driver.random_edit(edit self) -> Change {
   word = @random_word()
   match @rng.below(100) {
     0..=1 => :reset(word.sentence)

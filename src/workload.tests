@@ -112,14 +112,15 @@ test "a replacement is skipped while another is under way, and the last one is f
   var cluster = Cluster(Config { ..config, founders: each(1, 2, 3) }, Weather {}, 1)
   size = cluster.members().size
   _ = run(edit cluster, Workload { edits: 3, replacements: 3 }, each(0..10))
-  expect cluster.history.changes.size == 2
+  expect cluster.history.member_changes.size == 2
   expect cluster.nodes.size == size + 1 and cluster.members().size == size
 }
 
 test "every read goes to a member" {
   var cluster = Cluster(config, Weather {}, 1)
   tally = run(edit cluster, Workload { edits: 2000, faults: 0, replacements: 5 }, 1)
-  expect cluster.history.changes.size == 10 and tally.reads_served + tally.reads_refused == 2000
+  expect cluster.history.member_changes.size == 10
+    and tally.reads_served + tally.reads_refused == 2000
 }
 
 test "a read of a newcomer that hasn't applied its join counts as refused" {

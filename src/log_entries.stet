@@ -1,9 +1,10 @@
-// The edits that linguists make, and what a run of them means.
+// What a log's entries hold, and the labels that a run of them gives.
 
 // A word of the corpus, by the number of its sentence and its position there.
 pub data Word { sentence: Int, position: Int }
 
-pub type Edit =
+// The first three kinds are the linguists' edits. The rest are the cluster's own business.
+pub type Change =
   | set(Word, Text)  // Gives a word a label.
   | delete(Word)     // Removes a word's label.
   | reset(Int)       // Removes the labels of a whole sentence.
@@ -12,16 +13,16 @@ pub type Edit =
   | retire(Int)      // Ends a node's membership for good.
 
 // Entries are numbered from 1, and cleaning never renumbers them.
-pub data Entry { number: Int, change: Edit }
+pub data Entry { number: Int, change: Change }
 
-pub fn Edit.is_deletion(self) -> Bool {
+pub fn Change.is_deletion(self) -> Bool {
   match self {
     :delete(_) | :reset(_) => true
     :set(_, _) | :begin_term | :join(_) | :retire(_) => false
   }
 }
 
-pub fn Edit.changes_members(self) -> Bool { self is :join(_) | :retire(_) }
+pub fn Change.changes_members(self) -> Bool { self is :join(_) | :retire(_) }
 
 // Whether an entry has to stay even if it affects no label. No member holds back the deletions up
 // to `all_applied`.
@@ -33,7 +34,7 @@ pub spec fn must_stay(entry: Entry, all_applied: Int) -> Bool {
   }
 }
 
-pub spec fn touches(change: Edit, word: Word) -> Bool {
+pub spec fn touches(change: Change, word: Word) -> Bool {
   match change {
     :set(target, _) | :delete(target) => target == word
     :reset(sentence) => sentence == word.sentence
@@ -41,15 +42,15 @@ pub spec fn touches(change: Edit, word: Word) -> Bool {
   }
 }
 
-pub fn Edit.affects(self, word: Word) -> Bool {
+pub fn Change.affects(self, word: Word) -> Bool {
   claim result == touches(self, word)
 
   if self is :reset(sentence) { return sentence == word.sentence }
   self is :set(target, _) | :delete(target) and target == word
 }
 
-// The label that an edit leaves on the words that it touches.
-pub spec fn label_left(change: Edit) -> Text? {
+// The label that a change leaves on the words that it touches.
+pub spec fn label_left(change: Change) -> Text? {
   if change is :set(_, label) { label } else { none }
 }
 
