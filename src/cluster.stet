@@ -5,8 +5,9 @@ import ./labels { replay }
 import ./log { Position }
 import ./log_entries { Change, Word }
 import ./members { Objection }
+import ./messages { Message }
 import ./network { Network, Weather }
-import ./node { Config, Message, Node, Reading, has_retired }
+import ./node { Config, Node, Reading, has_retired }
 
 // How long the simulator waits without progress before it concludes that there won't be any.
 const patience_ticks = 2000

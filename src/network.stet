@@ -1,6 +1,6 @@
 // A simulated network, which delays, reorders, loses and repeats messages.
 import random
-import ./node { Message }
+import ./messages { Message }
 import ./ranges { Percent }
 
 const max_delay_ticks = 3

@@ -1,0 +1,37 @@
+// What nodes send each other.
+import ./joining { Unlabeled }
+import ./log { Position, Stretch }
+
+pub data Message { from: Int, to: Int, term: Int, body: Body }
+
+pub type Body =
+  | poll(Request)  // Asks whether the receiver would vote, if the sender began this term.
+  | would_vote
+  | ask_for_vote(Request)
+  | vote
+  | append(Append)
+  | accepted(through: Int, applied: Int)
+  | refused(last: Position)  // The last position that the two logs could share.
+  | outdated                 // Only tells the receiver of a later term.
+
+pub data Request { last: Position, is_retiring: Bool, retired: Frozen<Set<Int>> }
+
+pub data Append {
+  stretch: Stretch,
+  applied: Int,
+  all_applied: Int,
+  leaderless_ticks: Int,      // How long the sender has been out of touch with a majority.
+  retired: Frozen<Set<Int>>,  // The nodes whose retirements are committed.
+  joined: Position,           // The receiver's join entry, or the start of the log for a founder.
+  unlabeled: Unlabeled,       // The words in the stretch that have no label as of that entry.
+  rewrites: Int,              // This changes whenever the leader rewrites a segment.
+}
+
+// How much a message says that a member has applied.
+pub spec fn Message.credit(self, member: Int) -> Int {
+  match @body {
+    :append(append) => append.all_applied
+    :accepted(_, applied) => if member == @from { applied } else { 0 }
+    :poll(_) | :would_vote | :ask_for_vote(_) | :vote | :refused(_) | :outdated => 0
+  }
+}
