@@ -106,8 +106,12 @@ pub fn Cluster.set_presence(edit self, id: Int, presence: Presence) {
 // Of the nodes that think they lead, the one with the latest term. If a later term has committed
 // an entry, even that one has been deposed, and just hasn't heard.
 pub fn Cluster.leader(self) -> Int? {
-  latest = try @nodes.max_by(node => (node.is_leader(), node.term))
-  if latest.is_leader() and not @history.has_moved_past(latest.term) { latest.id } else { none }
+  latest = try @nodes.max_by(node => (node.is_leader(), node.terms.current))
+  if latest.is_leader() and not @history.has_moved_past(latest.terms.current) {
+    latest.id
+  } else {
+    none
+  }
 }
 
 pub fn Cluster.tick(edit self) {
@@ -181,7 +185,7 @@ pub fn Cluster.submit(edit self, change: Change) -> Submission {
 // Hands a join or a retirement to the leader without waiting. Returns its term if it takes it.
 pub fn Cluster.offer_member_change(edit self, change: Change) -> Int? {
   edit leader = @nodes[(try @leader()) - 1]
-  if leader.propose_member_change(change) { leader.term } else { none }
+  if leader.propose_member_change(change) { leader.terms.current } else { none }
 }
 
 // A majority may need a newcomer, so the wait goes on for as long as one is catching up.

@@ -32,7 +32,7 @@ test "a lost leader is replaced within a few terms, however many members there a
   var cluster = Cluster(config, Weather {}, each(0..10))
   expect cluster.settle()
   cluster.set_presence(1, :offline)
-  expect cluster.settle() and cluster.nodes.all(node => node.term <= 10)
+  expect cluster.settle() and cluster.nodes.all(node => node.terms.current <= 10)
 }
 
 test "whoever has been away, settling leaves each online node with every committed entry" {
@@ -233,7 +233,8 @@ fn expect_rules(cluster: Cluster, confirmed: [Entry]) {
   })
 
   slowest = marks.min() else panic("there are members")
-  led_terms = cluster.nodes.filter_map(node => if node.is_leader() { node.term } else { none })
+  led_terms =
+    cluster.nodes.filter_map(node => if node.is_leader() { node.terms.current } else { none })
   expect Set.of(led_terms).size == led_terms.size
   for node in cluster.nodes {
     applied = node.log.applied

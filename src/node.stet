@@ -10,6 +10,7 @@ import ./members { Members }
 import ./messages { Append, Body, Message, Request }
 import ./obsolete { same_after_appending }
 import ./ranges { Percent, Positive }
+import ./terms { Terms }
 
 part node/elections, node/following, node/leading
 
@@ -45,12 +46,7 @@ pub type Node {
   rng: random.Rng,
 
   // These are on disk, and are written before any message that depends on them is sent.
-  pub readonly term: Int = 0,
-  voted_for: Int? = none,
-  // The latest term in which each candidate that wasn't retiring asked for a vote, and the latest
-  // that the node has taken part in for any other reason.
-  asked_in: Map<Int, Int> = Map(),
-  binding_term: Int = 0,
+  pub readonly terms: Terms = Terms.new(),
   pub readonly log: Log,
   pub readonly joining: Joining = Joining.new(),
 
@@ -62,7 +58,6 @@ pub type Node {
   role: Role = :follower,
   held: Change? = none,  // A change of members that this leader has taken, but not yet written.
   ticks_to_election: Int = 0,
-  heard_term: Int = 0,  // The latest that it has been told of, but hasn't had to take part in.
   leaderless_ticks: Int = 0,  // Since it last knew of a leader that had a majority.
   // Every member is known to have applied this much and have it on disk, or to have joined since.
   pub readonly all_applied: Int = 0,
@@ -88,11 +83,11 @@ pub type Node {
   claim @all_applied >= 0
   // A node votes once in a term, even across a restart. Standing for election uses that vote.
   claim every method {
-    @term > old @term
-      or (@term == old @term and (old @voted_for is none or @voted_for == old @voted_for))
+    @terms.current > old @terms.current
+      or (@terms.current == old @terms.current
+        and (old @terms.voted_for is none or @terms.voted_for == old @terms.voted_for))
   }
-  claim @role is :follower | :polling(_) or @voted_for == @id
-  claim @binding_term == @term or any _, term in @asked_in { term == @term }
+  claim @role is :follower | :polling(_) or @terms.voted_for == @id
   claim every method { @id == old @id and @config == old @config }
   claim @members.founders == @config.founders and @voters.founders == @config.founders
   // A leader overlooks no member, and a member stays one until its retirement has been applied.
@@ -188,10 +183,7 @@ pub fn Node.restart(edit self) {
     id: @id,
     config: @config,
     rng: @rng,
-    term: @term,
-    voted_for: @voted_for,
-    asked_in: @asked_in,
-    binding_term: @binding_term,
+    terms: @terms.after_restart(),
     log: @log,
     joining: @joining,
     labels: replay(applied),
@@ -282,7 +274,7 @@ pub fn Node.tick(edit self) -> List<Message> {
   claim every message in result { @vouches_for(message) }
 
   // A node that has its own retirement only starts a term once a majority has said to.
-  claim if @term > old @term and (old self).is_retiring() and old @held is none {
+  claim if @terms.current > old @terms.current and (old self).is_retiring() and old @held is none {
     old @role is :polling(backers) and 2 * backers.size > old @voters.size
   }
 
@@ -315,16 +307,18 @@ pub fn Node.receive(edit self, message: Message) -> Message? {
   claim if result is some(reply) { @vouches_for(reply) }
 
   claim if result is some(reply) and reply.body == :vote {
-    reply.term == @term and @voted_for == reply.to
+    reply.term == @terms.current and @terms.voted_for == reply.to
   }
 
   // Neither a poll nor news of a term commits a node to anything.
   claim if message.body is :poll(_) | :would_vote | :outdated {
-    @term == old @term and @binding_term == old @binding_term and @voted_for == old @voted_for
+    @terms.current == old @terms.current
+      and @terms.binding == old @terms.binding
+      and @terms.voted_for == old @terms.voted_for
   }
 
   // A late vote or acceptance can't count toward a later term's majority.
-  claim if message.term < old @term and not (old self).was_misled_past(message) {
+  claim if message.term < old @terms.current and not (old self).was_misled_past(message) {
     identical(self, Node { ..old self, heard_retired: @heard_retired })
       and if result is some(reply) { reply.body == :outdated }
   }
@@ -336,7 +330,10 @@ pub fn Node.receive(edit self, message: Message) -> Message? {
   }
 
   if @ignores(message) { return none }
-  if message.term < @term and not @was_misled_past(message) { return @tell_term(message.from) }
+  if message.term < @terms.current and not @was_misled_past(message) {
+    return @tell_term(message.from)
+  }
+
   match message.body {
     :poll(_) | :would_vote | :outdated => {}
     :ask_for_vote(request) if not request.is_retiring => @take_part_in(message.term, message.from)
@@ -370,7 +367,7 @@ pub fn Node.receive(edit self, message: Message) -> Message? {
 }
 
 fn Node.message(self, to: Int, take body: Body) -> Message {
-  Message { from: @id, to, term: @term, body }
+  Message { from: @id, to, term: @terms.current, body }
 }
 
 fn Node.others(self) -> List<Int> { @voters.list().filter(voter => voter != @id) }
@@ -382,7 +379,7 @@ fn voters_of(log: Log, members: Members) -> Members {
 fn Node.apply_through(edit self, committed: Int) {
   // A leader has no way around the rule for committing.
   proved require if committed > @log.applied and @role is :leader(followers) {
-    @log.term_at(committed) == @term and @is_on_majority(committed, followers)
+    @log.term_at(committed) == @terms.current and @is_on_majority(committed, followers)
   }
 
   spec added = between((old @log).stored(), old @log.applied, committed)

@@ -71,7 +71,7 @@ test "a candidate whose requests were lost asks again in the same term" {
     trio.exchange(requests, [3])
   }
 
-  expect trio.node(2).is_leader() and trio.node(2).term == 2
+  expect trio.node(2).is_leader() and trio.node(2).terms.current == 2
 }
 
 test "a restart forgets neither a vote nor a label" {
@@ -407,7 +407,7 @@ test "a retiring node can be elected, but not with its own vote" {
 
   for id in [2, 3] { trio.node(id).leaderless_ticks = 100 }
   trio.elect(1, [2])
-  expect trio.node(2).term == trio.node(1).term and not trio.node(1).is_leader()
+  expect trio.node(2).terms.current == trio.node(1).terms.current and not trio.node(1).is_leader()
   trio.elect(1, [2, 3])
   expect trio.node(1).is_leader()
 }
@@ -432,7 +432,7 @@ test "a node only follows an earlier term's leader if no later candidate could h
   trio.node(1).send_soon()
   reply = lagging.receive(trio.node(1).replicate()[0])
   expect (reply is not none) == (from == 3 and not is_retiring)
-  expect lagging.term == 9 and lagging.voted_for == from
+  expect lagging.terms.current == 9 and lagging.terms.voted_for == from
 }
 
 test "a node that has stood for election never goes back to an earlier term's leader" {

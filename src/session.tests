@@ -61,7 +61,9 @@ test "an offline node stays offline, and its disk stays as it was, until it's br
     for was in before.nodes {
       if before.presence(was.id) != :offline or command == :online(was.id) { continue }
       now = cluster.node(was.id)
-      expect cluster.presence(was.id) == :offline and now.log == was.log and now.term == was.term
+      expect cluster.presence(was.id) == :offline
+        and now.log == was.log
+        and now.terms.current == was.terms.current
     }
   })
 }

@@ -14,12 +14,13 @@ fn Node.postpone_election(edit self) {
 }
 
 fn Node.take_part_in(edit self, term: Int, asker: Int?) {
-  proved require term >= @term or (asker is none and term >= @binding_term)
+  proved require term >= @terms.current or (asker is none and term >= @terms.binding)
 
-  if asker is some(candidate) { @asked_in[candidate] = term } else { @binding_term = term }
-  if term <= @term { return }
-  @term = term
-  @voted_for = none
+  if term > @terms.current { @step_down() }
+  @terms.take_part_in(term, asker)
+}
+
+fn Node.step_down(edit self) {
   @role = :follower
   @held = none
 }
@@ -30,14 +31,12 @@ fn Node.is_retiring(self) -> Bool { @voters.retired.has(@id) and not @members.re
 // A retiring node has no vote of its own, but its log may be the only one that can win.
 fn Node.may_stand(self) -> Bool { @voters.has(@id) or @is_retiring() }
 
-fn Node.next_term(self) -> Int { max(@term, @heard_term) + 1 }
-
 fn Node.stand_for_election(edit self) -> List<Message> {
   claim assumes_nothing(old self, self)
   claim every message in result { @vouches_for(message) }
 
-  @take_part_in(@next_term(), asker: none)
-  @voted_for = @id
+  @take_part_in(@terms.next(), asker: none)
+  @terms.vote_for(@id)
   @role = :candidate(Set())
   @postpone_election()
   @count_vote(@id)
@@ -55,7 +54,7 @@ fn Node.ask_for_votes(self) -> List<Message> {
 
   @others().filter(member => not backers.has(member)).map(member => {
     if @role is :polling(_) {
-      Message { from: @id, to: member, term: @next_term(), body: :poll(request) }
+      Message { from: @id, to: member, term: @terms.next(), body: :poll(request) }
     } else {
       @message(member, :ask_for_vote(request))
     }
@@ -70,9 +69,8 @@ fn Node.is_ahead_of(self, last: Position) -> Bool {
 // A gap counts as if its entries were there. The winner has every committed number, so it also has
 // the entries that explain its gaps.
 fn Node.grant_vote(edit self, candidate: Int, last: Position) -> Bool {
-  if @is_ahead_of(last) { return false }
-  if @voted_for is some(chosen) and chosen != candidate { return false }
-  @voted_for = candidate
+  if @is_ahead_of(last) or not @terms.may_vote_for(candidate) { return false }
+  @terms.vote_for(candidate)
   @postpone_election()
   true
 }
@@ -119,8 +117,8 @@ fn Node.leads_majority(self) -> Bool {
 // candidates drew into its term, as it would pass that on.
 fn Node.must_poll(self) -> Bool {
   @is_retiring()
-    or (@binding_term < @term
-      and @asked_in.all((candidate, term) => term <= @binding_term or @knows_retired(candidate)))
+    or (@terms.binding < @terms.current
+      and @terms.are_void_after(@terms.binding, id => @knows_retired(id)))
 }
 
 fn Node.poll(edit self) -> List<Message> {
@@ -142,7 +140,8 @@ fn Node.ignores(self, message: Message) -> Bool {
     :would_vote => not is_voter
     :ask_for_vote(request) =>
       is_retired or ((request.is_retiring or not is_voter) and not @could_back(request))
-    :outdated => is_retired or not is_voter or message.term <= @term or not @awaits(message.from)
+    :outdated =>
+      is_retired or not is_voter or message.term <= @terms.current or not @awaits(message.from)
     :vote | :append(_) | :accepted(_, _) | :refused(_) => false
   }
 }
@@ -155,14 +154,14 @@ fn Node.could_back(self, request: Request) -> Bool {
 // a lagging node may. It can still follow that leader: those candidates lacked their own committed
 // retirements, so no vote for them can ever have counted.
 fn Node.was_misled_past(self, message: Message) -> Bool {
-  claim if result and message.term < @term {
-    message.body is :append(sent)
-      and any candidate, term in @asked_in { term == @term and sent.retired.has(candidate) }
+  claim if result and message.term < @terms.current {
+    message.body is :append(sent) and any candidate, term in @terms.asked_in {
+      term == @terms.current and sent.retired.has(candidate)
+    }
   }
 
   :append(append) = message.body else return false
-  message.term >= @binding_term
-    and @asked_in.all((candidate, term) => term <= message.term or append.retired.has(candidate))
+  @terms.are_void_after(message.term, id => append.retired.has(id))
 }
 
 // A node whose term is behind normally learns of this one when it's asked for its vote. It's only
@@ -185,9 +184,7 @@ fn Node.awaits(self, voter: Int) -> Bool {
 // The term may be a retired node's, or a working leader's. So this node keeps its own for now, and
 // only stands in a later one if no leader turns up.
 fn Node.note_outdated(edit self, term: Int) {
-  if @is_leader() or @heard_term <= @term { @ticks_to_election = outdated_ticks }
-  @heard_term = max(@heard_term, term)
-  if not @is_leader() { return }
-  @role = :follower
-  @held = none
+  if @is_leader() or not @terms.has_heard_of_later() { @ticks_to_election = outdated_ticks }
+  @terms.hear_of(term)
+  if @is_leader() { @step_down() }
 }

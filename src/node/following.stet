@@ -60,7 +60,7 @@ fn Node.follow(edit self, append: Append) -> Body {
   }
 
   @role = :follower
-  @heard_term = 0
+  @terms.forget_heard()
   @leaderless_ticks = append.leaderless_ticks
   @postpone_election()
   latest_change = @log.position(@voters.changed_at)

@@ -24,7 +24,7 @@ fn Node.write(edit self, take change: Change) {
     @role.track(@id, @members, @voters, @log.last)
   }
 
-  @log.append(@term, change)
+  @log.append(@terms.current, change)
   @send_soon()
   @commit()
 }
@@ -35,7 +35,7 @@ fn Node.write_held_change(edit self) {
   claim assumes_nothing(old self, self)
 
   change = (copy @held) else return
-  if @log.term_at(@log.applied) != @term { return }
+  if @log.term_at(@log.applied) != @terms.current { return }
   @held = none
   @write(change)
 }
@@ -87,7 +87,7 @@ fn Node.replicate(edit self) -> List<Message> {
   uncopied_join = first_uncopied_join(followers)
   for member, edit progress in followers {
     // An earlier leader may have retired this node already, and freed deletions that it lacks.
-    if not @voters.has(member) and @log.term_at(@voters.changed_at) != @term { continue }
+    if not @voters.has(member) and @log.term_at(@voters.changed_at) != @terms.current { continue }
 
     progress.silent_ticks += 1
     progress.ticks_to_send -= 1
@@ -108,7 +108,7 @@ fn Node.replicate(edit self) -> List<Message> {
       rewrites: @rewrites,
     }
 
-    messages.push(Message { from: @id, to: member, term: @term, body: :append(append) })
+    messages.push(Message { from: @id, to: member, term: @terms.current, body: :append(append) })
   }
 
   messages
@@ -197,7 +197,7 @@ fn Node.last_on_majority(self, members: Members, followers: Map<Int, Progress>) 
 // As in Raft, a majority only commits an entry of the leader's own term, with all that's before it.
 fn Node.commit(edit self) {
   claim if @log.applied != old @log.applied {
-    @log.term_at(@log.applied) == @term
+    @log.term_at(@log.applied) == @terms.current
       and old @role is :leader(followers)
       and (old self).is_on_majority(@log.applied, followers)
   }
@@ -210,7 +210,7 @@ fn Node.commit(edit self) {
     committed = min(@last_on_majority(@members, followers), @voters.changed_at - 1)
   }
 
-  if committed <= @log.applied or @log.term_at(committed) != @term { return }
+  if committed <= @log.applied or @log.term_at(committed) != @terms.current { return }
   @apply_through(committed)
   @send_soon()
 }
