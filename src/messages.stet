@@ -27,6 +27,15 @@ pub data Append {
   rewrites: Int,              // This changes whenever the leader rewrites a segment.
 }
 
+// The nodes whose retirements the sender knows to be committed, if it says.
+pub fn Body.retired(self) -> read Frozen<Set<Int>>? {
+  match self {
+    :append(append) => append.retired
+    :poll(request) | :ask_for_vote(request) => request.retired
+    :would_vote | :vote | :accepted(_, _) | :refused(_) | :outdated => none
+  }
+}
+
 // How much a message says that a member has applied.
 pub spec fn Message.credit(self, member: Int) -> Int {
   match @body {

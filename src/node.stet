@@ -12,7 +12,7 @@ import ./obsolete { same_after_appending }
 import ./ranges { Percent, Positive }
 import ./terms { Terms }
 
-part node/elections, node/following, node/leading
+part node/election_rules, node/elections, node/following, node/leading
 
 const heartbeat_ticks = 5
 
@@ -284,15 +284,7 @@ pub fn Node.tick(edit self) -> List<Message> {
 
   @write_held_change()
   @leaderless_ticks = if @leads_majority() { 0 } else { @leaderless_ticks + 1 }
-  if @is_leader() { return @replicate() }
-  if not @may_stand() { return [] }
-  @ticks_to_election -= 1
-  if @has_won_poll() { return @stand_for_election() }
-  if @ticks_to_election <= 0 {
-    return if @must_poll() { @poll() } else { @stand_for_election() }
-  }
-
-  if @ticks_to_election % heartbeat_ticks == 0 { @ask_for_votes() } else { [] }
+  if @is_leader() { @replicate() } else { @campaign() }
 }
 
 // Returns the reply, if there is one.
@@ -318,59 +310,41 @@ pub fn Node.receive(edit self, message: Message) -> Message? {
   }
 
   // A late vote or acceptance can't count toward a later term's majority.
-  claim if message.term < old @terms.current and not (old self).was_misled_past(message) {
+  claim if (old self).is_late(message) {
     identical(self, Node { ..old self, heard_retired: @heard_retired })
       and if result is some(reply) { reply.body == :outdated }
   }
 
-  match message.body {
-    :append(append) => @hear_of(append.retired)
-    :poll(request) | :ask_for_vote(request) => @hear_of(request.retired)
-    else => {}
-  }
-
-  if @ignores(message) { return none }
-  if message.term < @terms.current and not @was_misled_past(message) {
-    return @tell_term(message.from)
-  }
-
-  match message.body {
-    :poll(_) | :would_vote | :outdated => {}
-    :ask_for_vote(request) if not request.is_retiring => @take_part_in(message.term, message.from)
-    else => @take_part_in(message.term, asker: none)
+  if message.body.retired() is some(retired) { @note_retired(retired) }
+  from = message.from
+  match @reception(message) {
+    :ignore => return none
+    :say_outdated => return Message { from: @id, to: from, term: @terms.current, body: :outdated }
+    :heed => {}
+    :take_part(asker) => @take_part_in(message.term, asker)
   }
 
   match message.body {
-    :poll(_) => return Message {
-      from: @id,
-      to: message.from,
-      term: message.term,
-      body: :would_vote,
+    :poll(_) => return @reply(message, :would_vote)
+    :would_vote => if edit @role is :polling(backers) { backers.add(from) }
+    :ask_for_vote(request) => if @grant_vote(from, request) { return @reply(message, :vote) }
+    :vote => @count_vote(from)
+    :append(append) => {
+      answer = @answer(append, message.term)
+      return @reply(message, answer)
     }
-    :would_vote => if edit @role is :polling(backers) { backers.add(message.from) }
-    :ask_for_vote(request) => if @grant_vote(message.from, request.last) {
-      return @message(message.from, :vote)
-    }
-    :vote => @count_vote(message.from)
-    :append(append) => return Message {
-      from: @id,
-      to: message.from,
-      term: message.term,
-      body: @answer(append, message.term),
-    }
-    :accepted(through, applied) => @note_accepted(message.from, through, applied)
-    :refused(last) => @note_refused(message.from, last)
+    :accepted(through, applied) => @note_accepted(from, through, applied)
+    :refused(last) => @note_refused(from, last)
     :outdated => @note_outdated(message.term)
   }
 
   none
 }
 
-fn Node.message(self, to: Int, take body: Body) -> Message {
-  Message { from: @id, to, term: @terms.current, body }
+// A reply is in the term of the message that it answers, which needn't be this node's.
+fn Node.reply(self, message: Message, take body: Body) -> Message {
+  Message { from: @id, to: message.from, term: message.term, body }
 }
-
-fn Node.others(self) -> List<Int> { @voters.list().filter(voter => voter != @id) }
 
 fn voters_of(log: Log, members: Members) -> Members {
   members.after(log.entries(log.applied, log.last))
