@@ -10,6 +10,7 @@ import ./members { Members }
 import ./messages { Append, Body, Message, Request }
 import ./obsolete { same_after_appending }
 import ./ranges { Percent, Positive }
+import ./schedule { Schedule }
 import ./terms { Terms }
 
 part node/election_rules, node/elections, node/following, node/leading
@@ -62,9 +63,7 @@ pub type Node {
   // Every member is known to have applied this much and have it on disk, or to have joined since.
   pub readonly all_applied: Int = 0,
   pass: Pass? = none,
-  progress_at_last_pass: Int = 0,
-  entries_at_last_pass: Int = 0,
-  ticks_since_last_pass: Int = 0,
+  schedule: Schedule = Schedule.new(),
   rewrites: Int = 0,
   copied_from: Source? = none,  // Where a newcomer's copy came from, if that was all one source.
 
@@ -278,7 +277,7 @@ pub fn Node.tick(edit self) -> List<Message> {
     old @role is :polling(backers) and 2 * backers.size > old @voters.size
   }
 
-  @ticks_since_last_pass += 1
+  @schedule.tick()
   if @is_cleaning_due() { @start_cleaning() }
   @continue_cleaning()
 
@@ -402,7 +401,7 @@ pub fn Node.is_cleaning(self) -> Bool { @pass is not none }
 
 pub fn Node.start_cleaning(edit self) {
   @pass = Pass(edit @log, @all_applied, @config.sparse_percent)
-  @progress_at_last_pass = @progress()
+  @schedule.note_start(@log, @all_applied)
 }
 
 pub spec fn Node.writes_left(self) -> Int {
@@ -416,21 +415,10 @@ pub fn Node.continue_cleaning(edit self) {
   if @log.draft is not none { @rewrites += 1 }
   if edit @pass is some(pass) and not pass.step(edit @log) {
     @pass = none
-    @entries_at_last_pass = @log.entry_count()
-    @ticks_since_last_pass = 0
+    @schedule.note_end(@log)
   }
 }
 
-// Entries become obsolete as this node applies more, and as the slowest member does.
-fn Node.progress(self) -> Int { @log.applied + @all_applied }
-
-// A pass reads the whole log, so it waits for progress in proportion to the log's size. A tick
-// counts for as much as an entry, since a single reset can make any number of entries obsolete.
 fn Node.is_cleaning_due(self) -> Bool {
-  progress = @progress() - @progress_at_last_pass
-  @config.cleans_itself
-    and not @is_cleaning()
-    and progress > 0
-    and max(progress, @ticks_since_last_pass)
-      >= max(@config.segment_size, @entries_at_last_pass / 2)
+  @config.cleans_itself and not @is_cleaning() and @schedule.is_due(@log, @all_applied)
 }
