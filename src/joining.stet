@@ -8,8 +8,69 @@
 // committed. An earlier newcomer then has to be able to copy its log, whatever becomes of those. So
 // while one is still copying, a leader says the same as of the previous join, which is committed.
 import ./labels { replay }
-import ./log { Log, Position, without_labels }
+import ./log { Log, Position, Stretch, without_labels }
 import ./log_entries { Entry, Word, between, label_after }
+
+// Words that a leader's log leaves without a label, as of a newcomer's join and the previous one.
+pub data Unlabeled {
+  at_join: Set<Word> = Set(),
+  previous: Int = 0,  // That entry's number, or 0 if no earlier newcomer is still copying.
+  at_previous: Set<Word> = Set(),
+}
+
+// One leader's log, between one rewrite of a segment and the next.
+pub data Source { term: Int, rewrites: Int }
+
+// What a leader sends along with each stretch.
+pub data Guidance {
+  join: Position,        // The receiver's join entry, or the start of the log for a founder.
+  unlabeled: Unlabeled,  // Just the words that the stretch labels.
+  source: Source,
+}
+
+// The leader's side
+
+// What a leader keeps in memory to guide one follower's copy.
+pub type Guide {
+  joined: Int,
+  unlabeled: Unlabeled? = none,  // This takes a replay, so it's kept until the copy is done.
+}
+
+pub fn Guide.new(joined: Int) -> Guide { Guide { joined } }
+
+// The follower's join, if its log is only known to reach `matched`, which is short of that.
+pub fn Guide.uncopied_join(self, matched: Int) -> Int? {
+  if matched < @joined { @joined } else { none }
+}
+
+// `first_uncopied` is the earliest `uncopied_join` of all the followers.
+pub fn Guide.guidance(
+  edit self,
+  stretch: Stretch,
+  log: Log,
+  source: Source,
+  first_uncopied: Int?,
+) -> Guidance {
+  join = log.position(@joined)
+  if stretch.after.number >= @joined {
+    @unlabeled = none
+    return Guidance { join, unlabeled: Unlabeled {}, source }
+  }
+
+  is_earlier_copying = first_uncopied is some(number) and number < @joined
+  words = @unlabeled.take() else Unlabeled.in_log(log, @joined, is_earlier_copying)
+  unlabeled = words.among(stretch.entries)
+  @unlabeled = words
+  Guidance { join, unlabeled, source }
+}
+
+fn Unlabeled.in_log(log: Log, join: Int, is_earlier_copying: Bool) -> Unlabeled {
+  entries = log.entries(0, join - 1)
+  at_join = unlabeled_words(entries)
+  if not is_earlier_copying { return Unlabeled { at_join } }
+  at = entries.find_last_where(entry => entry.change is :join(_)) else panic("joins are all kept")
+  Unlabeled { at_join, previous: entries[at].number, at_previous: unlabeled_words(entries[..at]) }
+}
 
 // The words that these entries label, but leave without a label.
 fn unlabeled_words(entries: [Entry]) -> Set<Word> {
@@ -26,23 +87,8 @@ fn unlabeled_words(entries: [Entry]) -> Set<Word> {
   words
 }
 
-// Words that a leader's log leaves without a label, as of a newcomer's join and the previous one.
-pub data Unlabeled {
-  at_join: Set<Word> = Set(),
-  previous: Int = 0,  // That entry's number, or 0 if no earlier newcomer is still copying.
-  at_previous: Set<Word> = Set(),
-}
-
-pub fn Unlabeled.in_log(log: Log, join: Int, is_earlier_copying: Bool) -> Unlabeled {
-  entries = log.entries(0, join - 1)
-  at_join = unlabeled_words(entries)
-  if not is_earlier_copying { return Unlabeled { at_join } }
-  at = entries.find_last_where(entry => entry.change is :join(_)) else panic("joins are all kept")
-  Unlabeled { at_join, previous: entries[at].number, at_previous: unlabeled_words(entries[..at]) }
-}
-
 // The part that goes with a stretch of these entries.
-pub fn Unlabeled.among(self, entries: [Entry]) -> Unlabeled {
+fn Unlabeled.among(self, entries: [Entry]) -> Unlabeled {
   Unlabeled {
     at_join: labeled_among(@at_join, entries),
     previous: @previous,
@@ -60,16 +106,37 @@ fn labeled_among(words: Set<Word>, entries: [Entry]) -> Set<Word> {
   labeled
 }
 
-// What a newcomer keeps on disk about its copy.
+// The newcomer's side
+
+// What a newcomer knows of its copy.
 pub type Joining {
-  pub readonly entry: Position = Position { number: 0, term: 0 },
-  pub readonly unlabeled: Unlabeled = Unlabeled {},  // All that leaders have said so far.
+  // These are on disk.
+  pub readonly entry: Position = Position { number: 0, term: 0 },  // The join that it's for.
+  unlabeled: Unlabeled = Unlabeled {},  // All that leaders have said so far.
+
+  source: Source? = none,  // Where the copy came from, if that's known to be all one source.
 }
 
 pub fn Joining.new() -> Joining { Joining {} }
 
+pub fn Joining.after_restart(take self) -> Joining { Joining { ..self, source: none } }
+
+// Takes the place of `Log.accept` while the log lacks the join. A newcomer is partway from the
+// first, as it may be sent a label that outlasted its deletion.
+pub fn Joining.accept(edit self, stretch: Stretch, guidance: Guidance, edit log: Log) -> Bool {
+  claim (old log).applied == 0 and log.applied == 0
+
+  if log.applied > 0 { panic("a newcomer applies nothing before it has its join") }
+  @aim_at(guidance.join, edit log)
+  log.raise_horizon(stretch.horizon)
+  @source = if log.last == 0 or @source == guidance.source { guidance.source } else { none }
+  if not log.accept(stretch) { return false }
+  @note(guidance.unlabeled, edit log)
+  true
+}
+
 // What was copied for a join that was lost is dropped, as no deletions were held back for it.
-pub fn Joining.aim_at(edit self, entry: Position, edit log: Log) {
+fn Joining.aim_at(edit self, entry: Position, edit log: Log) {
   if entry == @entry { return }
   log.truncate(0)
   self = Joining { entry }
@@ -77,7 +144,7 @@ pub fn Joining.aim_at(edit self, entry: Position, edit log: Log) {
 
 // Takes note of the words that came with a stretch. If that was the last one, it discards the
 // labels whose deletions never came.
-pub fn Joining.note(edit self, unlabeled: Unlabeled, edit log: Log) {
+fn Joining.note(edit self, unlabeled: Unlabeled, edit log: Log) {
   spec was = old @unlabeled
   spec previous = max(was.previous, unlabeled.previous)
 
@@ -138,14 +205,6 @@ fn discard_stale(words: Set<Word>, through: Int, edit log: Log) {
   }
 }
 
-// Whether a label that a finished copy has at its horizon is edited again before the join. If its
-// deletion never came, that label wasn't dropped with the others.
-pub fn Joining.may_hide_stale_label(self, log: Log) -> Bool {
-  if not (0 < log.horizon < @entry.number) { return false }
-  labels = replay(log.entries(0, log.horizon))
-  log.entries(log.horizon, @entry.number).any(entry => labels.are_touched_by(entry.change))
-}
-
 proof fn after_discarding(entries: [Entry], words: Set<Word>, through: Int, word: Word) {
   claim label_after(between(without_labels(entries, words, through), 0, through), word)
     == if words.has(word) { none } else { label_after(between(entries, 0, through), word) }
@@ -154,4 +213,35 @@ proof fn after_discarding(entries: [Entry], words: Set<Word>, through: Int, word
   if entries.size > 0 {
     after_discarding(entries[..entries.size - 1], words, through, word)
   }
+}
+
+// Doubtful copies
+//
+// A copy that's pieced together from several sources may have a label from one, and a gap for its
+// deletion from another. If the word is edited again before the join, `note` doesn't drop that
+// label, and the copy isn't exact from its horizon on. So the horizon has to rise before anyone
+// relies on it. There are two ways for that to come about.
+
+// The newcomer is about to apply entries, and serve reads. Its join is committed by now, and the
+// copy is exact from there on.
+pub fn Joining.prepare_to_apply(self, edit log: Log) {
+  if @is_doubtful(log) { log.raise_horizon(@entry.number) }
+}
+
+// It's about to lead, and be copied from. Its own join may yet be lost, so that can't be the
+// horizon. But while an earlier newcomer is copying, it's also exact as of the previous join.
+pub fn Joining.prepare_to_lead(self, edit log: Log) {
+  if @is_doubtful(log) { log.raise_horizon(@unlabeled.previous) }
+}
+
+// Once anything has been applied, the doubt has been dealt with.
+fn Joining.is_doubtful(self, log: Log) -> Bool {
+  log.applied == 0 and @source is none and @may_hide_stale_label(log)
+}
+
+// Whether a label that a finished copy has at its horizon is edited again before the join.
+fn Joining.may_hide_stale_label(self, log: Log) -> Bool {
+  if not (0 < log.horizon < @entry.number) { return false }
+  labels = replay(log.entries(0, log.horizon))
+  log.entries(log.horizon, @entry.number).any(entry => labels.are_touched_by(entry.change))
 }

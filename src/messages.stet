@@ -1,5 +1,5 @@
 // What nodes send each other.
-import ./joining { Unlabeled }
+import ./joining { Guidance }
 import ./log { Position, Stretch }
 
 pub data Message { from: Int, to: Int, term: Int, body: Body }
@@ -22,9 +22,7 @@ pub data Append {
   all_applied: Int,
   leaderless_ticks: Int,      // How long the sender has been out of touch with a majority.
   retired: Frozen<Set<Int>>,  // The nodes whose retirements are committed.
-  joined: Position,           // The receiver's join entry, or the start of the log for a founder.
-  unlabeled: Unlabeled,       // The words in the stretch that have no label as of that entry.
-  rewrites: Int,              // This changes whenever the leader rewrites a segment.
+  guidance: Guidance,         // For a newcomer's copy.
 }
 
 // The nodes whose retirements the sender knows to be committed, if it says.

@@ -2,7 +2,7 @@
 // node uses no ports: it's given ticks and messages, and returns the messages to send.
 import random
 import ./cleaning { Pass, suits_after_accepting, suits_after_applying }
-import ./joining { Joining, Unlabeled }
+import ./joining { Guide, Joining, Source }
 import ./labels { Labels, replay }
 import ./log { Log, Position, Stretch }
 import ./log_entries { Change, Entry, Word, between, between_join, label_after, must_stay }
@@ -31,9 +31,6 @@ pub type Reading =
   | unjoined  // A newcomer applies nothing before its join, so its labels would look empty.
   | unapplied(as_of: Int)
   | cleaned_away(as_of: Int)  // What's left of the log doesn't determine the label.
-
-// One leader's log, between one rewrite and the next.
-data Source { term: Int, rewrites: Int }
 
 type Role =
   | follower
@@ -64,8 +61,7 @@ pub type Node {
   pub readonly all_applied: Int = 0,
   pass: Pass? = none,
   schedule: Schedule = Schedule.new(),
-  rewrites: Int = 0,
-  copied_from: Source? = none,  // Where a newcomer's copy came from, if that was all one source.
+  rewrites: Int = 0,  // How many segments it has rewritten.
 
   // Every entry that the node has applied, including those that it has since discarded.
   uncleaned: ProofOnly<List<Entry>> = proof_only([]),
@@ -184,7 +180,7 @@ pub fn Node.restart(edit self) {
     rng: @rng,
     terms: @terms.after_restart(),
     log: @log,
-    joining: @joining,
+    joining: @joining.after_restart(),
     labels: replay(applied),
     members,
     voters: voters_of(@log, members),
@@ -329,7 +325,7 @@ pub fn Node.receive(edit self, message: Message) -> Message? {
     :ask_for_vote(request) => if @grant_vote(from, request) { return @reply(message, :vote) }
     :vote => @count_vote(from)
     :append(append) => {
-      answer = @answer(append, message.term)
+      answer = @answer(append)
       return @reply(message, answer)
     }
     :accepted(through, applied) => @note_accepted(from, through, applied)
@@ -360,7 +356,7 @@ fn Node.apply_through(edit self, committed: Int) {
   claim assumes_nothing(old self, self)
 
   if committed <= @log.applied { return }
-  if @has_doubtful_copy() { @log.raise_horizon(@joining.entry.number) }
+  @joining.prepare_to_apply(edit @log)
   changed_at = @members.changed_at
   for at, entry in @log.entries(@log.applied, committed) {
     invariant every word: Word {

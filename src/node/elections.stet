@@ -72,8 +72,7 @@ fn Node.count_vote(edit self, voter: Int) {
   count = backers.size
   if not @is_majority(count) { return }
 
-  // A doubtful copy is exact from the previous join on, for as long as anyone has that to copy.
-  if @has_doubtful_copy() { @log.raise_horizon(@joining.unlabeled.previous) }
+  @joining.prepare_to_lead(edit @log)
   @role = :leader(Map())
   @role.track(@id, @members, @voters, @log.last)
   _ = @propose(:begin_term)

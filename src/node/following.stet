@@ -1,34 +1,21 @@
 // How a follower takes in what its leader sends.
 part of node
 
-fn Node.answer(edit self, append: Append, term: Int) -> Body {
+fn Node.answer(edit self, append: Append) -> Body {
   claim @role is :follower and @all_applied <= max(old @all_applied, append.all_applied)
   claim result is :refused(_) or result == :accepted(append.stretch.through, @log.applied)
 
-  if not @log.has(append.joined) { @copy_as_newcomer(append, term) }
+  if not @log.has(append.guidance.join) { @copy_as_newcomer(append) }
   @follow(append)
 }
 
-// A newcomer is partway from the first, as it may be sent a label that outlasted its deletion.
-fn Node.copy_as_newcomer(edit self, append: Append, term: Int) {
+fn Node.copy_as_newcomer(edit self, append: Append) {
   claim old @log.applied == 0 and @log.applied == 0 and @all_applied == old @all_applied
 
-  if @log.applied > 0 { panic("a newcomer applies nothing before it has its join") }
   @pass = none
   latest_change = @log.position(@voters.changed_at)
-  @joining.aim_at(append.joined, edit @log)
-  @log.raise_horizon(append.stretch.horizon)
-  source = Source { term, rewrites: append.rewrites }
-  @copied_from = if @log.last == 0 or @copied_from == source { source } else { none }
-  if @log.accept(append.stretch) { @joining.note(append.unlabeled, edit @log) }
+  _ = @joining.accept(append.stretch, append.guidance, edit @log)
   if not @log.has(latest_change) { @voters = voters_of(@log, @members) }
-}
-
-// A copy that's pieced together from several sources may have a label from one, and a gap for its
-// deletion from another. Then it's only exact from the join on, which becomes the horizon once it's
-// committed.
-fn Node.has_doubtful_copy(self) -> Bool {
-  @log.applied == 0 and @copied_from is none and @joining.may_hide_stale_label(@log)
 }
 
 fn Node.follow(edit self, append: Append) -> Body {
@@ -39,7 +26,8 @@ fn Node.follow(edit self, append: Append) -> Body {
   spec known = min(append.applied, append.stretch.through)
   spec agrees = (old @log).term_at(append.stretch.after.number) == append.stretch.after.term
   claim if agrees {
-    @log.applied == max(old @log.applied, if known >= append.joined.number { known } else { 0 })
+    @log.applied
+        == max(old @log.applied, if known >= append.guidance.join.number { known } else { 0 })
       and result == :accepted(append.stretch.through, @log.applied)
   } else {
     identical(@log, old @log) and result == :refused(@log.last_within(append.stretch.after))
@@ -71,6 +59,6 @@ fn Node.follow(edit self, append: Append) -> Body {
 
   @all_applied = max(@all_applied, append.all_applied)
   committed = min(append.applied, append.stretch.through)
-  if committed >= append.joined.number { @apply_through(committed) }
+  if committed >= append.guidance.join.number { @apply_through(committed) }
   :accepted(append.stretch.through, @log.applied)
 }

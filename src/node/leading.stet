@@ -9,9 +9,8 @@ const max_silent_ticks = 30
 data Progress {
   sent_after: Int,   // Where the next stretch begins.
   matched: Int = 0,  // The follower's log agrees with the leader's up to here.
-  joined: Int,
-  applied: Int,                  // This starts at its join, as it holds back nothing earlier.
-  unlabeled: Unlabeled? = none,  // As of its join. This is only kept while it's copying.
+  applied: Int,      // This starts at its join, as it holds back nothing earlier.
+  guide: Guide,
   ticks_to_send: Int = 0,
   silent_ticks: Int = 0,
 }
@@ -65,7 +64,7 @@ fn Role.track(edit self, own_id: Int, members: Members, voters: Members, last: I
 
     if id == own_id or followers.has(id) { continue }
     joined = members.joined_at(id) else voters.joined_at(id) else panic("one of them listed it")
-    followers[id] = Progress { sent_after: last, joined, applied: joined }
+    followers[id] = Progress { sent_after: last, applied: joined, guide: Guide(joined) }
   }
 }
 
@@ -84,7 +83,8 @@ fn Node.replicate(edit self) -> List<Message> {
   var messages = List<Message>()
   :leader(followers) = edit @role else return messages
   @all_applied = max(@all_applied, applied_by_all(@log.applied, followers))
-  uncopied_join = first_uncopied_join(followers)
+  source = Source { term: @terms.current, rewrites: @rewrites }
+  first_uncopied = followers.filter_map((_, each) => each.guide.uncopied_join(each.matched)).min()
   for member, edit progress in followers {
     // An earlier leader may have retired this node already, and freed deletions that it lacks.
     if not @voters.has(member) and @log.term_at(@voters.changed_at) != @terms.current { continue }
@@ -96,16 +96,14 @@ fn Node.replicate(edit self) -> List<Message> {
     progress.ticks_to_send = heartbeat_ticks
     limit = if progress.is_in_touch() { @config.batch_size } else { 1 }
     stretch = @log.stretch(progress.sent_after, limit)
-    unlabeled = progress.unlabeled_in(stretch, @log, uncopied_join)
+    guidance = progress.guide.guidance(stretch, @log, source, first_uncopied)
     append = Append {
       stretch,
       applied: @log.applied,
       all_applied: @all_applied,
       leaderless_ticks: @leaderless_ticks,
       retired: @members.retired,
-      joined: @log.position(progress.joined),
-      unlabeled,
-      rewrites: @rewrites,
+      guidance,
     }
 
     messages.push(Message { from: @id, to: member, term: @terms.current, body: :append(append) })
@@ -115,26 +113,6 @@ fn Node.replicate(edit self) -> List<Message> {
 }
 
 fn Progress.is_in_touch(self) -> Bool { @silent_ticks <= max_silent_ticks }
-
-fn Progress.unlabeled_in(edit self, stretch: Stretch, log: Log, uncopied_join: Int?) -> Unlabeled {
-  if stretch.after.number >= @joined {
-    @unlabeled = none
-    return Unlabeled {}
-  }
-
-  is_earlier_copying = uncopied_join is some(number) and number < @joined
-  words = @unlabeled.take() else Unlabeled.in_log(log, @joined, is_earlier_copying)
-  labeled = words.among(stretch.entries)
-  @unlabeled = words
-  labeled
-}
-
-// The first join that its own newcomer isn't known to have.
-fn first_uncopied_join(followers: Map<Int, Progress>) -> Int? {
-  followers
-    .filter_map((_, each) => if each.matched < each.joined { each.joined } else { none })
-    .min()
-}
 
 fn Node.send_soon(edit self) {
   claim assumes_nothing(old self, self)
