@@ -325,7 +325,7 @@ pub fn Node.receive(edit self, message: Message) -> Message? {
     :ask_for_vote(request) => if @grant_vote(from, request) { return @reply(message, :vote) }
     :vote => @count_vote(from)
     :append(append) => {
-      answer = @answer(append)
+      answer = @follow(append)
       return @reply(message, answer)
     }
     :accepted(through, applied) => @note_accepted(from, through, applied)
@@ -354,6 +354,7 @@ fn Node.apply_through(edit self, committed: Int) {
   spec added = between((old @log).stored(), old @log.applied, committed)
   claim @log.applied == max(old @log.applied, committed) and @uncleaned == old @uncleaned + added
   claim assumes_nothing(old self, self)
+  claim if old @role is :follower { @role is :follower }
 
   if committed <= @log.applied { return }
   @joining.prepare_to_apply(edit @log)

@@ -17,6 +17,8 @@ fn Node.postpone_election(edit self) {
 
 // A tick of a node that doesn't lead.
 fn Node.campaign(edit self) -> List<Message> {
+  claim every message in result { message.body is :poll(_) | :ask_for_vote(_) }
+
   if not @may_stand() { return [] }
   @ticks_to_election -= 1
   match @next_move() {
