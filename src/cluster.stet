@@ -1,4 +1,4 @@
-// The simulator: nodes on a network, with a client that can reach any node that's running.
+// The simulator, which runs nodes on a network and checks them against the full log.
 import random
 import ./history { History }
 import ./labels { replay }
@@ -8,9 +8,9 @@ import ./members { Objection }
 import ./messages { Message }
 import ./network { Network, Weather }
 import ./node { Config, Node, Reading, has_retired }
+import ./patience { Lag, Patience, patience_ticks }
 
-// How long the simulator waits without progress before it concludes that there won't be any.
-const patience_ticks = 2000
+part cluster/client
 
 // An isolated node keeps running, but no messages reach it or leave it. An offline one has no
 // power.
@@ -18,13 +18,6 @@ pub type Presence = online | isolated | offline
 
 // A node has disagreed with the full log, which only a bug in the rules could cause.
 pub data Mismatch { node: Int, as_of: Int }
-
-pub type Submission =
-  | confirmed(number: Int)
-  | undecided
-  | no_leader
-  | earlier_change_undecided
-  | refused(Objection)
 
 pub type Cluster {
   pub readonly nodes: List<Node>,
@@ -151,169 +144,6 @@ pub fn Cluster.tick(edit self) {
       for message in take messages { @network.send(message) }
     }
   }
-}
-
-// Hands an edit to the leader, if there is one, without waiting.
-pub fn Cluster.offer(edit self, change: Change) -> Position? {
-  edit leader = @nodes[(try @leader()) - 1]
-  position = leader.propose(change)
-  @history.record(leader.log)
-  position
-}
-
-// Waits for an edit to be committed. It's only offered again once it's certain to have been lost.
-pub fn Cluster.submit(edit self, change: Change) -> Submission {
-  if change.changes_members() { return @submit_member_change(change) }
-
-  var offered: Position? = none
-  for _ in 0..patience_ticks {
-    if offered is none { offered = @offer(change) }
-    if offered is some(position) {
-      match @history.outcome(position) {
-        :confirmed => return :confirmed(position.number)
-        :lost => offered = none
-        :undecided => {}
-      }
-    }
-
-    @tick()
-  }
-
-  if offered is none { :no_leader } else { :undecided }
-}
-
-// Hands a join or a retirement to the leader without waiting. Returns its term if it takes it.
-pub fn Cluster.offer_member_change(edit self, change: Change) -> Int? {
-  edit leader = @nodes[(try @leader()) - 1]
-  if leader.propose_member_change(change) { leader.terms.current } else { none }
-}
-
-// A majority may need a newcomer, so the wait goes on for as long as one is catching up.
-fn Cluster.submit_member_change(edit self, change: Change) -> Submission {
-  if change == :join(@nodes.size + 1) { _ = @add_node() }
-
-  var offered_in: Int? = none
-  var patience = Patience(self, first: @founders + 1)
-  while patience.ticks_left > 0 {
-    invariant patience.ticks_left <= patience.allowance
-    decreases (patience.least_backlog, patience.allowance, patience.uncopied, patience.ticks_left)
-
-    if offered_in is none and @leader() is some(id) and not @node(id).is_changing_members() {
-      if @history.members.objection(change) is some(objection) { return :refused(objection) }
-      offered_in = @offer_member_change(change)
-    }
-
-    @tick()
-    patience.note(self)
-    if offered_in is some(term) {
-      if @history.member_changes.get(change) is some(number) { return :confirmed(number) }
-      if @history.has_moved_past(term) { offered_in = none }
-    }
-  }
-
-  if offered_in is not none { return :undecided }
-  if @leader() is some(id) and @node(id).is_changing_members() { return :earlier_change_undecided }
-  if @history.members.objection(change) is some(objection) {
-    :refused(objection)
-  } else {
-    :no_leader
-  }
-}
-
-// Runs until the online members have caught up. Returns false if they stop making progress first.
-pub fn Cluster.settle(edit self) -> Bool {
-  var patience = Patience(self, first: 1)
-  while not @is_settled() {
-    decreases (patience.least_backlog, patience.allowance, patience.uncopied, patience.ticks_left)
-
-    if patience.ticks_left == 0 { return false }
-    @tick()
-    patience.note(self)
-  }
-
-  true
-}
-
-// Follows the progress of the nodes from `first` on, which is a new low in their backlog. But a
-// node may have to drop what it had, and copy again without reaching a new low. So ticks aren't
-// counted either if they lead to more being copied of the entries that there were at the start.
-data Patience {
-  first: Int,
-  last_entry: Int,  // At the start.
-  least_backlog: Size,
-  uncopied: Size,
-  allowance: Size = patience_ticks,  // What was left when entries were last dropped.
-  ticks_left: Size = patience_ticks,
-}
-
-fn Patience.new(cluster: Cluster, first: Int) -> Patience {
-  last_entry = cluster.nodes.map(node => node.log.last).max() else panic("there are nodes")
-  Patience {
-    first,
-    last_entry,
-    least_backlog: cluster.backlog(first),
-    uncopied: cluster.uncopied(first, last_entry),
-  }
-}
-
-fn Patience.note(edit self, cluster: Cluster) {
-  backlog = cluster.backlog(@first)
-  uncopied = cluster.uncopied(@first, @last_entry)
-  if backlog < @least_backlog {
-    @least_backlog = backlog
-    @allowance = patience_ticks
-    @ticks_left = patience_ticks
-  } else if uncopied < @uncopied {
-    @ticks_left = @allowance
-  } else {
-    @ticks_left -= 1
-    if uncopied > @uncopied { @allowance = @ticks_left }
-  }
-
-  @uncopied = uncopied
-}
-
-// How far the logs of the nodes from `first` on fall short of an entry.
-fn Cluster.uncopied(self, first: Int, number: Int) -> Size {
-  @nodes[first - 1..].sum(node => max(number - node.log.last, 0))
-}
-
-// How much the online nodes have still to store, and still to apply, to reach the longest of their
-// logs. Mere growth of the logs isn't progress, since every election adds an entry. This counts the
-// nodes from `first` on, and includes one that's still joining, since the members may be waiting
-// for it.
-fn Cluster.backlog(self, first: Int) -> Size {
-  online = @nodes.map(node => node.id).filter(id => {
-    @presence(id) == :online and not @history.members.retired.has(id)
-  })
-
-  longest = online.map(id => @node(id).log.last).max() else return 0
-  leader = @leader()
-  online.filter(id => id >= first).sum(id => {
-    log = @node(id).log
-
-    // If the leader lacks the log's last entries, or the join that they were copied for, they're
-    // going to be replaced.
-    agrees = leader is some(chosen)
-      and @node(chosen).log.has(log.position(log.last))
-      and @node(chosen).log.has(@node(id).joining.entry)
-    stored = if agrees { log.last } else { log.applied }
-    (longest - stored) + (longest - log.applied)
-  })
-}
-
-// If every member is online, each also has to have heard that all the others have caught up.
-fn Cluster.is_settled(self) -> Bool {
-  leader = @leader() else return false
-  if @node(leader).is_changing_members() { return false }
-  last = @node(leader).log.last
-  members = @members()
-  is_everyone_online = members.all(id => @presence(id) == :online)
-  @is_member(leader) and @presence(leader) == :online and members.all(id => {
-    node = @node(id)
-    @presence(id) != :online
-      or (node.log.applied == last and (node.all_applied == last or not is_everyone_online))
-  })
 }
 
 // Runs a whole pass of cleaning, while no time passes.

@@ -145,7 +145,7 @@ test "a retired node deposes no leader, even through a member that hasn't heard 
   last = cluster.history.entries.size
 
   cluster.set_presence(retired, each(Presence.all))
-  for _ in 0..300 { cluster.tick() }
+  cluster.wait(300)
   for id in [retired, 4] { cluster.set_presence(id, :online) }
   for now in 0..600 {
     if now == 20 { cluster.restart(4) }
@@ -171,7 +171,7 @@ test "a node whose retirement was lost catches up, however late its term" {
   expect cluster.offer(:reset(1))?.number == 3
   cluster.restart(1)
   cluster.set_presence(1, :isolated)
-  for _ in 0..1000 { cluster.tick() }
+  cluster.wait(1000)
   cluster.set_presence(1, :online)
   expect cluster.settle() and cluster.node(1).voters.list() == [1, 2, 3]
 }
@@ -207,7 +207,7 @@ test "a member that was cut off while all the others were replaced catches up" {
   cluster.set_presence(3, :isolated)
   changes: List<Change> = [:join(4), :join(5), :retire(1), :retire(2)]
   for change in changes { expect cluster.submit(change) is :confirmed(_) }
-  for _ in 0..1000 { cluster.tick() }
+  cluster.wait(1000)
 
   // With node 5 away, there may be no leader without node 3's vote.
   for id in [1, 2] { cluster.set_presence(id, each(:online, :offline)) }
@@ -400,10 +400,6 @@ test "the rules hold in a storm from any seed" (seed: Int) {
 }
 
 // Recovery, whatever came before
-
-fn Cluster.wait(edit self, ticks: Int) {
-  for _ in 0..ticks { @tick() }
-}
 
 // Keeps offering a change, and stops as soon as it's committed, before most nodes know that.
 fn Cluster.try_member_change(edit self, change: Change, ticks: Int) {

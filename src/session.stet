@@ -24,7 +24,7 @@ pub fn perform(edit cluster: Cluster, command: Command) -> Text {
     :clean(some(id)) => return clean(edit cluster, id)
     :clean(none) => return clean_all(edit cluster)
     :interrupt(id, writes) => return interrupt(edit cluster, id, writes)
-    :wait(ticks) => for _ in 0..ticks { cluster.tick() }
+    :wait(ticks) => cluster.wait(ticks)
     :settle => if not cluster.settle() { return "the cluster didn't settle\n" }
     :show(id) => return report.segments(cluster.node(id))
   }

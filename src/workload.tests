@@ -29,7 +29,7 @@ test "once the edits stop, nodes that clean by themselves leave nothing for anot
   var cluster = Cluster(drawn, Weather {}, seed)
   _ = run(edit cluster, Workload { edits: rng.below(300), faults: rng.below(4) }, seed)
   expect cluster.settle()
-  for _ in 0..2000 { cluster.tick() }
+  cluster.wait(2000)
   for id in 1..=drawn.founders {
     left = cluster.node(id).log.entry_count()
     cluster.clean(id)
