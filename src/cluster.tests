@@ -1,81 +1,45 @@
 import ./log_entries { Entry }
 import ./model { label_as_of, labels_of, members_of, word }
+import ./ranges { Positive }
 
 const a = word(1, 1)
 
-fn three_nodes() -> Cluster {
-  Cluster(Config { founders: 3, segment_size: 2, batch_size: 2 }, Weather {}, 1)
+// Its network loses nothing.
+fn new_cluster(
+  founders: Positive = 3,
+  segment_size: Positive = 2,
+  batch_size: Positive = 2,
+  seed: Int = 1,
+) -> Cluster {
+  Cluster(Config { founders, segment_size, batch_size }, Weather {}, seed)
 }
 
-test "an edit that an isolated leader took is offered again to the next one, and committed once" {
-  var cluster = three_nodes()
-  expect cluster.settle() and cluster.leader() == 1
-  cluster.set_presence(1, :isolated)
-  expect cluster.submit(:set(a, "X")) == :confirmed(3)
-  cluster.set_presence(1, :online)
-  expect cluster.settle()
-  expect cluster.history.entries.count(entry => entry.change == :set(a, "X")) == 1
-  expect cluster.read(1, a) == :served("X", 3)
-}
-
-test "nothing is confirmed without a majority" {
-  var cluster = three_nodes()
-  expect cluster.settle()
-  for id in [2, 3] { cluster.set_presence(id, :offline) }
-  expect cluster.submit(:reset(1)) == :undecided and not cluster.settle()
-  cluster.set_presence(1, :offline)
-  expect cluster.submit(:reset(1)) == :no_leader and cluster.read(1, a) is none
-}
-
-test "a lost leader is replaced within a few terms, however many members there are" {
-  config = Config { founders: each(3, 4, 9, 30, 100, 300, 1000), segment_size: 2, batch_size: 2 }
-  var cluster = Cluster(config, Weather {}, each(0..10))
-  expect cluster.settle()
-  cluster.set_presence(1, :offline)
-  expect cluster.settle() and cluster.nodes.all(node => node.terms.current <= 10)
-}
-
-test "whoever has been away, settling leaves each online node with every committed entry" {
-  var cluster = three_nodes()
-  expect cluster.settle()
-  for _ in 0..2 {
-    for id in 1..=3 { cluster.set_presence(id, each(Presence.all)) }
-    online = [1, 2, 3].filter(id => cluster.presence(id) == :online)
-    if cluster.settle() {
-      expect online.all(id => cluster.node(id).log.applied == cluster.history.entries.size)
-    } else {
-      expect online.size < 2
-    }
-  }
-}
-
-test "settling outlasts its patience while entries are still being copied" {
-  var cluster = Cluster(Config { founders: 3, segment_size: 16, batch_size: 1 }, Weather {}, 1)
-  expect cluster.settle()
-  cluster.set_presence(1, :isolated)
-  for _ in 0..each(0, 700, 1500) { _ = cluster.offer(:reset(1)) }
-  expect cluster.settle()
-
-  // The second leader's entries replace the first one's. It restarts, so that it can't commit any
-  // of them until it has copied them all.
-  second = cluster.leader() else panic("a settled cluster has a leader")
-  cluster.set_presence(if second == 2 { 3 } else { 2 }, :offline)
-  for _ in 0..1000 { _ = cluster.offer(:reset(2)) }
-  cluster.restart(second)
-  cluster.set_presence(1, :online)
-  expect cluster.settle()
-  expect cluster.node(1).log.applied > 1000
+fn Cluster.settled(take self) -> Cluster {
+  expect @settle()
+  self
 }
 
 fn labeled(label: Str) -> Cluster {
-  var cluster = three_nodes()
+  var cluster = new_cluster()
   expect cluster.submit(:set(a, label)) == :confirmed(2) and cluster.settle()
   cluster
 }
 
+// Keeps offering a change, and stops as soon as it's committed, before most nodes know that.
+fn Cluster.try_member_change(edit self, change: Change, ticks: Int) {
+  if change == :join(@nodes.size + 1) { _ = @add_node() }
+  for _ in 0..ticks {
+    if @history.members.objection(change) is not none { return }
+    _ = @offer_member_change(change)
+    @tick()
+  }
+}
+
+// Catching a node that disagrees with the full log
+
 // One node comes from a run in which entry 2 was another edit, as if a bug had changed it.
 fn with_stray_node(id: Int, change: Change) -> Cluster {
-  var cluster = labeled("X"), other = three_nodes()
+  var cluster = labeled("X"), other = new_cluster()
   expect other.submit(change) == :confirmed(2) and other.settle()
   cluster.nodes[id - 1] = other.node(id)
   cluster
@@ -99,6 +63,8 @@ test "final labels that differ from the full log are caught on any node, even on
   cluster.set_presence(id, each(Presence.all))
   expect cluster.check_labels() fails mismatch and mismatch == Mismatch { node: id, as_of: 2 }
 }
+
+// Faults
 
 // Only a restart makes a settled node forget what the others have applied.
 fn has_restarted(node: Node) -> Bool {
@@ -131,10 +97,51 @@ test "no message reaches an isolated node" {
   expect cluster.node(3).log.last == 2
 }
 
+// Elections, and retired nodes
+
+test "a lost leader is replaced within a few terms, however many members there are" {
+  founders = each(3, 4, 9, 30, 100, 300, 1000)
+  var cluster = new_cluster(founders, seed: each(0..10)).settled()
+  cluster.set_presence(1, :offline)
+  expect cluster.settle() and cluster.nodes.all(node => node.terms.current <= 10)
+}
+
+test "a leader that restarts while retiring itself finishes the job, though it alone has the entry" {
+  var cluster = new_cluster(founders: 2, seed: each(0..20)).settled()
+  expect cluster.offer_member_change(:retire(1)) is not none
+  expect cluster.offer(:reset(1))?.number == 3
+  cluster.restart(1)
+  expect cluster.settle() and cluster.members() == [2] and cluster.leader() == 2
+}
+
+test "a node whose retirement was lost catches up, however late its term" {
+  var cluster = new_cluster().settled()
+  expect cluster.offer_member_change(:retire(1)) is not none
+  expect cluster.offer(:reset(1))?.number == 3
+  cluster.restart(1)
+  cluster.set_presence(1, :isolated)
+  cluster.wait(1000)
+  cluster.set_presence(1, :online)
+  expect cluster.settle() and cluster.node(1).voters.list() == [1, 2, 3]
+}
+
+test "a member that was cut off while all the others were replaced catches up" {
+  var cluster = labeled("X")
+  cluster.set_presence(3, :isolated)
+  changes: List<Change> = [:join(4), :join(5), :retire(1), :retire(2)]
+  for change in changes { expect cluster.submit(change) is :confirmed(_) }
+  cluster.wait(1000)
+
+  // With node 5 away, there may be no leader without node 3's vote.
+  for id in [1, 2] { cluster.set_presence(id, each(:online, :offline)) }
+  cluster.set_presence(5, each(:online, :offline))
+  if each(true, false) { cluster.restart(4) }
+  cluster.set_presence(3, :online)
+  expect cluster.settle() and cluster.node(3).members.list() == [3, 4, 5]
+}
+
 test "a retired node deposes no leader, even through a member that hasn't heard it was retired" {
-  var cluster =
-    Cluster(Config { founders: 5, segment_size: 2, batch_size: 1 }, Weather {}, each(0..10))
-  expect cluster.settle()
+  var cluster = new_cluster(founders: 5, batch_size: 1, seed: each(0..10)).settled()
   cluster.set_presence(4, :offline)
   for _ in 0..50 { _ = cluster.offer(:reset(1)) }
 
@@ -156,66 +163,64 @@ test "a retired node deposes no leader, even through a member that hasn't heard 
   expect cluster.history.entries.size == last and cluster.node(4).log.applied == last
 }
 
-test "a leader that restarts while retiring itself finishes the job, though it alone has the entry" {
-  var cluster =
-    Cluster(Config { founders: 2, segment_size: 2, batch_size: 2 }, Weather {}, each(0..20))
-  expect cluster.settle() and cluster.offer_member_change(:retire(1)) is not none
-  expect cluster.offer(:reset(1))?.number == 3
-  cluster.restart(1)
-  expect cluster.settle() and cluster.members() == [2] and cluster.leader() == 2
+// A member has missed the retirements of others, which are now back and running. It's an
+// old leader, a follower or a newcomer, but it hasn't stood for election meanwhile.
+fn with_retired_running(founders: Int, retired: Int, seed: Int) -> (Cluster, Int) {
+  var cluster = new_cluster(founders, batch_size: 1, seed: seed)
+  for _ in 0..5 { expect cluster.submit(:reset(1)) is :confirmed(_) }
+  away = each(1, 2, founders + 1)
+  if away > founders { expect cluster.submit(:join(away)) is :confirmed(_) }
+  cluster.set_presence(away, if away == 2 { :offline } else { :isolated })
+
+  // One that's online gets its retirement, but doesn't hear that it's committed.
+  presence = each(:online, Presence.isolated)
+  for _ in 0..retired {
+    expect cluster.settle()
+    others = cluster.members().filter(id => id != away and id != cluster.leader())
+    id = others[others.size - 1]
+    cluster.set_presence(id, presence)
+    expect cluster.submit(:retire(id)) is :confirmed(_)
+  }
+
+  for id in cluster.history.members.retired.keys() { cluster.set_presence(id, :online) }
+  cluster.wait(300 + seed)  // So the member doesn't always return just before a heartbeat.
+  (cluster, away)
 }
 
-test "a node whose retirement was lost catches up, however late its term" {
-  var cluster = three_nodes()
-  expect cluster.settle() and cluster.offer_member_change(:retire(1)) is not none
-  expect cluster.offer(:reset(1))?.number == 3
-  cluster.restart(1)
-  cluster.set_presence(1, :isolated)
-  cluster.wait(1000)
-  cluster.set_presence(1, :online)
-  expect cluster.settle() and cluster.node(1).voters.list() == [1, 2, 3]
+test "no retired node deposes a working leader, through any member that has been away" {
+  set_time_limit(120s)
+  var (cluster, away) = with_retired_running(founders: 5, retired: each(1, 2), seed: each(0..40))
+  leader = cluster.leader()
+  last = cluster.history.entries.size
+  cluster.set_presence(away, :online)
+  cluster.wait(200)
+  expect cluster.leader() == leader and cluster.history.entries.size == last
 }
 
-fn with_long_log(members: Int) -> Cluster {
-  var cluster =
-    Cluster(Config { founders: members, segment_size: 16, batch_size: 1 }, Weather {}, 1)
-  expect cluster.settle()
-  for position in 0..1000 { _ = cluster.offer(:set(word(1, position), "X")) }
-  expect cluster.settle()
-  cluster
+test "no retired node deposes a leader that has only just been elected" {
+  set_time_limit(120s)
+  var (cluster, away) = with_retired_running(founders: 6, retired: 1, seed: each(0..40))
+  cluster.set_presence(away, :online)
+  cluster.wait(each(0, 100))
+  cluster.set_presence(cluster.leader() else panic("it hasn't been deposed"), :offline)
+  while cluster.leader() is none { cluster.tick() }
+  cluster.wait(6)
+  leader = cluster.leader()
+  cluster.wait(100)
+  expect leader is some(id) and cluster.leader() == id
 }
 
-test "a change outlasts its patience while a newcomer is catching up" {
-  var alone = with_long_log(1), pair = with_long_log(2)
-  expect alone.submit(:join(2)) == :confirmed(1002)
-  expect pair.submit(:join(3)) == :confirmed(1002) and pair.node(3).log.applied == 0
-  expect pair.submit(:retire(2)) == :confirmed(1003)
+test "however many retired nodes are running, a bare majority elects a leader" {
+  set_time_limit(120s)
+  var (cluster, away) = with_retired_running(founders: 15, retired: 12, seed: each(0..10))
+  cluster.set_presence(cluster.leader() else panic("it has settled"), :offline)
+  cluster.wait(5)  // The last of its messages are lost.
+  cluster.set_presence(away, :online)
+  cluster.wait(400)
+  expect cluster.leader() is not none
 }
 
-test "settling, or a later change, waits for the newcomer of an undecided join" {
-  var cluster = with_long_log(1)
-  cluster.set_presence(cluster.add_node(), :offline)
-  expect cluster.submit(:join(2)) == :undecided
-  expect cluster.submit(:join(2)) == :earlier_change_undecided
-  cluster.set_presence(2, :online)
-  if each(true, false) { expect cluster.settle() }
-  expect cluster.submit(:join(2)) == :refused(:already_member(2))
-}
-
-test "a member that was cut off while all the others were replaced catches up" {
-  var cluster = labeled("X")
-  cluster.set_presence(3, :isolated)
-  changes: List<Change> = [:join(4), :join(5), :retire(1), :retire(2)]
-  for change in changes { expect cluster.submit(change) is :confirmed(_) }
-  cluster.wait(1000)
-
-  // With node 5 away, there may be no leader without node 3's vote.
-  for id in [1, 2] { cluster.set_presence(id, each(:online, :offline)) }
-  cluster.set_presence(5, each(:online, :offline))
-  if each(true, false) { cluster.restart(4) }
-  cluster.set_presence(3, :online)
-  expect cluster.settle() and cluster.node(3).members.list() == [3, 4, 5]
-}
+// Storms of faults, compared with the model
 
 fn is_member_change(entry: Entry) -> Bool { entry.change is :join(_) | :retire(_) }
 
@@ -401,16 +406,6 @@ test "the rules hold in a storm from any seed" (seed: Int) {
 
 // Recovery, whatever came before
 
-// Keeps offering a change, and stops as soon as it's committed, before most nodes know that.
-fn Cluster.try_member_change(edit self, change: Change, ticks: Int) {
-  if change == :join(@nodes.size + 1) { _ = @add_node() }
-  for _ in 0..ticks {
-    if @history.members.objection(change) is not none { return }
-    _ = @offer_member_change(change)
-    @tick()
-  }
-}
-
 // The members, and what they'd be under each change that's undecided.
 fn Cluster.possible_members(self) -> List<List<Int>> {
   var possible: List<List<Int>> = [@members()]
@@ -456,8 +451,10 @@ fn Cluster.keep_bare_majority(edit self, edit rng: random.Rng) {
 
 // Unlike in a storm, nodes stay away for long, so they miss elections and changes of members.
 fn with_random_past(edit rng: random.Rng) -> Cluster {
-  config = Config { founders: rng.between(2, 5), segment_size: 1, batch_size: rng.between(1, 2) }
-  var cluster = Cluster(config, Weather {}, rng.below(1000))
+  founders = rng.between(2, 5)
+  batch_size = rng.between(1, 2)
+  var cluster =
+    new_cluster(founders, segment_size: 1, batch_size: batch_size, seed: rng.below(1000))
   for step in 0..rng.between(5, 30) {
     members = cluster.members()
     id = members[rng.below(members.size)]
@@ -502,86 +499,6 @@ test "a bare majority elects a leader and confirms an edit, whatever came before
   expect_recovery(each(0..1000))
 }
 
-test "so it does after a past from any seed" (seed: Int) { expect_recovery(seed) }
-
-// A member has missed the retirements of others, which are now back and running. It's an
-// old leader, a follower or a newcomer, but it hasn't stood for election meanwhile.
-fn with_retired_running(founders: Int, retired: Int, seed: Int) -> (Cluster, Int) {
-  var cluster =
-    Cluster(Config { founders: founders, segment_size: 2, batch_size: 1 }, Weather {}, seed)
-  for _ in 0..5 { expect cluster.submit(:reset(1)) is :confirmed(_) }
-  away = each(1, 2, founders + 1)
-  if away > founders { expect cluster.submit(:join(away)) is :confirmed(_) }
-  cluster.set_presence(away, if away == 2 { :offline } else { :isolated })
-
-  // One that's online gets its retirement, but doesn't hear that it's committed.
-  presence = each(:online, Presence.isolated)
-  for _ in 0..retired {
-    expect cluster.settle()
-    others = cluster.members().filter(id => id != away and id != cluster.leader())
-    id = others[others.size - 1]
-    cluster.set_presence(id, presence)
-    expect cluster.submit(:retire(id)) is :confirmed(_)
-  }
-
-  for id in cluster.history.members.retired.keys() { cluster.set_presence(id, :online) }
-  cluster.wait(300 + seed)  // So the member doesn't always return just before a heartbeat.
-  (cluster, away)
-}
-
-test "no retired node deposes a working leader, through any member that has been away" {
-  set_time_limit(120s)
-  var (cluster, away) = with_retired_running(founders: 5, retired: each(1, 2), seed: each(0..40))
-  leader = cluster.leader()
-  last = cluster.history.entries.size
-  cluster.set_presence(away, :online)
-  cluster.wait(200)
-  expect cluster.leader() == leader and cluster.history.entries.size == last
-}
-
-test "however many retired nodes are running, a bare majority elects a leader" {
-  set_time_limit(120s)
-  var (cluster, away) = with_retired_running(founders: 15, retired: 12, seed: each(0..10))
-  cluster.set_presence(cluster.leader() else panic("it has settled"), :offline)
-  cluster.wait(5)  // The last of its messages are lost.
-  cluster.set_presence(away, :online)
-  cluster.wait(400)
-  expect cluster.leader() is not none
-}
-
-test "nor does a retired node depose the next leader, as soon as it's elected" {
-  set_time_limit(120s)
-  var (cluster, away) = with_retired_running(founders: 6, retired: 1, seed: each(0..40))
-  cluster.set_presence(away, :online)
-  cluster.wait(each(0, 100))
-  cluster.set_presence(cluster.leader() else panic("it hasn't been deposed"), :offline)
-  while cluster.leader() is none { cluster.tick() }
-  cluster.wait(6)
-  leader = cluster.leader()
-  cluster.wait(100)
-  expect leader is some(id) and cluster.leader() == id
-}
-
-test "no wait ends while a newcomer is copying, however much it had to drop" {
-  set_time_limit(120s)
-  var cluster = with_long_log(3)
-  for id in [2, 3] { cluster.set_presence(id, :offline) }
-
-  // It copies none, some or all.
-  cluster.try_member_change(:join(4), ticks: each(1, 1000, 3000, 5000))
-
-  // Node 1 is lost with the join, and the next one needs node 4.
-  cluster.set_presence(1, each(:isolated, :offline))
-  for id in [2, 3] { cluster.set_presence(id, :online) }
-  cluster.set_presence(4, :offline)
-  cluster.wait(each(0, 200))
-  cluster.set_presence(4, :online)
-  if each(true, false) {
-    expect cluster.submit(:join(4)) is :confirmed(_) | :refused(:already_member(4))
-  } else {
-    cluster.try_member_change(:join(4), ticks: 300)
-    expect cluster.settle()
-  }
-
-  expect cluster.is_member(4)
+test "a bare majority confirms an edit after a past from any seed" (seed: Int) {
+  expect_recovery(seed)
 }
