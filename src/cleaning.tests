@@ -1,3 +1,4 @@
+import ./log { numbers }
 import ./log_entries { Change }
 import ./model { SmallChange, labels_of, numbered, word }
 
@@ -6,10 +7,6 @@ fn applied_log(changes: [Change]) -> Log {
   for change in changes { log.append(1, change) }
   log.mark_applied(log.last)
   log
-}
-
-fn numbers(log: Log) -> List<List<Int>> {
-  log.segments.map(segment => segment.entries.map(entry => entry.number))
 }
 
 const a = word(1, 1)

@@ -10,8 +10,9 @@ fn log_of(terms: [Int]) -> Log {
   log
 }
 
-fn Log.numbers(self) -> List<List<Int>> {
-  @segments.map(segment => segment.entries.map(entry => entry.number))
+// The numbers of the stored entries, by segment.
+pub fn numbers(log: Log) -> List<List<Int>> {
+  log.segments.map(segment => segment.entries.map(entry => entry.number))
 }
 
 // The first stretch of a log, as it would be if these entries had been discarded.
@@ -26,7 +27,7 @@ fn gapped(leader: Log, discarded: [Int], horizon: Int) -> Stretch {
 
 test "entries fill segments, and keep their terms" {
   log = log_of([1, 1, 1, 3, 3])
-  expect log.numbers() == [[1, 2], [3, 4], [5]]
+  expect numbers(log) == [[1, 2], [3, 4], [5]]
   expect [0, 3, 4, 5, 6].map(number => log.term_at(number) else -1) == [0, 1, 3, 3, -1]
   expect log.entries(1, 4).map(entry => entry.number) == [2, 3, 4]
 }
@@ -63,7 +64,7 @@ test "a follower ends up with the leader's log, whatever a deposed leader left" 
 test "gaps keep the numbers, and leave the log partway until the horizon is applied" {
   var follower = log_of([])
   expect follower.accept(gapped(log_of([1, 1, 1, 1, 1, 1]), [1, 3, 4, 6], horizon: 7))
-  expect follower.numbers() == [[2], [5]] and follower.last == 6
+  expect numbers(follower) == [[2], [5]] and follower.last == 6
 
   follower.mark_applied(6)
   expect follower.is_partway()
@@ -75,7 +76,7 @@ test "gaps keep the numbers, and leave the log partway until the horizon is appl
 test "a stale entry is removed even where the leader has a gap" {
   var follower = log_of([1, 1])
   expect follower.accept(gapped(log_of([2, 2, 2]), [1, 2], horizon: 3))
-  expect follower.numbers() == [[3]]
+  expect numbers(follower) == [[3]]
 }
 
 test "gaps in what a follower already has don't matter to it" {
@@ -88,7 +89,7 @@ test "a late message doesn't fill a gap or shorten the log" {
   var follower = log_of([])
   expect follower.accept(gapped(log_of([1, 1, 1]), [1], horizon: 3))
   expect follower.accept(log_of([1, 1]).stretch(0, 9))
-  expect follower.numbers() == [[2], [3]] and follower.last == 3
+  expect numbers(follower) == [[2], [3]] and follower.last == 3
 }
 
 test "a gap from a leader that cleaned earlier doesn't lower the horizon" {
@@ -96,5 +97,5 @@ test "a gap from a leader that cleaned earlier doesn't lower the horizon" {
   var follower = log_of([])
   expect follower.accept(gapped(log_of([1, 1]), [1], horizon: 9))
   expect follower.accept(gapped(leader, [3], horizon: 4))
-  expect follower.numbers() == [[2], [4]] and follower.horizon == 9
+  expect numbers(follower) == [[2], [4]] and follower.horizon == 9
 }
