@@ -43,7 +43,8 @@ pub type Node {
   pub readonly config: Config,
   rng: random.Rng,
 
-  // These are on disk, and are written before any message that depends on them is sent.
+  // These are on disk, and are written before any message that depends on them is sent. Terms and
+  // Joining each have one field that isn't, which their `after_restart` clears.
   pub readonly terms: Terms = Terms.new(),
   pub readonly log: Log,
   pub readonly joining: Joining = Joining.new(),

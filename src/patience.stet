@@ -16,7 +16,7 @@ pub data Lag {
 pub type Patience {
   pub readonly least_backlog: Size,
   pub readonly uncopied: Size,          // As of the last tick.
-  pub readonly idle_ticks: Size = 0,    // Since anything happened. These may yet be forgiven.
+  pub readonly idle_ticks: Size = 0,    // Since `uncopied` last changed. These may yet be forgiven.
   pub readonly wasted_ticks: Size = 0,  // Those since the last progress that never will be.
 }
 
