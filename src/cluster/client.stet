@@ -135,22 +135,30 @@ fn Cluster.watch(self, only_newcomers: Bool) -> Watch {
   Watch { only_newcomers, last_entry }
 }
 
-fn Cluster.lag(self, watch: Watch) -> Lag {
-  watched = if watch.only_newcomers { @nodes[@founders..] } else { @nodes[..] }
-  Lag {
-    backlog: @backlog(watched),
-    uncopied: watched.sum(node => max(watch.last_entry - node.log.last, 0)),
-  }
+fn Cluster.is_watched(self, watch: Watch, id: Int) -> Bool {
+  not watch.only_newcomers or id > @founders
 }
 
-// How much these nodes have still to store, and still to apply, to reach the longest log of any
-// that's active. So mere growth of the logs isn't progress.
-fn Cluster.backlog(self, watched: [Node]) -> Size {
-  lasts = @nodes.filter_map(node => if @is_active(node.id) { node.log.last } else { none })
-  longest = lasts.max() else return 0
+fn Cluster.lag(self, watch: Watch) -> Lag {
+  uncopied = @nodes.sum(node => {
+    if @is_watched(watch, node.id) { max(watch.last_entry - node.log.last, 0) } else { 0 }
+  })
+
+  Lag { backlog: @backlog(watch), uncopied }
+}
+
+// How much the online nodes have still to store, and still to apply, to reach the longest of their
+// logs. So mere growth of the logs isn't progress. This includes a node that's still joining, since
+// the members may be waiting for it.
+fn Cluster.backlog(self, watch: Watch) -> Size {
+  online = @nodes.map(node => node.id).filter(id => {
+    @presence(id) == :online and not @history.members.retired.has(id)
+  })
+
+  longest = online.map(id => @node(id).log.last).max() else return 0
   leader = @leader()
-  watched.sum(node => {
-    if not @is_active(node.id) { return 0 }
+  online.filter(id => @is_watched(watch, id)).sum(id => {
+    node = @node(id)
     log = node.log
 
     // If the leader lacks the log's last entries, or the join that they were copied for, they're
@@ -161,9 +169,4 @@ fn Cluster.backlog(self, watched: [Node]) -> Size {
     stored = if agrees { log.last } else { log.applied }
     (longest - stored) + (longest - log.applied)
   })
-}
-
-// This takes in a node that's still joining, since the members may be waiting for it.
-fn Cluster.is_active(self, id: Int) -> Bool {
-  @presence(id) == :online and not @history.members.retired.has(id)
 }

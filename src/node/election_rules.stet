@@ -90,8 +90,11 @@ fn Node.is_late(self, message: Message) -> Bool {
 // A node that's behind normally learns of this one's term from a leader, or when this one asks for
 // its vote. It's only told outright if neither is going to happen.
 fn Node.should_say_outdated(self, to: Int) -> Bool {
-  will_ask_for_vote = @may_stand() and not @must_poll() and @voters.has(to)
-  @has_lost_leader() and not will_ask_for_vote
+  @has_lost_leader() and not @would_ask_for_vote(to)
+}
+
+fn Node.would_ask_for_vote(self, id: Int) -> Bool {
+  @voters.has(@id) and @voters.has(id) and not @must_poll()
 }
 
 // The facts that those rules go by

@@ -50,17 +50,29 @@ fn Node.stand_for_election(edit self) -> List<Message> {
 // Asks for backing, in a poll or an election, from each voter that hasn't given it yet.
 fn Node.canvass(self) -> List<Message> {
   match @role {
-    :polling(backers) => @ask_all_but(backers, @terms.next(), :poll(@request()))
-    :candidate(backers) => @ask_all_but(backers, @terms.current, :ask_for_vote(@request()))
+    :polling(backers) => @polls(backers)
+    :candidate(backers) => @vote_requests(backers)
     :follower | :leader(_) => []
   }
 }
 
-fn Node.ask_all_but(self, backers: Set<Int>, term: Int, body: Body) -> List<Message> {
-  @others().filter(voter => not backers.has(voter)).map(to => Message { from: @id, to, term, body })
+fn Node.polls(self, backers: Set<Int>) -> List<Message> {
+  request = @request()
+  @yet_to_back(backers).map(to => {
+    Message { from: @id, to, term: @terms.next(), body: :poll(request) }
+  })
 }
 
-fn Node.others(self) -> List<Int> { @voters.list().filter(voter => voter != @id) }
+fn Node.vote_requests(self, backers: Set<Int>) -> List<Message> {
+  request = @request()
+  @yet_to_back(backers).map(to => {
+    Message { from: @id, to, term: @terms.current, body: :ask_for_vote(request) }
+  })
+}
+
+fn Node.yet_to_back(self, backers: Set<Int>) -> List<Int> {
+  @voters.list().filter(voter => voter != @id and not backers.has(voter))
+}
 
 fn Node.request(self) -> Request {
   Request { last: @log.position(@log.last), is_retiring: @is_retiring(), retired: @members.retired }

@@ -72,7 +72,7 @@ test "a leader sends a few entries for each edit, whoever is away and whatever t
   leader = each(1, 2)
   if leader == 2 { group.elect(2, [1, 3]) }  // No follower has answered this one's stretches yet.
   var reached = List<Int>()
-  for id in group.node(leader).others() {
+  for id in [1, 2, 3].filter(other => other != leader) {
     if each(true, false) { reached.push(id) }
   }
 
