@@ -3,6 +3,7 @@ import server/scenarios { CommandResult, run_command }
 
 pub const lagging_script: Str = embed "../examples/lagging.txt"
 const lagging_output: Str = embed "../examples/lagging.out"
+const readme: Str = embed "../README.md"
 
 pub fn with_tool(scene: fn()) {
   scenarios.run(main, autostart: false, files: [("lagging.txt", lagging_script)], scene)
@@ -31,6 +32,20 @@ test "the example prints what it's shown to" with scenarios {
     expect logclean("run lagging.txt --segment-size 4 --batch-size 1")
       == CommandResult { stdout: lagging_output }
   })
+}
+
+// What README.md has between two marks.
+fn quoted_in_readme(start: Str, end: Str) -> Str {
+  rest = readme.cut_text(start).1 else panic("README.md has the first mark")
+  rest.cut_text(end).0
+}
+
+test "README.md's first run prints what it's shown to" with scenarios {
+  expect_output(
+    quoted_in_readme("tmp/main ", " <<"),
+    script: quoted_in_readme("<<'END'\n", "END\n"),
+    output: quoted_in_readme("prints this:\n\n```\n", "\n```"),
+  )
 }
 
 test "bad input is refused before anything runs" with scenarios {
